@@ -1,0 +1,27 @@
+// The command: reads the options and the scans, and prints the report.
+import cli
+import io
+import ./scans
+
+// Rebuilds parcel journeys from patchy scans.
+data Options {
+  file: cli.FileOrDash,  // CSV with the columns parcel, time, place and event, or - for stdin
+}
+
+Options is cli.Cli { file as "SCANS" }
+
+fn main() -> u8 {
+  options = cli.read<Options>("parcels") catch e { return cli.report(e) }
+  input = io.reader_or_stdin(options.file.path()).read_all() catch e {
+    return io.report(2, "parcels: {e}")
+  }
+
+  text = input.utf8() else return io.report(1, "parcels: the scans aren't UTF-8 text")
+  parcels = scans.read_parcels(text) catch e { return io.report(1, "parcels: {e}") }
+  scan_count = parcels.sum(parcel => parcel.scans.size)
+  summary =
+    "{parcels.size.with_noun("parcel", "parcels")}, {scan_count.with_noun("scan", "scans")}\n"
+  io.write_stdout(summary) catch e { return io.report(3, "parcels: output was lost: {e}") }
+
+  0
+}

@@ -1,0 +1,24 @@
+// These tests run the real main on a simulated machine.
+import server/scenarios { CommandResult, run_command }
+
+const one_scan = "parcel,time,place,event\na,2027-01-04T08:00:00Z,York,seen\n"
+
+fn with_tool(scene: fn()) {
+  scenarios.run(main, autostart: false, files: [("one.csv", one_scan)], scene)
+}
+
+test "scans come from a file or from standard input" with scenarios {
+  with_tool(() => {
+    expect run_command("one.csv").stdout.starts_with("1 parcel, 1 scan")
+    expect run_command("-", input: one_scan) == run_command("one.csv")
+  })
+}
+
+test "bad scans exit with 1, and a missing file with 2" with scenarios {
+  with_tool(() => {
+    expect run_command("-", input: "{one_scan}a,2027-01-04T09:00:00Z,,seen\n")
+      == CommandResult { exit_code: 1, stderr: "parcels: line 3: the place is blank\n" }
+    expect run_command("x")
+      == CommandResult { exit_code: 2, stderr: "parcels: \"x\": no such file or folder\n" }
+  })
+}

@@ -1,0 +1,111 @@
+// Carrier scans, and reading them from CSV.
+import csv
+import system
+import time
+import unicode
+
+// The cases are in the order that they happen at one place, which settles ties between scans.
+pub type Event =
+  | arrived   // came off a vehicle
+  | seen      // any other scan in a building, such as a drop-off or a sort
+  | departed  // went onto a vehicle
+  | delivered
+
+pub data Scan { time: Moment, place: Text, event: Event }
+
+pub type Parcel { pub readonly id: Text, pub readonly scans: List<Scan> }
+  claim @scans.size > 0
+  claim every i in 1..@scans.size { @scans[i - 1].time <= @scans[i].time }
+
+// Puts the scans in order, and drops exact repeats.
+pub fn Parcel.new(id: Str, take scans: List<Scan>) -> Parcel {
+  require scans.size > 0
+
+  scans.sort_by(scan => (scan.time, Int(scan.event), scan.place[..]))
+  scans.dedup()
+  Parcel { id, scans }
+}
+
+pub fn Parcel.last_scan(self) -> read Scan { @scans[@scans.size - 1] }
+
+pub data BadInput { line: Int, problem: Text }
+
+pub BadInput is Shown {
+  fn text(self) -> LogLine { "line {@line}: {system.unquoted_line(@problem)}" }
+}
+
+const columns = ["parcel", "time", "place", "event"]
+
+// Returns the parcels in order of their ids. The order of the rows makes no difference.
+pub fn read_parcels(text: Str) -> List<Parcel> {
+  var scans_by_id = read_rows(text) catch csv.ParseError(e) {
+    fail BadInput { line: e.line, problem: "{e.kind.message()}" }
+  }
+
+  unify_place_names(edit scans_by_id)
+  var parcels = scans_by_id.map((id, scans) => Parcel(id, scans))
+  parcels.sort_by(parcel => parcel.id[..])
+  parcels
+}
+
+fn read_rows(text: Str) -> Map<Text, List<Scan>> {
+  var reader = csv.named_reader(text, csv.guess_separator(text))
+  reader.rename_columns(name => unicode.name_key(name))
+  for column in columns {
+    if not reader.names.has(column) {
+      fail BadInput { line: 1, problem: "the header has no column called {column}" }
+    }
+  }
+
+  var scans_by_id = Map<Text, List<Scan>>()
+  while reader.next() {
+    scans_by_id.get_or_insert(cell(reader, "parcel"), []).push(read_scan(reader))
+  }
+
+  scans_by_id
+}
+
+fn read_scan(reader: csv.Reader) -> Scan {
+  stamp = cell(reader, "time")
+  moment = time.parse(stamp) else fail BadInput {
+    line: reader.line,
+    problem: "expected a time with its zone, such as 2027-01-04T08:30:00Z, but got \"{stamp}\"",
+  }
+
+  word = cell(reader, "event")
+  event = Event.from_name(word.lower_ascii()) else fail BadInput {
+    line: reader.line,
+    problem: "expected departed, arrived, seen or delivered, but got \"{word}\"",
+  }
+
+  Scan { time: moment, place: cell(reader, "place"), event }
+}
+
+fn cell(reader: csv.Reader, column: Str) -> Text {
+  value = unicode.trim(reader.get(column) else panic("the header has every column"))
+  if value.is_empty() {
+    fail BadInput { line: reader.line, problem: "the {column} is blank" }
+  }
+
+  value
+}
+
+// "LEEDS" and "Leeds" are one place, or a parcel would seem to move from one to the other. Of a
+// place's spellings, this keeps the last in byte order, which has the most lower case.
+fn unify_place_names(edit scans_by_id: Map<Text, List<Scan>>) {
+  var spellings = Set<Text>()
+  for _, scans in scans_by_id {
+    for scan in scans { spellings.add(scan.place) }
+  }
+
+  var kept = Map<Text, Text>()
+  for _, alike in spellings.keys().sorted().group_by(name => unicode.name_key(name)) {
+    for name in alike { kept[name] = alike[alike.size - 1] }
+  }
+
+  for _, edit scans in scans_by_id {
+    for edit scan in scans {
+      scan.place = kept.get(scan.place) else panic("all were collected")
+    }
+  }
+}

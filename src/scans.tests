@@ -1,0 +1,53 @@
+const header = "parcel,time,place,event\n"
+
+fn outline(text: Str) -> List<Text> {
+  read_parcels(text).map(parcel => {
+    stops = parcel.scans.map(scan => "{scan.event.name} {scan.place}").join(", ")
+    "{parcel.id}: {stops}"
+  })
+}
+
+test "scans are grouped by parcel, sorted across time zones, and kept once" {
+  rows = """
+    b,2027-01-04T09:00:00Z,York,seen
+    a,2027-01-04T09:30:00Z,York,arrived
+    a,2027-01-04T10:00:00+02:00,Leeds,departed
+    a,2027-01-04T08:00:00Z,Leeds,departed
+    """
+  expect outline(header + rows) == ["a: departed Leeds, arrived York", "b: seen York"]
+}
+
+test "at one instant, a parcel arrives before it departs" {
+  rows = "a,2027-01-04T09:00:00Z,York,departed\na,2027-01-04T09:00:00Z,York,arrived"
+  expect outline(header + rows) == ["a: arrived York, departed York"]
+}
+
+test "columns are found by name, and case and padding don't make another place" {
+  text = """
+    Event;Note; Place ;TIME;Parcel
+    ARRIVED;wet; LEEDS;2027-01-04T08:00:00Z;a
+    Departed;;Leeds ;2027-01-04T09:00:00Z; a
+    """
+  expect outline(text) == ["a: arrived Leeds, departed Leeds"]
+}
+
+test "a bad row is refused with its line" {
+  row = each(
+    ",2027-01-04T08:00:00Z,York,seen",
+    "a,2027-01-04T08:00:00,York,seen",
+    "a,2027-02-30T08:00:00Z,York,seen",
+    "a,2027-01-04T08:00:00Z, ,seen",
+    "a,2027-01-04T08:00:00Z,York,lost",
+    "a,2027-01-04T08:00:00Z,York",
+    "a,2027-01-04T08:00:00Z,\"York,seen",
+  )
+  expect read_parcels("{header}a,2027-01-04T07:00:00Z,York,seen\n{row}\n") fails BadInput {
+    line: 3,
+    ..,
+  }
+}
+
+test "a file needs a header, but no rows" {
+  expect read_parcels(header).is_empty()
+  expect read_parcels(each("", "parcel,time,place\n")) fails BadInput { line: 1, .. }
+}
