@@ -1,11 +1,14 @@
 // The command: reads the options and the scans, and prints the report.
 import cli
 import io
+import ./loads
+import ./report
 import ./scans
 
 // Rebuilds parcel journeys from patchy scans.
 data Options {
-  file: cli.FileOrDash,  // CSV with the columns parcel, time, place and event, or - for stdin
+  file: cli.FileOrDash,        // CSV with the columns parcel, time, place and event, or - for stdin
+  window: loads.Window = 30m,  // how far apart the scans at one end of a load may be
 }
 
 Options is cli.Cli { file as "SCANS" }
@@ -18,10 +21,9 @@ fn main() -> u8 {
 
   text = input.utf8() else return io.report(1, "parcels: the scans aren't UTF-8 text")
   parcels = scans.read_parcels(text) catch e { return io.report(1, "parcels: {e}") }
-  scan_count = parcels.sum(parcel => parcel.scans.size)
-  summary =
-    "{parcels.size.with_noun("parcel", "parcels")}, {scan_count.with_noun("scan", "scans")}\n"
-  io.write_stdout(summary) catch e { return io.report(3, "parcels: output was lost: {e}") }
+  found = loads.discover(parcels, options.window)
+  output = report.summary(parcels, found) + report.loads_section(found)
+  io.write_stdout(output) catch e { return io.report(3, "parcels: output was lost: {e}") }
 
   0
 }

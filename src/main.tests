@@ -22,3 +22,19 @@ test "bad scans exit with 1, and a missing file with 2" with scenarios {
       == CommandResult { exit_code: 2, stderr: "parcels: \"x\": no such file or folder\n" }
   })
 }
+
+test "--window says how close together a load's scans are" with scenarios {
+  input = """
+    parcel,time,place,event
+    a,2027-01-04T08:00:00Z,Leeds,departed
+    b,2027-01-04T08:40:00Z,Leeds,departed
+    a,2027-01-04T12:00:00Z,York,arrived
+    b,2027-01-04T12:05:00Z,York,arrived
+    """
+  with_tool(() => {
+    expect run_command("-", input: input).stdout.contains("LOADS\nNone.\n")
+    expect run_command("- --window 1h", input: input).stdout
+      .contains("L1    Leeds  2027-01-04 08:40  York  2027-01-04 12:00        2\n")
+    expect run_command("- --window=-1h", input: input).exit_code == 2
+  })
+}

@@ -1,0 +1,76 @@
+import ./samples { Sketch, Trip, minute, parcels_from, parcels_of }
+
+fn outline(text: Str) -> List<Text> {
+  parcels = parcels_from(text)
+  discover(parcels, 30m).map(load => {
+    ids = load.witnesses.map(position => parcels[position].id).sorted().join(" ")
+    "{load.from}-{load.to} {ids}"
+  })
+}
+
+test "a load takes two parcels with both ends in common" {
+  text = """
+    a: departed X 0, arrived Y 200
+    b: departed X 30, arrived Y 230
+    elsewhere: departed X 10, arrived Z 200
+    slower: departed X 10, arrived Y 300
+    later: departed X 100, arrived Y 210
+    unscanned: seen X 10, arrived Y 210
+    """
+  expect outline(text) == ["X-Y a b"]
+  [load] = discover(parcels_from(text), 30m) else panic("there's one load")
+  expect load.left() == minute(30) and load.arrived() == minute(200)
+}
+
+test "a minute past the window is too far apart, at either end" {
+  other = each("departed X 31, arrived Y 200", "departed X 0, arrived Y 231")
+  expect outline("a: departed X 0, arrived Y 200\nb: {other}").is_empty()
+}
+
+test "a parcel that left after another had arrived wasn't with it" {
+  expect outline("a: departed X 0, arrived Y 5\nb: departed X 5, arrived Y 10").is_empty()
+}
+
+test "an early straggler doesn't cut a load in two" {
+  text = """
+    early: departed X 0, arrived Y 200
+    a b: departed X 25, arrived Y 225
+    c d: departed X 35, arrived Y 235
+    """
+  expect outline(text) == ["X-Y a b c d"]
+}
+
+test "trucks that were loaded at the same time are told apart by their arrivals" {
+  text = """
+    a: departed X 0, arrived Y 200
+    b: departed X 25, arrived Y 201
+    c: departed X 20, arrived Y 300
+    d: departed X 40, arrived Y 301
+    """
+  expect outline(text) == ["X-Y a b", "X-Y c d"]
+}
+
+test "a load's witnesses all left together and arrived together" (
+  trips: List<Trip>,
+  sketches: List<Sketch>,
+) {
+  parcels = parcels_of(trips, sketches)
+  for load in discover(parcels, 30m) {
+    expect load.witnesses.size >= 2 and load.from != load.to and load.left() < load.arrived()
+    expect load.departure.last - load.departure.first <= 30m
+    expect load.arrival.last - load.arrival.first <= 30m
+    for witness in load.witnesses {
+      expect parcels[witness].scans.any(scan => {
+        scan.event == :departed
+          and scan.place == load.from
+          and load.departure.first <= scan.time <= load.departure.last
+      })
+
+      expect parcels[witness].scans.any(scan => {
+        scan.event == :arrived
+          and scan.place == load.to
+          and load.arrival.first <= scan.time <= load.arrival.last
+      })
+    }
+  }
+}

@@ -1,0 +1,59 @@
+// Helpers for writing scans briefly in tests.
+import ./scans { Event, Parcel, Scan }
+
+pub fn minute(n: Int) -> Moment { Moment.epoch() + 1m * n }
+
+// Reads a line such as "a b: departed X 0, arrived Y 60", which gives each of the parcels a and b
+// those two scans. Times are in minutes.
+pub fn parcels_from(text: Str) -> List<Parcel> {
+  var parcels = List<Parcel>()
+  for line in text.lines() {
+    (ids, some(rest)) = line.cut(':') else panic("a line has a colon")
+    parsed = rest.split(',').map(scan => scan_from(scan))
+    for id in ids.words() { parcels.push(Parcel(id, parsed)) }
+  }
+
+  parcels
+}
+
+fn scan_from(text: Str) -> Scan {
+  [event, place, minutes] = text.words().list() else panic("a scan has three words")
+  Scan {
+    time: minute(minutes.to_int() else panic("a time is a number")),
+    place,
+    event: Event.from_name(event) else panic("an event is one of the four"),
+  }
+}
+
+pub type Place = x | y | z | w
+pub type Tick = Int where 0 <= it <= 12
+pub data Trip { from: Place, left: Tick, to: Place, arrived: Tick }
+pub data Stray { place: Place, at: Tick, event: Event }
+pub type Choice = Int where 0 <= it <= 5
+
+// A generated parcel is scanned on some of the shared trips, at one end or both, and at random too.
+// Nothing makes that physically possible, so there are ties and scans that contradict each other.
+pub data Sketch { rides: List<(Choice, Ends)>, strays: List<Stray> }
+pub type Ends = both | both_late | departure | arrival
+
+pub fn parcels_of(trips: [Trip], sketches: [Sketch]) -> List<Parcel> {
+  var parcels = List<Parcel>()
+  for sketch in sketches {
+    var all = sketch.strays.map(stray => tick_scan(stray.place, stray.at, stray.event))
+    for (choice, ends) in sketch.rides {
+      if trips.is_empty() { break }
+      trip = trips[choice % trips.size]
+      delay = if ends is :both_late { 1 } else { 0 }
+      if ends is not :arrival { all.push(tick_scan(trip.from, trip.left + delay, :departed)) }
+      if ends is not :departure { all.push(tick_scan(trip.to, trip.arrived + delay, :arrived)) }
+    }
+
+    if all.size > 0 { parcels.push(Parcel("p{parcels.size}", all)) }
+  }
+
+  parcels
+}
+
+fn tick_scan(place: Place, tick: Int, event: Event) -> Scan {
+  Scan { time: minute(20 * tick), place: place.name, event }
+}
