@@ -1,7 +1,9 @@
 // The command: reads the options and the scans, and prints the report.
 import cli
 import io
+import ./journeys
 import ./loads
+import ./network { Network }
 import ./report
 import ./scans
 
@@ -21,8 +23,10 @@ fn main() -> u8 {
 
   text = input.utf8() else return io.report(1, "parcels: the scans aren't UTF-8 text")
   parcels = scans.read_parcels(text) catch e { return io.report(1, "parcels: {e}") }
-  found = loads.discover(parcels, options.window)
-  output = report.summary(parcels, found) + report.loads_section(found)
+  network = Network(loads.discover(parcels, options.window), options.window)
+  output = report.summary(parcels, network.loads)
+    + report.loads_section(network.loads)
+    + report.journeys_section(journeys.rebuild_all(parcels, network))
   io.write_stdout(output) catch e { return io.report(3, "parcels: output was lost: {e}") }
 
   0

@@ -38,3 +38,37 @@ test "--window says how close together a load's scans are" with scenarios {
     expect run_command("- --window=-1h", input: input).exit_code == 2
   })
 }
+
+test "a journey shows its scans, its loads, and the moves that no load accounts for"
+    with scenarios {
+  input = """
+    parcel,time,place,event
+    a,2027-01-04T08:00:00Z,Leeds,departed
+    a,2027-01-04T12:00:00Z,York,arrived
+    a,2027-01-04T15:00:00Z,Hull,departed
+    a,2027-01-04T16:00:00Z,Goole,delivered
+    b,2027-01-04T08:10:00Z,Leeds,departed
+    b,2027-01-04T12:05:00Z,York,arrived
+    """
+  journey = """
+    a
+      2027-01-04 08:00  departed   Leeds
+                        rode       L1 Leeds -> York
+      2027-01-04 12:00  arrived    York
+                        gap        York -> Hull, which no load explains
+      2027-01-04 15:00  departed   Hull
+                        moved      Hull -> Goole, in no shared load
+      2027-01-04 16:00  delivered  Goole
+    """
+  with_tool(() => {
+    expect run_command("-", input: input).stdout.contains(journey)
+  })
+}
+
+test "control characters in the scans don't reach the terminal" with scenarios {
+  input = "parcel,time,place,event\n\"a\nb\",2027-01-04T08:00:00Z,\u{1b}[2J,seen\n"
+  with_tool(() => {
+    output = run_command("-", input: input).stdout
+    expect output.contains("a\u{fffd}b\n") and not output.contains("\u{1b}")
+  })
+}

@@ -1,8 +1,11 @@
 // Words the findings for a person to read.
+import printf
 import time
 import unicode
-import ./loads { Load }
-import ./scans { Parcel }
+import ./journeys { Journey }
+import ./loads { Load, is_hop }
+import ./scans { Parcel, Scan }
+import ./timeline { Leg }
 
 pub fn summary(parcels: [Parcel], loads: [Load]) -> Text {
   counts = [
@@ -29,6 +32,50 @@ pub fn loads_section(loads: [Load]) -> Text {
 
   "\nLOADS\n{unicode.format_table(rows, [:left, :left, :left, :left, :left, :right])}"
 }
+
+pub fn journeys_section(journeys: [Journey]) -> Text {
+  if journeys.is_empty() { return "\nJOURNEYS\nNone.\n" }
+  "\nJOURNEYS\n{journeys.map(journey => journey_text(journey)).join("\n")}"
+}
+
+fn journey_text(journey: Journey) -> Text {
+  steps = journey.timeline.steps
+  var text = line(journey.parcel.id)
+  for i, step in steps {
+    match step {
+      :leg(leg) => text += leg_line(leg)
+      :scan(scan) => {
+        if i > 0 and steps[i - 1] is :scan(previous) and previous.place != scan.place {
+          text += gap_line(previous, scan)
+        }
+
+        text += step_line(clock(scan.time), scan.event.name, scan.place)
+      }
+    }
+  }
+
+  text
+}
+
+fn leg_line(leg: Leg) -> Text {
+  step_line("", "rode", "{load_name(leg.load)} {leg.from} -> {leg.to}")
+}
+
+// A move that no load accounts for.
+fn gap_line(start: Scan, end: Scan) -> Text {
+  if is_hop(start, end) or (start.event is :departed and end.event is :delivered) {
+    step_line("", "moved", "{start.place} -> {end.place}, in no shared load")
+  } else {
+    step_line("", "gap", "{start.place} -> {end.place}, which no load explains")
+  }
+}
+
+fn step_line(when: Str, label: Str, detail: Str) -> Text {
+  line("  {when.pad_end(16)}  {label.pad_end(9)}  {detail}")
+}
+
+// Ids and places come from the carrier, and mustn't forge a line or drive the terminal.
+fn line(text: Str) -> Text { "{printf.replace_control_chars(text)}\n" }
 
 fn load_name(id: Int) -> Text { "L{id + 1}" }
 
