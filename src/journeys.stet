@@ -1,6 +1,7 @@
 // Rebuilds each parcel's journey from its scans and the loads.
 import ./network { Network }
-import ./scans { Parcel }
+import ./routes { Company }
+import ./scans { Parcel, Scan }
 import ./timeline { Leg, Timeline }
 
 pub data Journey { parcel: Parcel, timeline: Timeline }
@@ -12,24 +13,53 @@ pub fn rebuild_all(parcels: [Parcel], network: Network) -> List<Journey> {
 }
 
 fn rebuild(parcel: Parcel, position: Int, network: Network) -> Timeline {
+  scans = parcel.scans
+  upcoming = upcoming_loads(scans, position, network)
   var timeline = Timeline()
-  timeline.add(:scan(parcel.scans[0]))
-  for i in 1..parcel.scans.size {
-    start = parcel.scans[i - 1]
-    end = parcel.scans[i]
-    if network.witnessed(position, start, end) is some(load) {
-      timeline.add(:leg(Leg {
-        load,
-        from: start.place,
-        to: end.place,
-        left: start.time,
-        arrived: end.time,
-        basis: :scanned,
-      }))
+  if routes.leading_to(network, scans[0], Company { after: upcoming[0] }) is some(leg) {
+    timeline.add(:leg(leg))
+  }
+
+  timeline.add(:scan(scans[0]))
+  var latest_load = timeline.legs().last().map(leg => leg.load)
+  for i in 1..scans.size {
+    legs = if network.witnessed(position, scans[i - 1], scans[i]) is some(load) {
+      [scanned_leg(load, scans[i - 1], scans[i])]
+    } else {
+      routes.between(network, scans[i - 1], scans[i], Company {
+        before: latest_load,
+        after: upcoming[i],
+      })
     }
 
-    timeline.add(:scan(end))
+    for leg in legs {
+      timeline.add(:leg(leg))
+      latest_load = leg.load
+    }
+
+    timeline.add(:scan(scans[i]))
   }
 
   timeline
+}
+
+// For each scan, the next load from there on that the parcel is a witness of.
+fn upcoming_loads(scans: [Scan], position: Int, network: Network) -> List<Int?> {
+  var upcoming = List<Int?>.filled(scans.size, none)
+  for i in reverse 1..scans.size {
+    upcoming[i - 1] = network.witnessed(position, scans[i - 1], scans[i]) else upcoming[i]
+  }
+
+  upcoming
+}
+
+fn scanned_leg(load: Int, start: Scan, end: Scan) -> Leg {
+  Leg {
+    load,
+    from: start.place,
+    to: end.place,
+    left: start.time,
+    arrived: end.time,
+    basis: :scanned,
+  }
 }

@@ -1,5 +1,5 @@
 import ./loads
-import ./samples { minute, parcels_from }
+import ./samples { Sketch, Trip, minute, parcels_from, parcels_of }
 
 // The legs of the parcel called p, with their times in minutes.
 fn legs_of_p(text: Str) -> List<Text> {
@@ -7,7 +7,12 @@ fn legs_of_p(text: Str) -> List<Text> {
   journeys = rebuild_all(parcels, Network(loads.discover(parcels, 30m), 30m))
   journey = journeys.first_where(journey => journey.parcel.id == "p") else panic("there's a p")
   journey.timeline.legs().map(leg => {
-    "{leg.from} {(leg.left - minute(0)) / 1m} {leg.to} {(leg.arrived - minute(0)) / 1m} {leg.basis.name}"
+    basis = match leg.basis {
+      :scanned => "scanned"
+      :inferred(has_rivals) => if has_rivals { "one of several" } else { "inferred" }
+    }
+
+    "{leg.from} {(leg.left - minute(0)) / 1m} {leg.to} {(leg.arrived - minute(0)) / 1m} {basis}"
   })
 }
 
@@ -25,4 +30,84 @@ test "a parcel's lone trip isn't mistaken for its next one on the same lane" {
     p: departed X 0, arrived Y 5, departed X 20, arrived Y 25
     """
   expect legs_of_p(text) == ["X 20 Y 25 scanned"]
+}
+
+test "a trip made while a load was being filled isn't mistaken for that load" {
+  text = """
+    a: departed X 20, arrived Y 60
+    p: departed X 20, arrived W 30, departed X 40, arrived Y 60
+    """
+  expect legs_of_p(text) == ["X 40 Y 60 scanned"]
+}
+
+const two_loads = "a b: departed X 100, arrived Y 200, departed Y 300, arrived Z 400\n"
+
+test "a load explains a missed departure, a missed arrival or both" {
+  expect legs_of_p(two_loads + "p: seen X 0, arrived Y 210") == ["X 100 Y 210 inferred"]
+  expect legs_of_p(two_loads + "p: departed X 90, seen Y 250") == ["X 90 Y 200 inferred"]
+  expect legs_of_p(two_loads + "p: seen X 0, delivered Y 900") == ["X 100 Y 200 inferred"]
+  expect legs_of_p(two_loads + "p: arrived Y 210") == ["X 100 Y 210 inferred"]
+}
+
+test "a chain of loads explains a whole stop that was missed" {
+  expect legs_of_p(two_loads + "p: departed X 95, arrived Z 405")
+    == ["X 95 Y 200 inferred", "Y 300 Z 405 inferred"]
+}
+
+test "a load that any scan rules out isn't inferred" {
+  scans = each(
+    "seen X 101, arrived Y 200",
+    "departed X 100, seen Y 199",
+    "departed X 69, seen Y 250",
+    "seen X 0, arrived Y 231",
+    "seen X 0, seen W 150, seen Y 250",
+    "seen Y 210",
+  )
+  expect legs_of_p("{two_loads}p: {scans}").is_empty()
+}
+
+test "a connection that left before the first load arrived isn't made" {
+  text = """
+    a b: departed X 100, arrived Y 200
+    c d: departed Y 199, arrived Z 400
+    p: seen X 0, seen Z 500
+    """
+  expect legs_of_p(text).is_empty()
+}
+
+test "of two loads that fit, the one with the parcel's earlier companions is chosen" {
+  text = """
+    a b c: departed Y 250, arrived Z 350
+    d e: departed X 100, arrived Y 200, departed Y 400, arrived Z 500
+    p: departed X 100, arrived Y 200, delivered Z 900
+    """
+  expect legs_of_p(text) == ["X 100 Y 200 scanned", "Y 400 Z 500 one of several"]
+}
+
+test "later companions count too, even for the first leg of a chain" {
+  text = """
+    a b: departed W 10, arrived X 20
+    c d: departed W 100, arrived X 110
+    e f: departed W 200, arrived X 210, departed Y 500, arrived Z 600
+    g h: departed X 300, arrived Y 400
+    p: seen W 0, departed Y 500, arrived Z 600
+    """
+  expect legs_of_p(text)
+    == ["W 200 X 210 one of several", "X 300 Y 400 one of several", "Y 500 Z 600 scanned"]
+}
+
+test "no leg overlaps another or contradicts a scan" (trips: List<Trip>, sketches: List<Sketch>) {
+  parcels = parcels_of(trips, sketches)
+  network = Network(loads.discover(parcels, 30m), 30m)
+  for position, journey in rebuild_all(parcels, network) {
+    legs = journey.timeline.legs()
+    for i, leg in legs {
+      load = network.loads[leg.load]
+      expect leg.from == load.from and leg.to == load.to and leg.left < leg.arrived
+      expect load.departure.admits(leg.left, 30m) and load.arrival.admits(leg.arrived, 30m)
+      expect legs[..i].all(earlier => earlier.arrived <= leg.left)
+      expect not parcels[position].scans.any(scan => leg.left < scan.time < leg.arrived)
+      if leg.basis is :scanned { expect load.witnesses.has(position) }
+    }
+  }
 }

@@ -7,6 +7,8 @@ pub type Window = Duration where it >= 0s, "can't be negative"
 // The first and last of the scans at one end of a load.
 pub data Span { first: Moment, last: Moment }
 
+pub fn Span.has(self, time: Moment) -> Bool { @first <= time <= @last }
+
 // Whether one more scan would leave the span within the window.
 pub fn Span.admits(self, time: Moment, window: Window) -> Bool {
   max(@last, time) - min(@first, time) <= window

@@ -72,3 +72,24 @@ test "control characters in the scans don't reach the terminal" with scenarios {
     expect output.contains("a\u{fffd}b\n") and not output.contains("\u{1b}")
   })
 }
+
+test "an inferred leg is labeled, and shows its times" with scenarios {
+  input = """
+    parcel,time,place,event
+    a,2027-01-04T08:00:00Z,Leeds,departed
+    a,2027-01-04T12:00:00Z,York,arrived
+    b,2027-01-04T08:10:00Z,Leeds,departed
+    b,2027-01-04T12:05:00Z,York,arrived
+    c,2027-01-04T07:00:00Z,Leeds,seen
+    c,2027-01-04T15:00:00Z,York,delivered
+    """
+  journey = """
+    c
+      2027-01-04 07:00  seen       Leeds
+                        INFERRED   L1 Leeds -> York, 2027-01-04 08:10 to 12:00
+      2027-01-04 15:00  delivered  York
+    """
+  with_tool(() => {
+    expect run_command("-", input: input).stdout.contains(journey)
+  })
+}

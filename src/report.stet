@@ -58,7 +58,14 @@ fn journey_text(journey: Journey) -> Text {
 }
 
 fn leg_line(leg: Leg) -> Text {
-  step_line("", "rode", "{load_name(leg.load)} {leg.from} -> {leg.to}")
+  ride = "{load_name(leg.load)} {leg.from} -> {leg.to}"
+  match leg.basis {
+    :scanned => step_line("", "rode", ride)
+    :inferred(has_rivals) => {
+      doubt = if has_rivals { " (other loads fit too)" } else { "" }
+      step_line("", "INFERRED", "{ride}, {period(leg.left, leg.arrived)}{doubt}")
+    }
+  }
 }
 
 // A move that no load accounts for.
@@ -82,4 +89,8 @@ fn load_name(id: Int) -> Text { "L{id + 1}" }
 fn clock(moment: Moment) -> Text {
   of_day = time.time_of_day(moment)
   "{time.date(moment)} {of_day.hour.zero_pad(2)}:{of_day.minute.zero_pad(2)}"
+}
+
+fn period(start: Moment, end: Moment) -> Text {
+  "{clock(start)} to {clock(end).trim_prefix("{time.date(start)} ")}"
 }

@@ -2,9 +2,13 @@
 import ./scans { Scan }
 
 // Why a parcel is said to have ridden in a load.
-pub type Basis = scanned
+pub type Basis =
+  | scanned                     // at both ends
+  | inferred(has_rivals: Bool)  // true if other loads fit the scans in as few legs
 
 pub data Leg { load: Int, from: Text, to: Text, left: Moment, arrived: Moment, basis: Basis }
+
+pub fn Leg.connects_to(self, next: Leg) -> Bool { @to == next.from and @arrived <= next.left }
 
 pub type Step = scan(Scan) | leg(Leg)
 
