@@ -1,10 +1,28 @@
 // Rebuilds each parcel's journey from its scans and the loads.
+import ./loads { Load, Window }
 import ./network { Network }
 import ./routes { Company }
 import ./scans { Parcel, Scan }
 import ./timeline { Leg, Timeline }
 
 pub data Journey { parcel: Parcel, timeline: Timeline }
+
+pub fn build_network(parcels: [Parcel], window: Window) -> Network {
+  draft = Network(loads.discover(parcels, window), window)
+  Network(draft.loads.filter(load => not is_phantom(load, draft)), window)
+}
+
+// Two parcels that both missed their scans at a hub look like a direct load past it. Such a load
+// leaves with one bigger load and arrives with another that connects to it.
+fn is_phantom(load: Load, network: Network) -> Bool {
+  start = Scan { time: load.left(), place: load.from, event: :departed }
+  end = Scan { time: load.arrived(), place: load.to, event: :arrived }
+  legs = routes.between(network, start, end, Company {}, other => {
+    network.loads[other].witnesses.size <= load.witnesses.size
+  })
+
+  not legs.is_empty()
+}
 
 pub fn rebuild_all(parcels: [Parcel], network: Network) -> List<Journey> {
   List.filled_by(parcels.size, position => {
@@ -26,10 +44,8 @@ fn rebuild(parcel: Parcel, position: Int, network: Network) -> Timeline {
     legs = if network.witnessed(position, scans[i - 1], scans[i]) is some(load) {
       [scanned_leg(load, scans[i - 1], scans[i])]
     } else {
-      routes.between(network, scans[i - 1], scans[i], Company {
-        before: latest_load,
-        after: upcoming[i],
-      })
+      company = Company { before: latest_load, after: upcoming[i] }
+      routes.between(network, scans[i - 1], scans[i], company, _ => false)
     }
 
     for leg in legs {

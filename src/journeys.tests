@@ -1,10 +1,9 @@
-import ./loads
 import ./samples { Sketch, Trip, minute, parcels_from, parcels_of }
 
 // The legs of the parcel called p, with their times in minutes.
 fn legs_of_p(text: Str) -> List<Text> {
   parcels = parcels_from(text)
-  journeys = rebuild_all(parcels, Network(loads.discover(parcels, 30m), 30m))
+  journeys = rebuild_all(parcels, build_network(parcels, 30m))
   journey = journeys.first_where(journey => journey.parcel.id == "p") else panic("there's a p")
   journey.timeline.legs().map(leg => {
     basis = match leg.basis {
@@ -54,6 +53,23 @@ test "a chain of loads explains a whole stop that was missed" {
     == ["X 95 Y 200 inferred", "Y 300 Z 405 inferred"]
 }
 
+test "two parcels that both missed a hub aren't a direct load" {
+  text = """
+    a b c: departed X 100, arrived Y 200, departed Y 300, arrived Z 400
+    p q: departed X 100, arrived Z 400
+    """
+  expect legs_of_p(text) == ["X 100 Y 200 inferred", "Y 300 Z 400 inferred"]
+}
+
+test "a direct load stands if it's as big as the others, or keeps its own times" {
+  expect legs_of_p(two_loads + "p q: departed X 100, arrived Z 400") == ["X 100 Z 400 scanned"]
+  text = """
+    a b c: departed X 100, arrived Y 200, departed Y 300, arrived Z 400
+    p q: departed X 100, arrived Z 500
+    """
+  expect legs_of_p(text) == ["X 100 Z 500 scanned"]
+}
+
 test "a load that any scan rules out isn't inferred" {
   scans = each(
     "seen X 101, arrived Y 200",
@@ -98,7 +114,7 @@ test "later companions count too, even for the first leg of a chain" {
 
 test "no leg overlaps another or contradicts a scan" (trips: List<Trip>, sketches: List<Sketch>) {
   parcels = parcels_of(trips, sketches)
-  network = Network(loads.discover(parcels, 30m), 30m)
+  network = build_network(parcels, 30m)
   for position, journey in rebuild_all(parcels, network) {
     legs = journey.timeline.legs()
     for i, leg in legs {

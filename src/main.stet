@@ -3,7 +3,6 @@ import cli
 import io
 import ./journeys
 import ./loads
-import ./network { Network }
 import ./report
 import ./scans
 
@@ -23,7 +22,7 @@ fn main() -> u8 {
 
   text = input.utf8() else return io.report(1, "parcels: the scans aren't UTF-8 text")
   parcels = scans.read_parcels(text) catch e { return io.report(1, "parcels: {e}") }
-  network = Network(loads.discover(parcels, options.window), options.window)
+  network = journeys.build_network(parcels, options.window)
   output = report.summary(parcels, network.loads)
     + report.loads_section(network.loads)
     + report.journeys_section(journeys.rebuild_all(parcels, network))

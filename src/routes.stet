@@ -22,16 +22,24 @@ fn Route.last(self) -> read Leg { @legs[@legs.size - 1] }
 
 // Returns the legs that lead from one scan to the next, or nothing if no chain of loads fits. The
 // chain with the fewest legs wins, since it takes the fewest missed scans, then the one with the
-// most companions, and then the earliest.
-pub fn between(network: Network, start: Scan, end: Scan, company: Company) -> List<Leg> {
+// most companions, and then the earliest. It uses no load that's `ignored`.
+pub fn between(
+  network: Network,
+  start: Scan,
+  end: Scan,
+  company: Company,
+  ignored: fn(Int) -> Bool,
+) -> List<Leg> {
   if start.place == end.place { return [] }
 
   // Without this, a gap that ends off the network would search every load that ran during it.
   if last_legs(network, end, start.time).is_empty() { return [] }
 
-  var routes = first_legs(network, start, end.time).map(leg => {
-    Route { legs: [leg], companions: company.aboard(network, leg.load) }
-  })
+  var routes = first_legs(network, start, end.time)
+    .filter(leg => not ignored(leg.load))
+    .map(leg => {
+      Route { legs: [leg], companions: company.aboard(network, leg.load) }
+    })
 
   var tried = Set<Int>()
   while not routes.is_empty() {
@@ -41,7 +49,7 @@ pub fn between(network: Network, start: Scan, end: Scan, company: Company) -> Li
     }
 
     for route in routes { tried.add(route.last().load) }
-    routes = extend(network, routes, tried, end.time, company)
+    routes = extend(network, routes, end.time, company, id => tried.has(id) or ignored(id))
   }
 
   []
@@ -116,19 +124,19 @@ fn finish(network: Network, route: Route, end: Scan) -> Route? {
   finished
 }
 
-// Adds one more leg, giving the best route onto each load that hasn't been tried.
+// Adds one more leg, giving the best route onto each load that isn't skipped.
 fn extend(
   network: Network,
   routes: [Route],
-  tried: Set<Int>,
   deadline: Moment,
   company: Company,
+  skipped: fn(Int) -> Bool,
 ) -> List<Route> {
   var longer = List<Route>()
   for place, arrivals in routes.group_by(route => copy route.last().to) {
     waiting = contenders(arrivals)
     for id in network.leaving(place, waiting[0].last().arrived, deadline) {
-      if tried.has(id) { continue }
+      if skipped(id) { continue }
       leg = network.leg(id)
       feeders = waiting.filter(route => route.last().connects_to(leg))
       best = feeders.max_by(route => route.companions) else panic("the first to arrive connects")
