@@ -2,7 +2,7 @@
 import ./loads { Load, Window }
 import ./network { Network }
 import ./routes { Company }
-import ./scans { Parcel, Scan }
+import ./scans { Parcel, Scan, Watch }
 import ./timeline { Leg, Timeline }
 
 pub data Journey { parcel: Parcel, timeline: Timeline }
@@ -24,13 +24,16 @@ fn is_phantom(load: Load, network: Network) -> Bool {
   not legs.is_empty()
 }
 
-pub fn rebuild_all(parcels: [Parcel], network: Network) -> List<Journey> {
+pub fn rebuild_all(parcels: [Parcel], network: Network, watch: Watch) -> List<Journey> {
   List.filled_by(parcels.size, position => {
-    Journey { parcel: parcels[position], timeline: rebuild(parcels[position], position, network) }
+    Journey {
+      parcel: parcels[position],
+      timeline: rebuild(parcels[position], position, network, watch),
+    }
   })
 }
 
-fn rebuild(parcel: Parcel, position: Int, network: Network) -> Timeline {
+fn rebuild(parcel: Parcel, position: Int, network: Network, watch: Watch) -> Timeline {
   scans = parcel.scans
   upcoming = upcoming_loads(scans, position, network)
   var timeline = Timeline()
@@ -54,6 +57,14 @@ fn rebuild(parcel: Parcel, position: Int, network: Network) -> Timeline {
     }
 
     timeline.add(:scan(scans[i]))
+  }
+
+  // Until it's quiet, it may just be on a truck that hasn't arrived, and so isn't a known load yet.
+  if parcel.is_quiet(watch) {
+    company = Company { before: latest_load }
+    if routes.leading_from(network, parcel.last_scan(), company) is some(leg) {
+      timeline.add(:leg(leg))
+    }
   }
 
   timeline

@@ -1,9 +1,11 @@
 import ./samples { Sketch, Trip, minute, parcels_from, parcels_of }
 
+const watch = Watch { now: Moment.epoch() + 1000m, quiet_after: 800m }
+
 // The legs of the parcel called p, with their times in minutes.
 fn legs_of_p(text: Str) -> List<Text> {
   parcels = parcels_from(text)
-  journeys = rebuild_all(parcels, build_network(parcels, 30m))
+  journeys = rebuild_all(parcels, build_network(parcels, 30m), watch)
   journey = journeys.first_where(journey => journey.parcel.id == "p") else panic("there's a p")
   journey.timeline.legs().map(leg => {
     basis = match leg.basis {
@@ -46,6 +48,11 @@ test "a load explains a missed departure, a missed arrival or both" {
   expect legs_of_p(two_loads + "p: departed X 90, seen Y 250") == ["X 90 Y 200 inferred"]
   expect legs_of_p(two_loads + "p: seen X 0, delivered Y 900") == ["X 100 Y 200 inferred"]
   expect legs_of_p(two_loads + "p: arrived Y 210") == ["X 100 Y 210 inferred"]
+}
+
+test "a last departure is put on a load only once the parcel is quiet" {
+  expect legs_of_p(two_loads + "p: departed X 90") == ["X 90 Y 200 inferred"]
+  expect legs_of_p(two_loads + "p: departed Y 300").is_empty()
 }
 
 test "a chain of loads explains a whole stop that was missed" {
@@ -115,7 +122,7 @@ test "later companions count too, even for the first leg of a chain" {
 test "no leg overlaps another or contradicts a scan" (trips: List<Trip>, sketches: List<Sketch>) {
   parcels = parcels_of(trips, sketches)
   network = build_network(parcels, 30m)
-  for position, journey in rebuild_all(parcels, network) {
+  for position, journey in rebuild_all(parcels, network, watch) {
     legs = journey.timeline.legs()
     for i, leg in legs {
       load = network.loads[leg.load]

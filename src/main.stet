@@ -4,7 +4,7 @@ import io
 import ./journeys
 import ./loads
 import ./report
-import ./scans
+import ./scans { Watch }
 
 // Rebuilds parcel journeys from patchy scans.
 data Options {
@@ -23,9 +23,11 @@ fn main() -> u8 {
   text = input.utf8() else return io.report(1, "parcels: the scans aren't UTF-8 text")
   parcels = scans.read_parcels(text) catch e { return io.report(1, "parcels: {e}") }
   network = journeys.build_network(parcels, options.window)
+  latest = parcels.map(parcel => parcel.last_scan().time).max() else Moment.epoch()
+  watch = Watch { now: latest, quiet_after: 24h }
   output = report.summary(parcels, network.loads)
     + report.loads_section(network.loads)
-    + report.journeys_section(journeys.rebuild_all(parcels, network))
+    + report.journeys_section(journeys.rebuild_all(parcels, network, watch))
   io.write_stdout(output) catch e { return io.report(3, "parcels: output was lost: {e}") }
 
   0

@@ -43,7 +43,7 @@ fn journey_text(journey: Journey) -> Text {
   var text = line(journey.parcel.id)
   for i, step in steps {
     match step {
-      :leg(leg) => text += leg_line(leg)
+      :leg(leg) => text += leg_line(leg, is_last: i == steps.size - 1)
       :scan(scan) => {
         if i > 0 and steps[i - 1] is :scan(previous) and previous.place != scan.place {
           text += gap_line(previous, scan)
@@ -57,13 +57,14 @@ fn journey_text(journey: Journey) -> Text {
   text
 }
 
-fn leg_line(leg: Leg) -> Text {
+fn leg_line(leg: Leg, is_last: Bool) -> Text {
   ride = "{load_name(leg.load)} {leg.from} -> {leg.to}"
   match leg.basis {
     :scanned => step_line("", "rode", ride)
     :inferred(has_rivals) => {
       doubt = if has_rivals { " (other loads fit too)" } else { "" }
-      step_line("", "INFERRED", "{ride}, {period(leg.left, leg.arrived)}{doubt}")
+      ending = if is_last { ", but never scanned off" } else { "" }
+      step_line("", "INFERRED", "{ride}, {period(leg.left, leg.arrived)}{ending}{doubt}")
     }
   }
 }

@@ -61,6 +61,17 @@ pub fn leading_to(network: Network, end: Scan, company: Company) -> Leg? {
   likeliest(network, last_legs(network, end, end.time), company)
 }
 
+// Returns the leg that a parcel set out on from its last scan, if that's a departure with some
+// load.
+pub fn leading_from(network: Network, start: Scan, company: Company) -> Leg? {
+  if start.event is not :departed { return none }
+  likeliest(network, first_legs(network, start, start.time), company)
+}
+
+pub fn loads_leaving_with(network: Network, departure: Scan) -> List<Int> {
+  first_legs(network, departure, departure.time).map(leg => leg.load)
+}
+
 fn likeliest(network: Network, legs: [Leg], company: Company) -> Leg? {
   best = try legs.max_by(leg => (company.aboard(network, leg.load), -leg.load))
   Leg { ..best, basis: :inferred(has_rivals: legs.size > 1) }

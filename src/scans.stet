@@ -28,6 +28,14 @@ pub fn Parcel.new(id: Str, take scans: List<Scan>) -> Parcel {
 
 pub fn Parcel.last_scan(self) -> read Scan { @scans[@scans.size - 1] }
 
+// The present time, and how long a parcel may go unscanned before anyone looks for it.
+pub data Watch { now: Moment, quiet_after: Duration }
+
+pub fn Parcel.is_quiet(self, watch: Watch) -> Bool {
+  last = @last_scan()
+  last.event is not :delivered and watch.now - last.time > watch.quiet_after
+}
+
 pub data BadInput { line: Int, problem: Text }
 
 pub BadInput is Shown {

@@ -1,0 +1,139 @@
+// Works out where to look for each parcel that has gone quiet, and how overdue it is.
+import ./journeys { Journey }
+import ./loads { Load }
+import ./network { Network }
+import ./routes
+import ./scans { Scan, Watch }
+import ./timeline { Leg, Timeline }
+
+pub type Status =
+  | left_behind      // most of its companions have been scanned farther along
+  | not_scanned_off  // its load arrived, with no scan of it
+  | quiet            // its companions don't tell
+
+// Where a parcel's scans end, in relation to its last load.
+pub type Position = aboard | unloaded | moved_on
+
+// How many companions next appeared at one place, and when the first did.
+pub data Sighting { place: Text, count: Int, first: Moment }
+
+pub data LastLoad {
+  leg: Leg,
+  position: Position,
+  companions: Int,
+  sightings: List<Sighting>,  // the commonest place first
+  rivals: List<Int>,          // other loads that it may have left on
+}
+
+pub data Lead {
+  journey: Int,  // a position in the list of journeys
+  status: Status,
+  due: Moment,  // when the parcel should have been scanned again
+  last_load: LastLoad?,
+}
+
+// Returns a lead for each quiet parcel, with the most overdue first.
+pub fn search_list(journeys: [Journey], network: Network, watch: Watch) -> List<Lead> {
+  riders = riders_by_load(journeys)
+  var leads = List<Lead>()
+  for position, journey in journeys {
+    if journey.parcel.is_quiet(watch) {
+      leads.push(lead_for(position, journeys, riders, network, watch))
+    }
+  }
+
+  leads.sort_by(lead => lead.due)
+  leads
+}
+
+fn riders_by_load(journeys: [Journey]) -> Map<Int, Set<Int>> {
+  var riders = Map<Int, Set<Int>>()
+  for position, journey in journeys {
+    for leg in journey.timeline.legs() { riders.get_or_insert(leg.load, Set()).add(position) }
+  }
+
+  riders
+}
+
+fn lead_for(
+  parcel: Int,
+  journeys: [Journey],
+  riders: Map<Int, Set<Int>>,
+  network: Network,
+  watch: Watch,
+) -> Lead {
+  journey = journeys[parcel]
+  last_scan = journey.parcel.last_scan()
+  quiet_since = last_scan.time + watch.quiet_after
+  legs = journey.timeline.legs()
+  leg = legs.last()
+    else return Lead { journey: parcel, status: :quiet, due: quiet_since, last_load: none }
+
+  load = network.loads[leg.load]
+  aboard = riders.get(leg.load) else panic("it rode that load")
+  companions = aboard.keys().filter(rider => rider != parcel)
+  farther = next_appearances(companions, journeys, load)
+  position = position_after(leg, journey.timeline)
+  status = status_of(position, farther.size, companions.size)
+  due = match (status, position) {
+    (:quiet, _) => quiet_since
+    (_, :aboard) => load.arrived()
+    _ => farther.map(scan => scan.time).sorted()[companions.size / 2]  // This one made a majority.
+  }
+
+  rivals = if position is :aboard { routes.loads_leaving_with(network, last_scan) } else { [] }
+  last_load = LastLoad {
+    leg,
+    position,
+    companions: companions.size,
+    sightings: tally(farther),
+    rivals: rivals.filter(id => id != leg.load),
+  }
+
+  Lead { journey: parcel, status, due, last_load }
+}
+
+// A load splits up at a hub, so a few companions that got away early don't show that this parcel
+// missed its own truck. Once it has moved on, that load says nothing about where it is.
+fn status_of(position: Position, farther_along: Int, companions: Int) -> Status {
+  match position {
+    :moved_on => :quiet
+    _ if farther_along > companions / 2 => :left_behind
+    :aboard => :not_scanned_off
+    :unloaded => :quiet
+  }
+}
+
+fn position_after(last_leg: Leg, timeline: Timeline) -> Position {
+  :scan(scan) = timeline.steps[timeline.steps.size - 1] else return :aboard
+  if scan.place == last_leg.to and scan.event is not :departed { :unloaded } else { :moved_on }
+}
+
+// Each companion's first scan that's farther along, for those that have one.
+fn next_appearances(companions: [Int], journeys: [Journey], load: Load) -> List<read Scan> {
+  companions.filter_map(companion => {
+    journeys[companion].parcel.scans.first_where(scan => is_farther_along(scan, load))
+  })
+}
+
+// Being scanned out of the load's destination isn't farther along yet, and nor is being sent back.
+fn is_farther_along(scan: Scan, load: Load) -> Bool {
+  scan.time >= load.arrived()
+    and (scan.event is :delivered or (scan.place != load.to and scan.place != load.from))
+}
+
+fn tally(scans: [read Scan]) -> List<Sighting> {
+  var by_place = Map<Text, Sighting>()
+  for scan in scans {
+    edit sighting = by_place.get_or_insert_by(scan.place, () => Sighting {
+      place: scan.place,
+      count: 0,
+      first: scan.time,
+    })
+
+    sighting.count += 1
+    sighting.first = min(sighting.first, scan.time)
+  }
+
+  by_place.values().sorted_by(sighting => (-sighting.count, sighting.first, sighting.place[..]))
+}

@@ -1,0 +1,108 @@
+import ./journeys
+import ./samples { Sketch, Trip, minute, parcels_from, parcels_of }
+
+// The search list at minute 2000, when a parcel that was last scanned before 1000 is quiet.
+fn leads_in(text: Str) -> List<(Text, Lead)> {
+  parcels = parcels_from(text)
+  watch = Watch { now: minute(2000), quiet_after: 1000m }
+  network = journeys.build_network(parcels, 30m)
+  search_list(journeys.rebuild_all(parcels, network, watch), network, watch)
+    .map(lead => (copy parcels[lead.journey].id, copy lead))
+}
+
+fn outline(text: Str) -> List<Text> {
+  leads_in(text).map(((id, lead)) => "{id} {lead.status.name} {(lead.due - minute(0)) / 1m}")
+}
+
+fn last_load_of_p(text: Str) -> LastLoad {
+  (_, lead) = leads_in(text).first_where(((id, _)) => id == "p") else panic("p is listed")
+  lead.last_load else panic("p has a load")
+}
+
+const ride = "departed X 0, arrived Y 100"
+
+test "a parcel is left behind from when most of its companions were farther along" {
+  text = """
+    a: {ride}, seen W 200, delivered W 900
+    b: {ride}, departed Y 150, arrived Z 300, delivered Z 900
+    c: {ride}, seen Z 400, delivered Z 900
+    p: {ride}
+    """
+  expect outline(text) == ["p left_behind 300"]
+  expect last_load_of_p(text).sightings == [
+    Sighting { place: "Z", count: 2, first: minute(300) },
+    Sighting { place: "W", count: 1, first: minute(200) },
+  ]
+}
+
+test "companions that are still there, just leaving or sent back don't leave it behind" {
+  later = each("seen Y 1500", "departed Y 1500", "arrived X 1500")
+  expect outline("a b: {ride}, {later}\np: {ride}") == ["p quiet 1100"]
+}
+
+test "half of its companions aren't enough" {
+  expect outline("a: {ride}, seen Z 1500\nb: {ride}, seen Y 1500\np: {ride}") == ["p quiet 1100"]
+}
+
+test "delivery from the same depot is farther along" {
+  expect outline("a: {ride}, delivered Y 500\np: {ride}") == ["p left_behind 500"]
+}
+
+test "where its companions were before the load doesn't count" {
+  expect outline("a: seen W -50, {ride}, seen Y 1500\np: {ride}") == ["p quiet 1100"]
+}
+
+test "a parcel that left with a load was due when the load arrived" {
+  expect outline("a b: {ride}, seen Y 1500\np: departed X 5") == ["p not_scanned_off 100"]
+  expect outline("a b: {ride}, seen Z 1500\np: departed X 5") == ["p left_behind 100"]
+}
+
+test "other loads that left at the same time are named" {
+  last_load = last_load_of_p("a b: {ride}\nc d: departed X 10, arrived Z 200\np: departed X 5")
+  expect last_load.leg.load == 0 and last_load.rivals == [1]
+}
+
+test "a parcel that has moved on by itself isn't left behind" {
+  later = each("departed Y 200", "seen W 200")
+  expect outline("a b: {ride}, delivered Z 500\np: {ride}, {later}") == ["p quiet 1200"]
+}
+
+test "a lost truck's parcels aren't left behind by a smaller load that left beside it" {
+  leads = leads_in("a b: {ride}, delivered Z 500\np q r: departed X 5")
+  expect leads.size == 3 and leads.all(((_, lead)) => lead.status != :left_behind)
+}
+
+test "only quiet parcels are listed, the most overdue first" {
+  text = """
+    b a: seen X 500
+    oldest: seen X 0
+    delivered: delivered X 0
+    returned: delivered X 0, seen Y 700
+    recent: seen X 1000
+    """
+  expect outline(text)
+    == ["oldest quiet 1000", "b quiet 1500", "a quiet 1500", "returned quiet 1700"]
+}
+
+test "on any scans, a parcel that's left behind has a companion farther along" (
+  trips: List<Trip>,
+  sketches: List<Sketch>,
+) {
+  parcels = parcels_of(trips, sketches)
+  watch = Watch { now: minute(300), quiet_after: 100m }
+  network = journeys.build_network(parcels, 30m)
+  all = journeys.rebuild_all(parcels, network, watch)
+  for lead in search_list(all, network, watch) {
+    expect lead.due <= watch.now
+    if lead.status is not :left_behind { continue }
+    leg = all[lead.journey].timeline.legs().last() else panic("it has a load")
+    expect all.any(other => {
+      other.parcel.id != parcels[lead.journey].id
+        and other.timeline.legs().any(ridden => ridden.load == leg.load)
+        and other.parcel.scans.any(scan => {
+          scan.time > network.loads[leg.load].left()
+            and (scan.event == :delivered or not [leg.from, leg.to].has(scan.place))
+        })
+    })
+  }
+}
