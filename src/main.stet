@@ -1,18 +1,47 @@
 // The command: reads the options and the scans, and prints the report.
 import cli
 import io
+import time
 import ./journeys
 import ./loads
 import ./report
-import ./scans { Watch }
+import ./scans { Parcel, Watch }
+import ./search
 
-// Rebuilds parcel journeys from patchy scans.
+// Rebuilds parcel journeys from patchy scans, and lists where to look for the quiet ones.
 data Options {
-  file: cli.FileOrDash,        // CSV with the columns parcel, time, place and event, or - for stdin
+  file: cli.FileOrDash,  // CSV with the columns parcel, time, place and event, or - for stdin
   window: loads.Window = 30m,  // how far apart the scans at one end of a load may be
+  quiet_after: Patience = 24h,  // how long a parcel may go unscanned before it's searched for
+  now: time.Timestamp?,  // the present, such as 2027-01-06T09:00:00Z (the latest scan by default)
 }
 
-Options is cli.Cli { file as "SCANS" }
+Options is cli.Cli { file as "SCANS", now as "--now WHEN" }
+
+type Patience = Duration where it >= 0s, "can't be negative"
+
+type ScanAfterNow { latest: Moment }
+
+// Leaving out the scans after --now would let an inferred leg contradict them, so it's refused.
+fn present_time(parcels: [Parcel], given: Moment?) -> Moment {
+  latest = parcels.map(parcel => parcel.last_scan().time).max() else panic("there are scans")
+  now = given else latest
+  if now < latest { fail ScanAfterNow { latest } }
+  now
+}
+
+fn findings(parcels: [Parcel], options: Options) -> Text {
+  if parcels.is_empty() { return report.summary([], []) }
+  now = present_time(parcels, options.now?.moment())
+  watch = Watch { now, quiet_after: options.quiet_after }
+  network = journeys.build_network(parcels, options.window)
+  rebuilt = journeys.rebuild_all(parcels, network, watch)
+  leads = search.search_list(rebuilt, network, watch)
+  report.summary(parcels, network.loads)
+    + report.loads_section(network.loads)
+    + report.journeys_section(rebuilt)
+    + report.search_section(leads, rebuilt, network.loads, watch)
+}
 
 fn main() -> u8 {
   options = cli.read<Options>("parcels") catch e { return cli.report(e) }
@@ -22,12 +51,10 @@ fn main() -> u8 {
 
   text = input.utf8() else return io.report(1, "parcels: the scans aren't UTF-8 text")
   parcels = scans.read_parcels(text) catch e { return io.report(1, "parcels: {e}") }
-  network = journeys.build_network(parcels, options.window)
-  latest = parcels.map(parcel => parcel.last_scan().time).max() else Moment.epoch()
-  watch = Watch { now: latest, quiet_after: 24h }
-  output = report.summary(parcels, network.loads)
-    + report.loads_section(network.loads)
-    + report.journeys_section(journeys.rebuild_all(parcels, network, watch))
+  output = findings(parcels, options) catch e {
+    return io.report(2, "parcels: --now is before the latest scan, at {e.latest}")
+  }
+
   io.write_stdout(output) catch e { return io.report(3, "parcels: output was lost: {e}") }
 
   0

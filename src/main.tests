@@ -1,10 +1,18 @@
 // These tests run the real main on a simulated machine.
+import random
 import server/scenarios { CommandResult, run_command }
 
 const one_scan = "parcel,time,place,event\na,2027-01-04T08:00:00Z,York,seen\n"
+const example: Str = embed "../examples/scans.csv"
+const example_report: Str = embed "../examples/report.txt"
 
 fn with_tool(scene: fn()) {
-  scenarios.run(main, autostart: false, files: [("one.csv", one_scan)], scene)
+  scenarios.run(
+    main,
+    autostart: false,
+    files: [("one.csv", one_scan), ("example.csv", example)],
+    scene,
+  )
 }
 
 test "scans come from a file or from standard input" with scenarios {
@@ -91,5 +99,60 @@ test "an inferred leg is labeled, and shows its times" with scenarios {
     """
   with_tool(() => {
     expect run_command("-", input: input).stdout.contains(journey)
+  })
+}
+
+test "the example's whole report, whatever the order of its rows" (seed: u16) with scenarios {
+  var rows = example.lines(), rng = random.new(seed)
+  rng.shuffle(edit rows[1..])
+  with_tool(() => {
+    expect run_command("-", input: rows.join("\n")) == CommandResult { stdout: example_report }
+  })
+}
+
+test "--now and --quiet-after say when a parcel is quiet" with scenarios {
+  with_tool(() => {
+    expect run_command("one.csv").stdout
+      .ends_with("None. A parcel is listed after 1d 0h with no scan.\n")
+    expect run_command("one.csv --now 2027-01-04T10:30:00Z --quiet-after 2h").stdout
+      .contains("a: 0h 30m overdue, quiet\n  Look        at York\n")
+    expect run_command("one.csv --now 2027-01-04T07:59:59Z") == CommandResult {
+      exit_code: 2,
+      stderr: "parcels: --now is before the latest scan, at 2027-01-04T08:00:00.000Z\n",
+    }
+  })
+}
+
+test "the search list names the other loads that a parcel may have left on" with scenarios {
+  input = """
+    parcel,time,place,event
+    a,2027-01-04T08:00:00Z,Leeds,departed
+    a,2027-01-04T10:00:00Z,York,arrived
+    b,2027-01-04T08:00:00Z,Leeds,departed
+    b,2027-01-04T10:00:00Z,York,arrived
+    c,2027-01-04T08:10:00Z,Leeds,departed
+    c,2027-01-04T11:00:00Z,Hull,arrived
+    d,2027-01-04T08:10:00Z,Leeds,departed
+    d,2027-01-04T11:00:00Z,Hull,arrived
+    e,2027-01-04T08:05:00Z,Leeds,departed
+    """
+  lead = """
+    e: 1h 0m overdue, not scanned off its load
+      Look        at York, on the vehicle, or on the dock at Leeds
+      Last scan   departed Leeds, 2027-01-04 08:05
+      Last load   INFERRED L1 Leeds -> York, which arrived 2027-01-04 10:00
+      Companions  0 of 2 scanned farther along
+      Or          it left on L2 to Hull
+    """
+  with_tool(() => {
+    output = run_command("- --quiet-after 2h", input: input).stdout
+    expect output.contains(lead) and output.contains("never scanned off (other loads fit too)")
+  })
+}
+
+test "a file with no scans has an empty report" with scenarios {
+  with_tool(() => {
+    expect run_command("-", input: "parcel,time,place,event\n")
+      == CommandResult { stdout: "0 parcels, 0 scans, 0 shared loads. Times are in UTC.\n" }
   })
 }

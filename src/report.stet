@@ -4,7 +4,8 @@ import time
 import unicode
 import ./journeys { Journey }
 import ./loads { Load, is_hop }
-import ./scans { Parcel, Scan }
+import ./scans { Parcel, Scan, Watch }
+import ./search { LastLoad, Lead, Status }
 import ./timeline { Leg }
 
 pub fn summary(parcels: [Parcel], loads: [Load]) -> Text {
@@ -58,7 +59,7 @@ fn journey_text(journey: Journey) -> Text {
 }
 
 fn leg_line(leg: Leg, is_last: Bool) -> Text {
-  ride = "{load_name(leg.load)} {leg.from} -> {leg.to}"
+  ride = ride_name(leg)
   match leg.basis {
     :scanned => step_line("", "rode", ride)
     :inferred(has_rivals) => {
@@ -82,10 +83,74 @@ fn step_line(when: Str, label: Str, detail: Str) -> Text {
   line("  {when.pad_end(16)}  {label.pad_end(9)}  {detail}")
 }
 
+pub fn search_section(leads: [Lead], journeys: [Journey], loads: [Load], watch: Watch) -> Text {
+  heading = "\nSEARCH LIST as of {clock(watch.now)}, most overdue first\n"
+  if leads.is_empty() {
+    return "{heading}None. A parcel is listed after {length(watch.quiet_after)} with no scan.\n"
+  }
+
+  heading
+    + leads.map(lead => lead_text(lead, journeys[lead.journey].parcel, loads, watch.now)).join("\n")
+}
+
+table status_label(status: Status) -> Str {
+  :left_behind     => "left behind"
+  :not_scanned_off => "not scanned off its load"
+  :quiet           => "quiet"
+}
+
+fn lead_text(lead: Lead, parcel: Parcel, loads: [Load], now: Moment) -> Text {
+  scan = parcel.last_scan()
+  var text = line("{parcel.id}: {length(now - lead.due)} overdue, {status_label(lead.status)}")
+  text += fact_line("Look", where_to_look(scan, lead.last_load))
+  text += fact_line("Last scan", "{scan.event.name} {scan.place}, {clock(scan.time)}")
+  last_load = lead.last_load else return text + fact_line("Last load", "none found")
+  leg = last_load.leg
+  label = if leg.basis is :scanned { "" } else { "INFERRED " }
+  text += fact_line(
+    "Last load",
+    "{label}{ride_name(leg)}, which arrived {clock(loads[leg.load].arrived())}",
+  )
+  farther = last_load.sightings.sum(sighting => sighting.count)
+  text += fact_line("Companions", "{farther} of {last_load.companions} scanned farther along")
+  for sighting in last_load.sightings {
+    text += fact_line(
+      "",
+      "{sighting.count} next appeared at {sighting.place}, from {clock(sighting.first)}",
+    )
+  }
+
+  for rival in last_load.rivals {
+    text += fact_line("Or", "it left on {load_name(rival)} to {loads[rival].to}")
+  }
+
+  text
+}
+
+fn where_to_look(last_scan: Scan, last_load: LastLoad?) -> Text {
+  if last_load is some(known) and known.position is :aboard {
+    "at {known.leg.to}, on the vehicle, or on the dock at {known.leg.from}"
+  } else if last_scan.event is :departed {
+    "on the way out of {last_scan.place}"
+  } else {
+    "at {last_scan.place}"
+  }
+}
+
+fn fact_line(label: Str, detail: Str) -> Text { line("  {label.pad_end(10)}  {detail}") }
+
 // Ids and places come from the carrier, and mustn't forge a line or drive the terminal.
 fn line(text: Str) -> Text { "{printf.replace_control_chars(text)}\n" }
 
 fn load_name(id: Int) -> Text { "L{id + 1}" }
+
+fn ride_name(leg: Leg) -> Text { "{load_name(leg.load)} {leg.from} -> {leg.to}" }
+
+fn length(duration: Duration) -> Text {
+  minutes = duration / 1m
+  hours = minutes / 60
+  if hours >= 24 { "{hours / 24}d {hours % 24}h" } else { "{hours}h {minutes % 60}m" }
+}
 
 fn clock(moment: Moment) -> Text {
   of_day = time.time_of_day(moment)
