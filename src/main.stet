@@ -14,33 +14,55 @@ data Options {
   window: loads.Window = 30m,  // how far apart the scans at one end of a load may be
   quiet_after: Patience = 24h,  // how long a parcel may go unscanned before it's searched for
   now: time.Timestamp?,  // the present, such as 2027-01-06T09:00:00Z (the latest scan by default)
+  only: Section?,  // print just this part
+  parcels: List<Text>,  // print just what concerns this parcel
 }
 
-Options is cli.Cli { file as "SCANS", now as "--now WHEN" }
+Options is cli.Cli {
+  file as "SCANS", now as "--now WHEN", only as "--only", parcels as "--parcel ID"
+}
+
+fn Options.shows(self, section: Section) -> Bool { @only is none or @only == section }
+fn Options.concerns(self, parcel: Parcel) -> Bool { @parcels.is_empty() or @parcels.has(parcel.id) }
 
 type Patience = Duration where it >= 0s, "can't be negative"
 
-type ScanAfterNow { latest: Moment }
+type Section = loads | journeys | search
+
+// An option that doesn't suit these scans.
+type Mismatch = scan_after_now(Moment) | unknown_parcel(Text)
 
 // Leaving out the scans after --now would let an inferred leg contradict them, so it's refused.
 fn present_time(parcels: [Parcel], given: Moment?) -> Moment {
   latest = parcels.map(parcel => parcel.last_scan().time).max() else panic("there are scans")
   now = given else latest
-  if now < latest { fail ScanAfterNow { latest } }
+  if now < latest { fail Mismatch.scan_after_now(latest) }
   now
 }
 
+// --only and --parcel choose what's printed. Every parcel still counts as evidence.
 fn findings(parcels: [Parcel], options: Options) -> Text {
+  for id in options.parcels {
+    if not parcels.any(parcel => parcel.id == id) { fail Mismatch.unknown_parcel(id) }
+  }
+
   if parcels.is_empty() { return report.summary([], []) }
   now = present_time(parcels, options.now?.moment())
   watch = Watch { now, quiet_after: options.quiet_after }
   network = journeys.build_network(parcels, options.window)
   rebuilt = journeys.rebuild_all(parcels, network, watch)
-  leads = search.search_list(rebuilt, network, watch)
-  report.summary(parcels, network.loads)
-    + report.loads_section(network.loads)
-    + report.journeys_section(rebuilt)
-    + report.search_section(leads, rebuilt, network.loads, watch)
+  chosen = rebuilt.filter(journey => options.concerns(journey.parcel))
+
+  var output = report.summary(parcels, network.loads)
+  if options.shows(:loads) { output += report.loads_section(network.loads, chosen) }
+  if options.shows(:journeys) { output += report.journeys_section(chosen) }
+  if options.shows(:search) {
+    var leads = search.search_list(rebuilt, network, watch)
+    leads.retain(lead => options.concerns(rebuilt[lead.journey].parcel))
+    output += report.search_section(leads, rebuilt, network.loads, watch)
+  }
+
+  output
 }
 
 fn main() -> u8 {
@@ -52,7 +74,10 @@ fn main() -> u8 {
   text = input.utf8() else return io.report(1, "parcels: the scans aren't UTF-8 text")
   parcels = scans.read_parcels(text) catch e { return io.report(1, "parcels: {e}") }
   output = findings(parcels, options) catch e {
-    return io.report(2, "parcels: --now is before the latest scan, at {e.latest}")
+    return match e {
+      :scan_after_now(at) => io.report(2, "parcels: --now is before the latest scan, at {at}")
+      :unknown_parcel(id) => io.report(2, "parcels: there are no scans of parcel {id}")
+    }
   }
 
   io.write_stdout(output) catch e { return io.report(3, "parcels: output was lost: {e}") }

@@ -156,3 +156,24 @@ test "a file with no scans has an empty report" with scenarios {
       == CommandResult { stdout: "0 parcels, 0 scans, 0 shared loads. Times are in UTC.\n" }
   })
 }
+
+test "--only prints one part of the report" with scenarios {
+  [summary, ..] = example_report.lines() else panic("the report has a first line")
+  with_tool(() => {
+    parts = ["loads", "journeys", "search"].map(part => {
+      Text(run_command("example.csv --only {part}").stdout.trim_prefix("{summary}\n"))
+    })
+
+    expect "{summary}\n{parts.join("")}" == example_report
+  })
+}
+
+test "--parcel prints one parcel, but still uses its companions" with scenarios {
+  with_tool(() => {
+    output = run_command("example.csv --parcel P4").stdout
+    expect output.contains("P4: 1d 15h overdue, left behind") and output.contains("\nL1 ")
+    expect not output.contains("P5") and not output.contains("L2")
+    expect run_command("example.csv --parcel P4 --parcel P9")
+      == CommandResult { exit_code: 2, stderr: "parcels: there are no scans of parcel P9\n" }
+  })
+}

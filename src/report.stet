@@ -17,10 +17,13 @@ pub fn summary(parcels: [Parcel], loads: [Load]) -> Text {
   "{counts.join(", ")}. Times are in UTC.\n"
 }
 
-pub fn loads_section(loads: [Load]) -> Text {
-  if loads.is_empty() { return "\nLOADS\nNone.\n" }
+// Lists the loads that these journeys rode in.
+pub fn loads_section(loads: [Load], journeys: [Journey]) -> Text {
+  ridden = Set.of(journeys.flat_map(journey => journey.timeline.legs().map(leg => leg.load)))
+  if ridden.is_empty() { return "\nLOADS\nNone.\n" }
   var rows: List<List<Text>> = [["Load", "From", "Left", "To", "Arrived", "Scanned"]]
   for id, load in loads {
+    if not ridden.has(id) { continue }
     rows.push([
       load_name(id),
       load.from,
