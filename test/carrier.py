@@ -1,0 +1,150 @@
+#!/usr/bin/env python3
+"""Simulates a carrier whose manifests are known, hides 15% of its scans, and holds the built
+program's printed report against what really happened. Pass a number for more parcels."""
+import collections
+import datetime
+import os
+import random
+import re
+import subprocess
+import sys
+
+PARCELS = int(sys.argv[1]) if len(sys.argv) > 1 else 20_000
+DAY = 24 * 60  # All times here are in minutes.
+END = 14 * DAY
+START = datetime.datetime(2027, 1, 4)
+HUBS = [f"Hub{n}" for n in range(4)]
+HUB_OF = {f"Depot{n}": HUBS[n % 4] for n in range(24)}
+rng = random.Random(1)
+
+Truck = collections.namedtuple("Truck", "origin destination left arrived")
+Scan = collections.namedtuple("Scan", "time event place")
+
+
+def timetable():
+    """Three trucks a day on each lane. They leave on the hour, so some leave side by side."""
+    lanes = [(a, b) for a in HUBS for b in HUBS if a != b]
+    lanes += [lane for depot, hub in HUB_OF.items() for lane in [(depot, hub), (hub, depot)]]
+    trucks = {}
+    for lane in lanes:
+        first, length = rng.randrange(8) * 60, rng.randrange(60, 400)
+        starts = [at + rng.randrange(10) for at in range(first, END + 5 * DAY, 8 * 60)]
+        trucks[lane] = [Truck(*lane, at, at + length + rng.randrange(30)) for at in starts]
+    return trucks
+
+
+def ship(trucks):
+    """Returns one parcel's scans, the trucks that it rode, and where it was lost, if it was."""
+    origin, destination = rng.sample(sorted(HUB_OF), 2)
+    stops = list(dict.fromkeys([origin, HUB_OF[origin], HUB_OF[destination], destination]))
+    lost_at = rng.choice(stops[1:]) if rng.random() < 0.02 else None
+    now = rng.randrange(END - DAY)
+    scans, rode = [Scan(now, "seen", origin)], []
+    for lane in zip(stops, stops[1:]):
+        truck = next(truck for truck in trucks[lane] if truck.left > now + 60)
+        rode.append(truck)
+        now = truck.arrived + rng.randrange(20)
+        doors = [Scan(truck.left - rng.randrange(20), "departed", lane[0]), Scan(now, "arrived", lane[1])]
+        scans += [scan for scan in doors if rng.random() >= 0.15]
+        if lane[1] == lost_at:
+            break
+    else:
+        scans.append(Scan(now + rng.randrange(60, 600), "delivered", destination))
+    return [scan for scan in scans if scan.time <= END], rode, lost_at
+
+
+def minutes(stamp):
+    return int((datetime.datetime.fromisoformat(stamp) - START).total_seconds()) // 60
+
+
+def run(parcels):
+    rows = [
+        f"{name},{(START + datetime.timedelta(minutes=scan.time)).isoformat()}Z,{scan.place},{scan.event}"
+        for name, (scans, _, _) in parcels.items()
+        for scan in scans
+    ]
+    rng.shuffle(rows)
+    with open("scans.csv", "w") as file:
+        file.write("\n".join(["parcel,time,place,event", *rows]))
+    report = subprocess.check_output([os.environ["PROGRAM"], "scans.csv"], text=True)
+    journeys, leads = re.split(r"\nSEARCH LIST.*\n", report.split("\nJOURNEYS\n")[1])
+    return [[block.splitlines() for block in part.split("\n\n")] for part in (journeys, leads)]
+
+
+def read_step(line):
+    """A scan, an inferred leg as a Truck, or for any other line its label."""
+    if found := re.match(r" +INFERRED +L\d+ (\w+) -> (\w+), (\S+) (\S+) to (\S+ )?(\d\d:\d\d)", line):
+        origin, destination, day, left, later_day, arrived = found.groups()
+        times = minutes(f"{day} {left}"), minutes(f"{(later_day or day).strip()} {arrived}")
+        return Truck(origin, destination, *times)
+    if found := re.fullmatch(r"  (\S+ \S+)  (\w+) +(\w+)", line):
+        return Scan(minutes(found[1]), found[2], found[3])
+    return line.split()[0]
+
+
+def check_journeys(journeys, parcels):
+    assert [name for name, *_ in journeys] == sorted(parcels)
+    counts = collections.Counter()
+    for name, *lines in journeys:
+        scans, rode, _ = parcels[name]
+        steps = [read_step(line) for line in lines]
+        assert [step for step in steps if isinstance(step, Scan)] == scans, name
+        time, place = scans[0].time, scans[0].place
+        for i, (line, step) in enumerate(zip(lines, steps)):
+            if isinstance(step, Scan):
+                assert time <= step.time and place in (step.place, None), name
+                time, place = step.time, step.place
+            elif isinstance(step, Truck):
+                assert time <= step.left < step.arrived and place == step.origin, name
+                time, place = step.arrived, step.destination
+                is_true = any(truck[:2] == step[:2] and abs(truck.left - step.left) < 20 for truck in rode)
+                kind = "doubted" if "other loads fit" in line else "inferred"
+                counts[kind] += 1
+                counts[f"{kind} rightly"] += is_true
+            else:
+                # Only a leg that's scanned at both ends goes without the label.
+                if step == "rode":
+                    assert (steps[i - 1].event, steps[i + 1].event) == ("departed", "arrived"), name
+                counts[step] += 1
+                place = None
+    return counts
+
+
+def check_search_list(leads, parcels):
+    now = max(scans[-1].time for scans, _, _ in parcels.values())
+    quiet = {
+        name
+        for name, (scans, _, _) in parcels.items()
+        if scans[-1].event != "delivered" and now - scans[-1].time > DAY
+    }
+    assert sorted(lines[0].split(":")[0] for lines in leads) == sorted(quiet)
+    counts, overdue = collections.Counter(), []
+    for title, look, *rest in leads:
+        name, amount, unit, status = re.fullmatch(r"(\w+): (\d+)(\w) \w+ overdue, (.*)", title).groups()
+        overdue.append(int(amount) * (24 if unit == "d" else 1))
+        lost_at = parcels[name][2]
+        counts[status] += 1
+        counts[f"{status} and lost"] += lost_at is not None
+        if lost_at:
+            named = " ".join([look] + [line for line in rest if line.startswith("  Or ")])
+            counts["lost"] += 1
+            counts["lost and placed"] += lost_at in re.findall(r"\w+", named)
+    assert overdue == sorted(overdue, reverse=True)
+    return counts
+
+
+trucks = timetable()
+parcels = {f"P{n}": ship(trucks) for n in range(PARCELS)}
+journeys, leads = run(parcels)
+legs, found = check_journeys(journeys, parcels), check_search_list(leads, parcels)
+print(dict(legs), dict(found), sep="\n")
+
+# Nearly every gap is explained, and a leg with no rival is nearly always the real truck.
+assert legs["gap"] + legs["moved"] <= 0.01 * legs["inferred"]
+assert legs["inferred rightly"] >= 0.999 * legs["inferred"]
+assert legs["doubted rightly"] >= 0.8 * legs["doubted"]
+assert found["left behind and lost"] >= 0.99 * found["left behind"]
+assert found["left behind"] >= 0.95 * found["lost"] > 0
+
+# About 2% of lost parcels missed both scans of their last truck, and so seem to be a stop back.
+assert found["lost and placed"] >= 0.95 * found["lost"]
