@@ -117,9 +117,10 @@ fn lead_text(lead: Lead, parcel: Parcel, loads: [Load], now: Moment) -> Text {
   farther = last_load.sightings.sum(sighting => sighting.count)
   text += fact_line("Companions", "{farther} of {last_load.companions} scanned farther along")
   for sighting in last_load.sightings {
+    verb = if sighting.is_delivery { "delivered" } else { "next appeared" }
     text += fact_line(
       "",
-      "{sighting.count} next appeared at {sighting.place}, from {clock(sighting.first)}",
+      "{sighting.count} {verb} at {sighting.place}, from {clock(sighting.first)}",
     )
   }
 

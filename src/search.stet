@@ -15,7 +15,7 @@ pub type Status =
 pub type Position = aboard | unloaded | moved_on
 
 // How many companions next appeared at one place, and when the first did.
-pub data Sighting { place: Text, count: Int, first: Moment }
+pub data Sighting { place: Text, is_delivery: Bool, count: Int, first: Moment }
 
 pub data LastLoad {
   leg: Leg,
@@ -123,12 +123,11 @@ fn is_farther_along(scan: Scan, load: Load) -> Bool {
 }
 
 fn tally(scans: [read Scan]) -> List<Sighting> {
-  var by_place = Map<Text, Sighting>()
+  var by_place = Map<(Str, Bool), Sighting>()
   for scan in scans {
-    edit sighting = by_place.get_or_insert_by(scan.place, () => Sighting {
-      place: scan.place,
-      count: 0,
-      first: scan.time,
+    is_delivery = scan.event is :delivered
+    edit sighting = by_place.get_or_insert_by((scan.place[..], is_delivery), () => {
+      Sighting { place: scan.place, is_delivery, count: 0, first: scan.time }
     })
 
     sighting.count += 1

@@ -30,8 +30,8 @@ test "a parcel is left behind from when most of its companions were farther alon
     """
   expect outline(text) == ["p left_behind 300"]
   expect last_load_of_p(text).sightings == [
-    Sighting { place: "Z", count: 2, first: minute(300) },
-    Sighting { place: "W", count: 1, first: minute(200) },
+    Sighting { place: "Z", is_delivery: false, count: 2, first: minute(300) },
+    Sighting { place: "W", is_delivery: false, count: 1, first: minute(200) },
   ]
 }
 
@@ -45,7 +45,10 @@ test "half of its companions aren't enough" {
 }
 
 test "delivery from the same depot is farther along" {
-  expect outline("a: {ride}, delivered Y 500\np: {ride}") == ["p left_behind 500"]
+  text = "a: {ride}, delivered Y 500\np: {ride}"
+  expect outline(text) == ["p left_behind 500"]
+  expect last_load_of_p(text).sightings
+    == [Sighting { place: "Y", is_delivery: true, count: 1, first: minute(500) }]
 }
 
 test "where its companions were before the load doesn't count" {
