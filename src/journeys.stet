@@ -3,7 +3,7 @@ import ./loads { Load, Window }
 import ./network { Network }
 import ./routes { Company }
 import ./scans { Parcel, Scan, Watch }
-import ./timeline { Leg, Timeline }
+import ./timeline { Leg, Step, Timeline }
 
 pub data Journey { parcel: Parcel, timeline: Timeline }
 
@@ -25,6 +25,14 @@ fn is_phantom(load: Load, network: Network) -> Bool {
 }
 
 pub fn rebuild_all(parcels: [Parcel], network: Network, watch: Watch) -> List<Journey> {
+  // Each parcel has a journey, which has all of its real scans and no others.
+  claim result.size == parcels.size
+  claim every i, journey in result {
+    journey.parcel == parcels[i] and journey.timeline.scans() == parcels[i].scans
+  }
+
+  claim every journey in result { journey.timeline.has_no_loose_ends() }
+
   List.filled_by(parcels.size, position => {
     Journey {
       parcel: parcels[position],
@@ -34,6 +42,8 @@ pub fn rebuild_all(parcels: [Parcel], network: Network, watch: Watch) -> List<Jo
 }
 
 fn rebuild(parcel: Parcel, position: Int, network: Network, watch: Watch) -> Timeline {
+  claim result.scans() == parcel.scans and result.has_no_loose_ends()
+
   scans = parcel.scans
   upcoming = upcoming_loads(scans, position, network)
   var timeline = Timeline()
@@ -44,6 +54,9 @@ fn rebuild(parcel: Parcel, position: Int, network: Network, watch: Watch) -> Tim
   timeline.add(:scan(scans[0]))
   var latest_load = timeline.legs().last().map(leg => leg.load)
   for i in 1..scans.size {
+    invariant timeline.scans() == scans[..i] and timeline.steps[0].can_stand_alone()
+    invariant timeline.steps.last() == Step.scan(scans[i - 1])
+
     legs = if network.witnessed(position, scans[i - 1], scans[i]) is some(load) {
       [scanned_leg(load, scans[i - 1], scans[i])]
     } else {
@@ -51,7 +64,11 @@ fn rebuild(parcel: Parcel, position: Int, network: Network, watch: Watch) -> Tim
       routes.between(network, scans[i - 1], scans[i], company, _ => false)
     }
 
-    for leg in legs {
+    for at, leg in legs {
+      invariant timeline.scans() == scans[..i] and timeline.steps[0].can_stand_alone()
+      invariant timeline.steps.last()
+        == if at == 0 { Step.scan(scans[i - 1]) } else { Step.leg(legs[at - 1]) }
+
       timeline.add(:leg(leg))
       latest_load = leg.load
     }

@@ -59,6 +59,8 @@ pub fn Network.shared_witnesses(self, a: Int, b: Int) -> Int {
 
 // The load, if any, that these two scans of a parcel helped to reveal.
 pub fn Network.witnessed(self, parcel: Int, start: Scan, end: Scan) -> Int? {
+  claim if result is not none { is_hop(start, end) }
+
   if not is_hop(start, end) { return none }
   for id in @leaving(start.place, start.time, start.time + @window) {
     load = @loads[id]

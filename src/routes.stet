@@ -8,15 +8,21 @@ import ./timeline { Leg }
 pub data Company { before: Int? = none, after: Int? = none }
 
 fn Company.aboard(self, network: Network, load: Int) -> Int {
-  [@before, @after].sum(known => if known is some(id) {
-    network.shared_witnesses(id, load)
-  } else {
-    0
-  })
+  var count = 0
+  for known in [@before, @after] {
+    if known is some(id) { count += network.shared_witnesses(id, load) }
+  }
+
+  count
+}
+
+pub spec fn is_chain(legs: [Leg]) -> Bool {
+  legs.size > 0 and every i in 1..legs.size { legs[i - 1].connects_to(legs[i]) }
 }
 
 // A chain of loads from the scan at the start of a gap.
-data Route { legs: List<Leg>, companions: Int, has_rivals: Bool = false }
+type Route { legs: List<Leg>, companions: Int, has_rivals: Bool = false }
+  claim is_chain(@legs)
 
 fn Route.last(self) -> read Leg { @legs[@legs.size - 1] }
 
@@ -30,6 +36,12 @@ pub fn between(
   company: Company,
   ignored: fn(Int) -> Bool,
 ) -> List<Leg> {
+  claim if result.size > 0 {
+    is_chain(result) and result[0].follows(start) and result[result.size - 1].precedes(end)
+  }
+
+  claim every leg in result { leg.basis is :inferred(_) }
+
   if start.place == end.place { return [] }
 
   // Without this, a gap that ends off the network would search every load that ran during it.
@@ -43,13 +55,15 @@ pub fn between(
 
   var tried = Set<Int>()
   while not routes.is_empty() {
+    invariant every route in routes { route.legs[0].follows(start) }
+
     finished = routes.filter_map(route => finish(network, route, end))
     if finished.max_by(route => (route.companions, -route.last().load)) is some(best) {
       return labeled(best.legs, best.has_rivals or finished.size > 1)
     }
 
     for route in routes { tried.add(route.last().load) }
-    routes = extend(network, routes, end.time, company, id => tried.has(id) or ignored(id))
+    routes = extend(network, routes, start, end.time, company, id => tried.has(id) or ignored(id))
   }
 
   []
@@ -57,6 +71,8 @@ pub fn between(
 
 // Returns the leg that brought a parcel to its first scan, if that's an arrival with some load.
 pub fn leading_to(network: Network, end: Scan, company: Company) -> Leg? {
+  claim if result is some(leg) { leg.precedes(end) and leg.basis is :inferred(_) }
+
   if end.event is not :arrived { return none }
   likeliest(network, last_legs(network, end, end.time), company)
 }
@@ -64,6 +80,8 @@ pub fn leading_to(network: Network, end: Scan, company: Company) -> Leg? {
 // Returns the leg that a parcel set out on from its last scan, if that's a departure with some
 // load.
 pub fn leading_from(network: Network, start: Scan, company: Company) -> Leg? {
+  claim if result is some(leg) { leg.follows(start) and leg.basis is :inferred(_) }
+
   if start.event is not :departed { return none }
   likeliest(network, first_legs(network, start, start.time), company)
 }
@@ -83,6 +101,8 @@ fn labeled(legs: [Leg], has_rivals: Bool) -> List<Leg> {
 
 // The legs that could come right after a scan, for a parcel that left by the deadline.
 fn first_legs(network: Network, start: Scan, deadline: Moment) -> List<Leg> {
+  claim every leg in result { leg.follows(start) }
+
   ids = if start.event is :departed {
     network.leaving(start.place, start.time - network.window, start.time + network.window)
   } else {
@@ -95,6 +115,8 @@ fn first_legs(network: Network, start: Scan, deadline: Moment) -> List<Leg> {
 // The legs that could come right before a scan, for a parcel that arrived no sooner than
 // `earliest`.
 fn last_legs(network: Network, end: Scan, earliest: Moment) -> List<Leg> {
+  claim every leg in result { leg.precedes(end) }
+
   ids = if end.event is :arrived {
     network.arriving(end.place, end.time - network.window, end.time + network.window)
   } else {
@@ -139,18 +161,29 @@ fn finish(network: Network, route: Route, end: Scan) -> Route? {
 fn extend(
   network: Network,
   routes: [Route],
+  start: Scan,
   deadline: Moment,
   company: Company,
   skipped: fn(Int) -> Bool,
 ) -> List<Route> {
+  proved require every route in routes { route.legs[0].follows(start) }
+  claim every route in result { route.legs[0].follows(start) }
+
   var longer = List<Route>()
   for place, arrivals in routes.group_by(route => copy route.last().to) {
+    invariant every route in longer { route.legs[0].follows(start) }
+
+    prove every route in arrivals { route.legs[0].follows(start) }
     waiting = contenders(arrivals)
+    prove every route in waiting { route.legs[0].follows(start) }
     for id in network.leaving(place, waiting[0].last().arrived, deadline) {
+      invariant every route in longer { route.legs[0].follows(start) }
+
       if skipped(id) { continue }
       leg = network.leg(id)
       feeders = waiting.filter(route => route.last().connects_to(leg))
       best = feeders.max_by(route => route.companions) else panic("the first to arrive connects")
+      prove best.legs[0].follows(start)
       longer.push(Route {
         legs: best.legs + [leg],
         companions: best.companions + company.aboard(network, id),
@@ -165,6 +198,8 @@ fn extend(
 // Of the routes to one place, a later one matters only if it has more companions than all before
 // it. The second is kept anyway, to show that the first has a rival.
 fn contenders(routes: [Route]) -> List<Route> {
+  claim every route in result { routes.has(route) }
+
   var kept = List<Route>(), most = 0
   for route in routes.sorted_by(each => each.last().arrived) {
     if kept.size < 2 or route.companions > most { kept.push(route) }

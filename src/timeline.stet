@@ -7,16 +7,73 @@ pub type Basis =
   | inferred(has_rivals: Bool)  // true if other loads fit the scans in as few legs
 
 pub data Leg { load: Int, from: Text, to: Text, left: Moment, arrived: Moment, basis: Basis }
+  where @left < @arrived
 
 pub fn Leg.connects_to(self, next: Leg) -> Bool { @to == next.from and @arrived <= next.left }
 
+pub spec fn Leg.follows(self, scan: Scan) -> Bool { scan.place == @from and scan.time <= @left }
+pub spec fn Leg.precedes(self, scan: Scan) -> Bool { @to == scan.place and @arrived <= scan.time }
+
 pub type Step = scan(Scan) | leg(Leg)
 
+pub spec fn Step.starts(self) -> Moment {
+  match self {
+    :scan(scan) => scan.time
+    :leg(leg) => leg.left
+  }
+}
+
+pub spec fn Step.ends(self) -> Moment {
+  match self {
+    :scan(scan) => scan.time
+    :leg(leg) => leg.arrived
+  }
+}
+
+// A leg starts where the parcel last was, and ends where it next is. One that isn't marked as
+// inferred has the parcel's own departure and arrival scans at its two ends.
+pub spec fn can_follow(earlier: Step, later: Step) -> Bool {
+  match (earlier, later) {
+    (:scan(a), :scan(b)) => a.time <= b.time
+    (:scan(scan), :leg(leg)) => leg.follows(scan)
+      and (leg.basis is :inferred(_) or (scan.event is :departed and scan.time == leg.left))
+    (:leg(leg), :scan(scan)) => leg.precedes(scan)
+      and (leg.basis is :inferred(_) or (scan.event is :arrived and scan.time == leg.arrived))
+    (:leg(a), :leg(b)) => a.connects_to(b) and a.basis is :inferred(_) and b.basis is :inferred(_)
+  }
+}
+
+pub spec fn Step.can_stand_alone(self) -> Bool {
+  match self {
+    :scan(_) => true
+    :leg(leg) => leg.basis is :inferred(_)
+  }
+}
+
 pub type Timeline { pub readonly steps: List<Step> }
+  claim every i in 1..@steps.size { can_follow(@steps[i - 1], @steps[i]) }
+  // No parcel rides in two loads at once, or is scanned in the middle of a ride.
+  claim every j in 0..@steps.size {
+    every i in 0..j { @steps[i].ends() <= @steps[j].starts() }
+  }
 
 pub fn Timeline.new() -> Timeline { Timeline { steps: [] } }
 
-pub fn Timeline.add(edit self, take step: Step) { @steps.push(step) }
+pub fn Timeline.add(edit self, take step: Step) {
+  proved require @steps.is_empty() or can_follow(@steps[@steps.size - 1], step)
+  claim @steps == old @steps + [old step]
+
+  @steps.push(step)
+}
+
+// A leg with no scan before it, or none after it, is marked as inferred.
+pub spec fn Timeline.has_no_loose_ends(self) -> Bool {
+  @steps.size > 0 and @steps[0].can_stand_alone() and @steps[@steps.size - 1].can_stand_alone()
+}
+
+pub spec fn Timeline.scans(self) -> [Scan] {
+  @steps.filter_map(step => if step is :scan(scan) { scan } else { none })
+}
 
 pub fn Timeline.legs(self) -> List<Leg> {
   @steps.filter_map(step => if step is :leg(leg) { leg } else { none })
