@@ -20,7 +20,7 @@ pub data Load {
   departure: Span,
   arrival: Span,
   witnesses: Set<Int>,  // the positions of the parcels that were scanned at both ends
-}
+} where @departure.last < @arrival.first
 
 // The vehicle was still there for the last scan on, and had come by the first scan off.
 pub fn Load.left(self) -> Moment { @departure.last }

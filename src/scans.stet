@@ -20,6 +20,8 @@ pub type Parcel { pub readonly id: Text, pub readonly scans: List<Scan> }
 // Puts the scans in order, and drops exact repeats.
 pub fn Parcel.new(id: Str, take scans: List<Scan>) -> Parcel {
   require scans.size > 0
+  claim every scan in old scans { result.scans.has(scan) }
+  claim every scan in result.scans { (old scans).has(scan) }
 
   scans.sort_by(scan => (scan.time, Int(scan.event), scan.place[..]))
   scans.dedup()

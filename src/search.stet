@@ -32,11 +32,58 @@ pub data Lead {
   last_load: LastLoad?,
 }
 
+spec fn rode_in(journey: Journey, load: Int) -> Bool {
+  journey.timeline.legs().any(leg => leg.load == load)
+}
+
+// This is worded apart from `is_farther_along`, so that a slip there can't change the rule too.
+spec fn got_beyond(journey: Journey, load: Load) -> Bool {
+  any scan in journey.parcel.scans {
+    load.departure.last < scan.time
+      and load.arrival.first <= scan.time
+      and not (scan.event is not :delivered and (scan.place == load.from or scan.place == load.to))
+  }
+}
+
+// Another parcel rode in this one's last load, and has a real scan from farther along.
+spec fn was_passed(parcel: Int, journeys: [Journey], loads: [Load]) -> Bool {
+  0 <= parcel < journeys.size
+    and journeys[parcel].timeline.legs().last() is some(leg)
+    and 0 <= leg.load < loads.size
+    and any other in 0..journeys.size {
+      other != parcel
+        and rode_in(journeys[other], leg.load)
+        and got_beyond(journeys[other], loads[leg.load])
+    }
+}
+
+spec fn lists_only_riders(riders: Map<Int, Set<Int>>, journeys: [Journey]) -> Bool {
+  every load, aboard in riders {
+    every rider in aboard {
+      0 <= rider < journeys.size and rode_in(journeys[rider], load)
+    }
+  }
+}
+
 // Returns a lead for each quiet parcel, with the most overdue first.
 pub fn search_list(journeys: [Journey], network: Network, watch: Watch) -> List<Lead> {
+  claim every i, journey in journeys {
+    result.count(lead => lead.journey == i) == if journey.parcel.is_quiet(watch) { 1 } else { 0 }
+  }
+
+  claim every i in 1..result.size { result[i - 1].due <= result[i].due }
+  claim every lead in result {
+    if lead.status is :left_behind { was_passed(lead.journey, journeys, network.loads) }
+  }
+
   riders = riders_by_load(journeys)
   var leads = List<Lead>()
   for position, journey in journeys {
+    invariant every i, each in journeys {
+      leads.count(lead => lead.journey == i)
+        == if i < position and each.parcel.is_quiet(watch) { 1 } else { 0 }
+    }
+
     if journey.parcel.is_quiet(watch) {
       leads.push(lead_for(position, journeys, riders, network, watch))
     }
@@ -47,6 +94,8 @@ pub fn search_list(journeys: [Journey], network: Network, watch: Watch) -> List<
 }
 
 fn riders_by_load(journeys: [Journey]) -> Map<Int, Set<Int>> {
+  claim lists_only_riders(result, journeys)
+
   var riders = Map<Int, Set<Int>>()
   for position, journey in journeys {
     for leg in journey.timeline.legs() { riders.get_or_insert(leg.load, Set()).add(position) }
@@ -62,6 +111,10 @@ fn lead_for(
   network: Network,
   watch: Watch,
 ) -> Lead {
+  proved require lists_only_riders(riders, journeys)
+  claim result.journey == parcel
+  claim if result.status is :left_behind { was_passed(parcel, journeys, network.loads) }
+
   journey = journeys[parcel]
   last_scan = journey.parcel.last_scan()
   quiet_since = last_scan.time + watch.quiet_after
@@ -111,6 +164,12 @@ fn position_after(last_leg: Leg, timeline: Timeline) -> Position {
 
 // Each companion's first scan that's farther along, for those that have one.
 fn next_appearances(companions: [Int], journeys: [Journey], load: Load) -> List<read Scan> {
+  claim if result.size > 0 {
+    any companion in companions {
+      0 <= companion < journeys.size and got_beyond(journeys[companion], load)
+    }
+  }
+
   companions.filter_map(companion => {
     journeys[companion].parcel.scans.first_where(scan => is_farther_along(scan, load))
   })
