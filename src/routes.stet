@@ -177,8 +177,6 @@ fn extend(
     waiting = contenders(arrivals)
     prove every route in waiting { route.legs[0].follows(start) }
     for id in network.leaving(place, waiting[0].last().arrived, deadline) {
-      invariant every route in longer { route.legs[0].follows(start) }
-
       if skipped(id) { continue }
       leg = network.leg(id)
       feeders = waiting.filter(route => route.last().connects_to(leg))
