@@ -1,6 +1,6 @@
 // These tests run the real main on a simulated machine.
 import random
-import server/scenarios { CommandResult, run_command }
+import server/scenarios { CommandResult, run_command, write_file }
 
 const one_scan = "parcel,time,place,event\na,2027-01-04T08:00:00Z,York,seen\n"
 const example: Str = embed "../examples/scans.csv"
@@ -175,5 +175,39 @@ test "--parcel prints one parcel, but still uses its companions" with scenarios 
     expect not output.contains("P5") and not output.contains("L2")
     expect run_command("example.csv --parcel P4 --parcel P9")
       == CommandResult { exit_code: 2, stderr: "parcels: there are no scans of parcel P9\n" }
+  })
+}
+
+test "a damaged file gets a report or a message" (position: u16, new_byte: u8?) with scenarios {
+  var input = copy example.bytes
+  index = Int(position) % input.size
+  if new_byte is some(byte) { input[index] = byte } else { input.truncate(index) }
+  with_tool(() => {
+    write_file("damaged.csv", input)
+    outcome = run_command("damaged.csv")
+    if outcome.exit_code == 0 {
+      expect outcome.stderr.is_empty() and outcome.stdout.contains("Times are in UTC.")
+    } else {
+      expect outcome.exit_code == 1 and outcome.stdout.is_empty()
+      expect outcome.stderr.starts_with("parcels: ")
+    }
+  })
+}
+
+test "the calendar's two ends and the widest options don't overflow" with scenarios {
+  input = """
+    parcel,time,place,event
+    a,0000-01-01T00:00:00Z,Leeds,departed
+    b,0000-01-01T00:00:00Z,Leeds,departed
+    c,0000-01-01T00:00:00Z,Leeds,departed
+    a,9999-12-31T23:59:59Z,York,arrived
+    b,9999-12-31T23:59:59Z,York,arrived
+    """
+  window = each("0s", "30000y")
+  with_tool(() => {
+    expect run_command("- --window {window}", input: input).stdout
+      .contains("c: 0h 0m overdue, not scanned off its load")
+    expect run_command("- --window {window} --quiet-after 30000y", input: input).stdout
+      .contains("None. A parcel is listed after")
   })
 }
