@@ -39,7 +39,8 @@ pub spec fn can_follow(earlier: Step, later: Step) -> Bool {
       and (leg.basis is :inferred(_) or (scan.event is :departed and scan.time == leg.left))
     (:leg(leg), :scan(scan)) => leg.precedes(scan)
       and (leg.basis is :inferred(_) or (scan.event is :arrived and scan.time == leg.arrived))
-    (:leg(a), :leg(b)) => a.connects_to(b) and a.basis is :inferred(_) and b.basis is :inferred(_)
+    (:leg(a), :leg(b)) =>
+      a.to == b.from and a.arrived <= b.left and a.basis is :inferred(_) and b.basis is :inferred(_)
   }
 }
 
