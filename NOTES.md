@@ -16,3 +16,33 @@
 5. A parcel is called left behind only after its companions have been scanned farther along.
 6. The parcels that reveal a load really did leave together and arrive together.
 7. Every parcel that has gone quiet is on the search list, with the most overdue first.
+
+## Other rules that a user would notice
+- Columns are found by name in any case, others are ignored, and the separator may be a comma, a
+  semicolon, a tab or a bar. One bad row stops the run, and its line is named.
+- Places that differ only in case are one place. Parcel ids are compared exactly, after trimming.
+- An exact repeat of a scan counts once. A parcel's scans at one instant are taken in the order
+  arrived, seen, departed, delivered. If they name different places, all are shown, and a leg agrees
+  with the one beside it.
+- A load takes two parcels that were scanned at both ends, and the last of them left before the
+  first arrived. It left at its last departure scan, and arrived at its first arrival scan.
+- Trips on one lane that don't all fit in the window are split at their longest pause.
+- A load that leaves with a bigger one, and arrives with a bigger one that connects to it, is taken
+  to be parcels that missed their scans at a hub. It's dropped, and their legs are inferred.
+- A gap is explained all the way from one scan to the next, or not at all. The chain with the fewest
+  legs wins, then the one with the most parcels from this parcel's loads before and after, and then
+  the earliest. "Other loads fit too" counts only chains that are as short. No round trip is
+  inferred between two scans at one place.
+- A first scan that's an arrival is put on a load that arrived with it. A last scan that's a
+  departure is put on a load that left with it, but only once the parcel is quiet. If several left
+  with it, the search list names the others.
+- On the search list, a parcel's companions are all the others on its last load, scanned or inferred.
+  One is farther along once it's delivered, or scanned anywhere but that load's two ends.
+- A parcel that has departed from its last load's destination, or turned up elsewhere, is only
+  called quiet.
+- A parcel that's scanned again after its delivery can go quiet again.
+- The present is the latest scan unless `--now` is given, so one scan that's dated far in the future
+  makes every undelivered parcel quiet. The search list's heading shows the time that was used.
+- Journeys, and equally overdue parcels, are in order of their ids. Loads are numbered in the order
+  that they left, so their numbers can change when the file does.
+- A file with a header and no scans gets just the line of counts.
