@@ -211,3 +211,131 @@ test "the calendar's two ends and the widest options don't overflow" with scenar
       .contains("None. A parcel is listed after")
   })
 }
+
+// The rows of a parcel that rides from Leeds to Derby, and then has these scans.
+fn via_derby(id: Str, later: [Str]) -> Text {
+  ride = ["2027-01-04T08:00:00Z,Leeds,departed", "2027-01-04T10:30:00Z,Derby,arrived"]
+  rows_of(id, ride) + rows_of(id, later)
+}
+
+fn rows_of(id: Str, scans: [Str]) -> Text { scans.map(scan => "{id},{scan}\n").join("") }
+
+// The search list for these rows, along with A and B, which are delivered the day after that ride.
+fn search_beside_a_and_b(rows: Str) -> CommandResult {
+  van = ["2027-01-05T08:00:00Z,Derby,departed", "2027-01-05T11:00:00Z,Derby,delivered"]
+  input = "parcel,time,place,event\n{via_derby("A", van)}{via_derby("B", van)}{rows}"
+  run_command("- --only search --now 2027-01-09T12:00:00Z", input: input)
+}
+
+fn search_report(counts: Str, leads: Str) -> CommandResult {
+  heading = "SEARCH LIST as of 2027-01-09 12:00, most overdue first"
+  CommandResult { stdout: "{counts}. Times are in UTC.\n\n{heading}\n{leads}\n" }
+}
+
+fn p_back_at_derby(last_event: Str, last_load: Str = "L1") -> Text {
+  """
+    P: 19h 0m overdue, quiet
+      Look        at Derby
+      Last scan   {last_event} Derby, 2027-01-07 17:00
+      Last load   {last_load} Leeds -> Derby, which arrived 2027-01-04 10:30
+      Companions  2 of 2 scanned farther along
+                  2 delivered at Derby, from 2027-01-05 11:00
+    """
+}
+
+test "a parcel that came back from failed deliveries is quiet" with scenarios {
+  rows = via_derby("P", [
+    "2027-01-05T08:00:00Z,Derby,departed",
+    "2027-01-05T17:00:00Z,Derby,seen",
+    "2027-01-07T08:00:00Z,Derby,departed",
+    "2027-01-07T17:00:00Z,Derby,seen",
+  ])
+  with_tool(() => {
+    expect search_beside_a_and_b(rows)
+      == search_report("3 parcels, 14 scans, 1 shared load", p_back_at_derby("seen"))
+  })
+}
+
+test "a parcel that came back from another depot is quiet" with scenarios {
+  rows = via_derby("P", [
+    "2027-01-05T09:20:00Z,Derby,departed",
+    "2027-01-05T11:00:00Z,Stoke,arrived",
+    "2027-01-07T14:40:00Z,Stoke,departed",
+    "2027-01-07T17:00:00Z,Derby,arrived",
+  ])
+  with_tool(() => {
+    expect search_beside_a_and_b(rows)
+      == search_report("3 parcels, 14 scans, 1 shared load", p_back_at_derby("arrived"))
+  })
+}
+
+test "a parcel that came back after being seen elsewhere, or delivered, is quiet" with scenarios {
+  away = each("2027-01-05T11:00:00Z,Stoke,seen", "2027-01-05T09:20:00Z,Derby,delivered")
+  rows = via_derby("P", [away, "2027-01-07T17:00:00Z,Derby,seen"])
+  with_tool(() => {
+    expect search_beside_a_and_b(rows)
+      == search_report("3 parcels, 12 scans, 1 shared load", p_back_at_derby("seen"))
+  })
+}
+
+test "a parcel that went out and came back after an inferred leg is quiet" with scenarios {
+  rows = rows_of("P", [
+    "2027-01-04T07:55:00Z,Leeds,departed",
+    "2027-01-05T08:00:00Z,Derby,departed",
+    "2027-01-07T17:00:00Z,Derby,seen",
+  ])
+  with_tool(() => {
+    expect search_beside_a_and_b(rows)
+      == search_report("3 parcels, 11 scans, 1 shared load", p_back_at_derby("seen", "INFERRED L1"))
+  })
+}
+
+test "a parcel that never went out is left behind, and listed above one that came back"
+    with scenarios {
+  rows = via_derby("P", ["2027-01-05T08:00:00Z,Derby,departed", "2027-01-07T17:00:00Z,Derby,seen"])
+    + via_derby("Q", ["2027-01-07T17:00:00Z,Derby,seen"])
+    + rows_of("R", ["2027-01-06T12:00:00Z,Derby,seen"])
+  leads = """
+    Q: 4d 1h overdue, left behind
+      Look        at Derby
+      Last scan   seen Derby, 2027-01-07 17:00
+      Last load   L1 Leeds -> Derby, which arrived 2027-01-04 10:30
+      Companions  2 of 3 scanned farther along
+                  2 delivered at Derby, from 2027-01-05 11:00
+
+    R: 2d 0h overdue, quiet
+      Look        at Derby
+      Last scan   seen Derby, 2027-01-06 12:00
+      Last load   none found
+
+    P: 19h 0m overdue, quiet
+      Look        at Derby
+      Last scan   seen Derby, 2027-01-07 17:00
+      Last load   L1 Leeds -> Derby, which arrived 2027-01-04 10:30
+      Companions  2 of 3 scanned farther along
+                  2 delivered at Derby, from 2027-01-05 11:00
+    """
+  with_tool(() => {
+    expect search_beside_a_and_b(rows) == search_report("5 parcels, 16 scans, 1 shared load", leads)
+  })
+}
+
+test "a parcel that came back in a shared load is judged by that load" with scenarios {
+  out = ["2027-01-05T09:20:00Z,Derby,departed", "2027-01-05T11:00:00Z,Stoke,arrived"]
+  back = ["2027-01-06T12:00:00Z,Stoke,departed", "2027-01-06T14:00:00Z,Derby,arrived"]
+  rows = via_derby("P", out)
+    + rows_of("P", back)
+    + rows_of("C", back)
+    + rows_of("C", ["2027-01-07T11:00:00Z,Derby,delivered"])
+  lead = """
+    P: 2d 1h overdue, left behind
+      Look        at Derby
+      Last scan   arrived Derby, 2027-01-06 14:00
+      Last load   L2 Stoke -> Derby, which arrived 2027-01-06 14:00
+      Companions  1 of 1 scanned farther along
+                  1 delivered at Derby, from 2027-01-07 11:00
+    """
+  with_tool(() => {
+    expect search_beside_a_and_b(rows) == search_report("4 parcels, 17 scans, 2 shared loads", lead)
+  })
+}
