@@ -3,8 +3,8 @@ import ./journeys { Journey }
 import ./loads { Load }
 import ./network { Network }
 import ./routes
-import ./scans { Scan, Watch }
-import ./timeline { Leg, Timeline }
+import ./scans { Parcel, Scan, Watch }
+import ./timeline { Leg, Step, Timeline }
 
 pub type Status =
   | left_behind      // most of its companions have been scanned farther along
@@ -57,6 +57,23 @@ spec fn was_passed(parcel: Int, journeys: [Journey], loads: [Load]) -> Bool {
     }
 }
 
+// The journey shows a departure, a delivery or another place, at any point after its last leg.
+spec fn has_moved_on(steps: [Step]) -> Bool {
+  any at in 0..steps.size {
+    steps[at] is :leg(leg)
+      and (every later in at + 1..steps.size { steps[later] is :scan(_) })
+      and any later in at + 1..steps.size {
+        steps[later] is :scan(scan)
+          and (scan.event is :departed | :delivered or scan.place != leg.to)
+      }
+  }
+}
+
+// The lead holds nothing against its parcel but the time since its last scan.
+spec fn is_only_quiet(lead: Lead, parcel: Parcel, watch: Watch) -> Bool {
+  lead.status is :quiet and lead.due == parcel.last_scan().time + watch.quiet_after
+}
+
 spec fn lists_only_riders(riders: Map<Int, Set<Int>>, journeys: [Journey]) -> Bool {
   every load, aboard in riders {
     every rider in aboard {
@@ -74,6 +91,13 @@ pub fn search_list(journeys: [Journey], network: Network, watch: Watch) -> List<
   claim every i in 1..result.size { result[i - 1].due <= result[i].due }
   claim every lead in result {
     if lead.status is :left_behind { was_passed(lead.journey, journeys, network.loads) }
+  }
+
+  claim every lead in result {
+    0 <= lead.journey < journeys.size
+      and if has_moved_on(journeys[lead.journey].timeline.steps) {
+        is_only_quiet(lead, journeys[lead.journey].parcel, watch)
+      }
   }
 
   riders = riders_by_load(journeys)
@@ -114,6 +138,9 @@ fn lead_for(
   proved require lists_only_riders(riders, journeys)
   claim result.journey == parcel
   claim if result.status is :left_behind { was_passed(parcel, journeys, network.loads) }
+  claim if has_moved_on(journeys[parcel].timeline.steps) {
+    is_only_quiet(result, journeys[parcel].parcel, watch)
+  }
 
   journey = journeys[parcel]
   last_scan = journey.parcel.last_scan()

@@ -1,5 +1,6 @@
 import ./journeys
 import ./samples { Sketch, Trip, minute, parcels_from, parcels_of }
+import ./scans { Event }
 
 // The search list at minute 2000, when a parcel that was last scanned before 1000 is quiet.
 fn leads_in(text: Str) -> List<(Text, Lead)> {
@@ -68,6 +69,28 @@ test "other loads that left at the same time are named" {
 test "a parcel that has moved on by itself isn't left behind" {
   later = each("departed Y 200", "seen W 200")
   expect outline("a b: {ride}, delivered Z 500\np: {ride}, {later}") == ["p quiet 1200"]
+}
+
+test "a scan elsewhere counts even at the instant that its load arrived" {
+  expect outline("a b: {ride}, delivered Z 500\np: {ride}, arrived Z 100, seen Y 900")
+    == ["p quiet 1900"]
+}
+
+// With so few minutes, some scans tie with each other or with the load's arrival.
+type Soon = Int where 100 <= it <= 103
+data Later { at: Soon, event: Event, is_elsewhere: Bool }
+
+test "a parcel is left behind just if it has stayed where its load took it" (later: List<Later>) {
+  var scans = ""
+  for scan in later {
+    scans += ", {scan.event.name} {if scan.is_elsewhere { "Z" } else { "Y" }} {scan.at}"
+  }
+
+  // Wherever it has been, it ends up back at Y, where a scanned or an inferred leg took it.
+  start = each(ride, "seen X -10, arrived Y 100", "departed X 0, seen Y 100")
+  has_stayed = later.all(scan => not scan.is_elsewhere and scan.event is :arrived | :seen)
+  expect outline("a b: {ride}, delivered Z 500\np: {start}{scans}, seen Y 900")
+    == [if has_stayed { "p left_behind 500" } else { "p quiet 1900" }]
 }
 
 test "a lost truck's parcels aren't left behind by a smaller load that left beside it" {

@@ -53,6 +53,17 @@ def ship(trucks):
     return [scan for scan in scans if scan.time <= END], rode, lost_at
 
 
+def fail_to_deliver(trucks):
+    """Like ship, for a parcel that goes out on the van three times and then stays at its depot."""
+    while True:
+        (*scans, last), rode, _ = ship(trucks)
+        if last.event == "delivered" and last.time + 3 * DAY <= END:
+            break
+    for out in range(last.time, last.time + 3 * DAY, DAY):
+        scans += [Scan(out, "departed", last.place), Scan(out + 9 * 60, "seen", last.place)]
+    return scans, rode, None
+
+
 def minutes(stamp):
     return int((datetime.datetime.fromisoformat(stamp) - START).total_seconds()) // 60
 
@@ -123,6 +134,7 @@ def check_search_list(leads, parcels):
         name, amount, unit, status = re.fullmatch(r"(\w+): (\d+)(\w) \w+ overdue, (.*)", title).groups()
         overdue.append(int(amount) * (24 if unit == "d" else 1))
         lost_at = parcels[name][2]
+        assert status == "quiet" or not name.startswith("Undelivered"), title
         counts[status] += 1
         counts[f"{status} and lost"] += lost_at is not None
         if lost_at:
@@ -135,6 +147,7 @@ def check_search_list(leads, parcels):
 
 trucks = timetable()
 parcels = {f"P{n}": ship(trucks) for n in range(PARCELS)}
+parcels |= {f"Undelivered{n}": fail_to_deliver(trucks) for n in range(PARCELS // 100)}
 journeys, leads = run(parcels)
 legs, found = check_journeys(journeys, parcels), check_search_list(leads, parcels)
 print(dict(legs), dict(found), sep="\n")
