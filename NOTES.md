@@ -16,6 +16,7 @@
 5. A parcel is called left behind only after its companions have been scanned farther along.
 6. The parcels that reveal a load really did leave together and arrive together.
 7. Every parcel that has gone quiet is on the search list, with the most overdue first.
+8. A parcel that has moved on since its last load is never called left behind.
 
 ## Other rules that a user would notice
 - Columns are found by name in any case, others are ignored, and the separator may be a comma, a
@@ -38,8 +39,7 @@
   with it, the search list names the others.
 - On the search list, a parcel's companions are all the others on its last load, scanned or inferred.
   One is farther along once it's delivered, or scanned anywhere but that load's two ends.
-- A parcel that has departed from its last load's destination, or turned up elsewhere, is only
-  called quiet.
+- A parcel that comes back in a shared load has a new last load, and is judged by that alone.
 - A parcel that's scanned again after its delivery can go quiet again.
 - The present is the latest scan unless `--now` is given, so one scan that's dated far in the future
   makes every undelivered parcel quiet. The search list's heading shows the time that was used.

@@ -57,9 +57,13 @@ A time is in RFC 3339, with its zone. An event is `departed` (onto a vehicle), `
 
 | On the search list | Meaning | Overdue since |
 |-|-|-|
-| `left behind` | More than half of its companions have been scanned farther along | The scan that made them more than half, or the load's arrival if it was never scanned off |
-| `not scanned off its load` | It left with a load, which has arrived but mostly not moved on | The load's arrival |
-| `quiet` | Its companions don't tell, or it has none | Its last scan, plus `--quiet-after` |
+| `left behind` | It hasn't moved on, and more than half of its companions have been scanned farther along | The scan that made them more than half, or the load's arrival if it was never scanned off |
+| `not scanned off its load` | It left with a load, which has arrived but is mostly no farther along | The load's arrival |
+| `quiet` | It has moved on, its companions don't tell, or it has none | Its last scan, plus `--quiet-after` |
+
+A parcel has moved on if any scan after its last leg, scanned or inferred, is a departure, a
+delivery, or at a place other than that leg's destination. That holds even if it's back there now,
+as after a failed delivery. Just arriving or being seen there again isn't moving on.
 
 ## What's proved, and what's only tested
 These are proved of the journeys and the search list, for any scans that have been read:
@@ -70,14 +74,18 @@ These are proved of the journeys and the search list, for any scans that have be
 - A leg is marked as inferred unless the parcel's own departure and arrival scans are its two ends.
 - A parcel is called left behind only if another parcel, which was scanned or inferred on its last
   load, has a real scan from farther along.
+- A listed parcel that has moved on since its last leg is called `quiet`, never left behind, and is
+  due at its last scan plus `--quiet-after`.
 - Each quiet parcel is on the search list once, no other is, and the earliest due comes first.
 
 The rest is only tested: reading the CSV, discovering loads, finding a chain that fits and choosing
 the likeliest, that a leg's places and times are its load's, picking a journey's legs out of its
-steps, deciding that a parcel is quiet and when it was due, the count of more than half, and the
-printing, labels included. That each load and leg arrives after it leaves is checked at run time.
+steps, deciding that a parcel is quiet, the due time of one that hasn't moved on, that such a parcel
+is left behind once more than half are farther along, and the printing, labels included. That each
+load and leg arrives after it leaves is checked at run time.
 
 One test simulates a carrier with 20,000 parcels, hides 15% of the scans, and holds the printed
 report against the real manifests. There, over 99.9% of the inferred legs with no rival are the real
 truck, over 80% of those with rivals are, and the search list names the right place for over 95% of
-the lost parcels on it. That run takes under a second. Real scans may be messier.
+the lost parcels on it. Another 200 parcels there go out on the van three times and come back, and
+none is called left behind. That run takes under a second. Real scans may be messier.

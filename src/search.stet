@@ -9,10 +9,13 @@ import ./timeline { Leg, Step, Timeline }
 pub type Status =
   | left_behind      // most of its companions have been scanned farther along
   | not_scanned_off  // its load arrived, with no scan of it
-  | quiet            // its companions don't tell
+  | quiet            // it has moved on, or its companions don't tell
 
-// Where a parcel's scans end, in relation to its last load.
-pub type Position = aboard | unloaded | moved_on
+// What a parcel's scans since its last load show.
+pub type Position =
+  | aboard    // there are none
+  | unloaded  // it has only arrived or been seen at that load's destination
+  | moved_on  // it has departed, been delivered or been elsewhere, even if it came back
 
 // How many companions next appeared at one place, and when the first did.
 pub data Sighting { place: Text, is_delivery: Bool, count: Int, first: Moment }
@@ -184,9 +187,17 @@ fn status_of(position: Position, farther_along: Int, companions: Int) -> Status 
   }
 }
 
+// Every scan since the leg counts, because a parcel that has moved on may be back there now.
 fn position_after(last_leg: Leg, timeline: Timeline) -> Position {
-  :scan(scan) = timeline.steps[timeline.steps.size - 1] else return :aboard
-  if scan.place == last_leg.to and scan.event is not :departed { :unloaded } else { :moved_on }
+  var position = Position.aboard
+  for step in reverse timeline.steps {
+    :scan(scan) = step else break
+    is_still_there = scan.place == last_leg.to and scan.event is :arrived | :seen
+    if not is_still_there { return :moved_on }
+    position = :unloaded
+  }
+
+  position
 }
 
 // Each companion's first scan that's farther along, for those that have one.
