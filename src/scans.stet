@@ -16,6 +16,14 @@ pub data Scan { time: Moment, place: Text, event: Event }
 pub type Parcel { pub readonly id: Text, pub readonly scans: List<Scan> }
   claim @scans.size > 0
   claim every i in 1..@scans.size { @scans[i - 1].time <= @scans[i].time }
+  claim every j in 0..@scans.size {
+    every i in 0..j { is_in_order(@scans[i], @scans[j]) }
+  }
+
+spec fn is_in_order(earlier: Scan, later: Scan) -> Bool {
+  earlier.time < later.time
+    or (earlier.time == later.time and Int(earlier.event) <= Int(later.event))
+}
 
 // Puts the scans in order, and drops exact repeats.
 pub fn Parcel.new(id: Str, take scans: List<Scan>) -> Parcel {
@@ -28,12 +36,24 @@ pub fn Parcel.new(id: Str, take scans: List<Scan>) -> Parcel {
   Parcel { id, scans }
 }
 
-pub fn Parcel.last_scan(self) -> read Scan { @scans[@scans.size - 1] }
+pub fn Parcel.last_scan(self) -> read Scan {
+  claim @scans.has(result) and every scan in @scans { is_in_order(scan, result) }
+
+  @scans[@scans.size - 1]
+}
 
 // The present time, and how long a parcel may go unscanned before anyone looks for it.
 pub data Watch { now: Moment, quiet_after: Duration }
 
 pub fn Parcel.is_quiet(self, watch: Watch) -> Bool {
+  // No scan is recent, and if it was ever delivered, it has been scanned since.
+  claim result == every scan in @scans {
+    watch.now - scan.time > watch.quiet_after
+      and if scan.event is :delivered {
+        any later in @scans { scan.time < later.time }
+      }
+  }
+
   last = @last_scan()
   last.event is not :delivered and watch.now - last.time > watch.quiet_after
 }

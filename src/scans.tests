@@ -51,3 +51,17 @@ test "a file needs a header, but no rows" {
   expect read_parcels(header).is_empty()
   expect read_parcels(each("", "parcel,time,place\n")) fails BadInput { line: 1, .. }
 }
+
+test "a parcel is quiet once its last scan is too old, unless it was delivered then" {
+  watch = Watch { now: time.parse("2027-01-05T09:00:00Z") else panic("valid"), quiet_after: 24h }
+  rows = """
+    just_in_time,2027-01-04T09:00:00Z,York,seen
+    late,2027-01-04T08:59:59Z,York,seen
+    tied,2027-01-03T09:00:00Z,Hull,delivered
+    tied,2027-01-03T09:00:00Z,York,departed
+    was_returned,2027-01-03T09:00:00Z,York,delivered
+    was_returned,2027-01-03T09:00:01Z,York,seen
+    """
+  quiet = read_parcels(header + rows).filter(parcel => parcel.is_quiet(watch))
+  expect quiet.map(parcel => parcel.id) == ["late", "was_returned"]
+}

@@ -76,6 +76,24 @@ pub spec fn Timeline.scans(self) -> [Scan] {
   @steps.filter_map(step => if step is :scan(scan) { scan } else { none })
 }
 
+// The step at this position is a leg, and only scans come after it.
+pub spec fn Timeline.has_last_leg_at(self, at: Int) -> Bool {
+  0 <= at < @steps.size
+    and @steps[at] is :leg(_)
+    and every later in at + 1..@steps.size { @steps[later] is :scan(_) }
+}
+
 pub fn Timeline.legs(self) -> List<Leg> {
+  // It has each leg of the journey once, in the order that they were ridden, and no others.
+  claim every step in @steps {
+    if step is :leg(leg) { result.has(leg) }
+  }
+
+  claim every leg in result { @steps.has(:leg(leg)) }
+  claim every i in 1..result.size { result[i - 1].arrived <= result[i].left }
+  claim if result.last() is some(leg) {
+    any at in 0..@steps.size { @has_last_leg_at(at) and @steps[at] == :leg(leg) }
+  }
+
   @steps.filter_map(step => if step is :leg(leg) { leg } else { none })
 }
