@@ -8,6 +8,9 @@ import ./timeline { Leg, Step, Timeline }
 pub data Journey { parcel: Parcel, timeline: Timeline }
 
 pub fn build_network(parcels: [Parcel], window: Window) -> Network {
+  claim result.window == window
+  claim every load in result.loads { load.is_revealed_by(parcels, window) }
+
   draft = Network(loads.discover(parcels, window), window)
   Network(draft.loads.filter(load => not is_phantom(load, draft)), window)
 }

@@ -37,18 +37,90 @@ pub fn is_hop(start: Scan, end: Scan) -> Bool {
 // One parcel's trip between the two places of a lane.
 data Hop { parcel: Int, left: Moment, arrived: Moment }
 
+// Two scans in a row show the parcel leaving one place in the first span, and arriving at the other
+// in the second.
+spec fn made_trip(parcel: Parcel, from: Text, to: Text, departure: Span, arrival: Span) -> Bool {
+  any i in 1..parcel.scans.size {
+    start = parcel.scans[i - 1]
+    end = parcel.scans[i]
+    start.event is :departed
+      and start.place == from
+      and departure.first <= start.time <= departure.last
+      and end.event is :arrived
+      and end.place == to
+      and arrival.first <= end.time <= arrival.last
+  }
+}
+
+spec fn instant(time: Moment) -> Span { Span { first: time, last: time } }
+
+// Two or more parcels left together and arrived together. The load left with the last of them and
+// arrived with the first, so its times are those of real scans.
+pub spec fn Load.is_revealed_by(self, parcels: [Parcel], window: Window) -> Bool {
+  @witnesses.size >= 2
+    and @from != @to
+    and @departure.last - @departure.first <= window
+    and @arrival.last - @arrival.first <= window
+    and @departure.last < @arrival.first
+    and (every witness in @witnesses {
+      0 <= witness < parcels.size and made_trip(parcels[witness], @from, @to, @departure, @arrival)
+    })
+    and (any witness in @witnesses {
+      made_trip(parcels[witness], @from, @to, instant(@departure.last), @arrival)
+    })
+    and any witness in @witnesses {
+      made_trip(parcels[witness], @from, @to, @departure, instant(@arrival.first))
+    }
+}
+
+spec fn Hop.was_scanned(self, parcels: [Parcel], from: Text, to: Text) -> Bool {
+  from != to
+    and 0 <= @parcel < parcels.size
+    and made_trip(parcels[@parcel], from, to, instant(@left), instant(@arrived))
+}
+
+// No parcel has two hops at once, so none can be its own companion.
+spec fn are_separate(hops: [Hop]) -> Bool {
+  every j in 0..hops.size {
+    every i in 0..j {
+      hops[i].parcel != hops[j].parcel
+        or hops[i].arrived <= hops[j].left
+        or hops[j].arrived <= hops[i].left
+    }
+  }
+}
+
+spec fn is_part_of(part: [Hop], hops: [Hop]) -> Bool {
+  are_separate(part) and every hop in part { hops.has(hop) }
+}
+
+spec fn are_together(hops: [Hop], window: Window) -> Bool {
+  every a in hops {
+    every b in hops {
+      a.left - b.left <= window and a.arrived - b.arrived <= window and a.left < b.arrived
+    }
+  }
+}
+
 // Returns the loads in the order that they left.
 pub fn discover(parcels: [Parcel], window: Window) -> List<Load> {
+  claim every load in result { load.is_revealed_by(parcels, window) }
+
   var loads = List<Load>()
   for (from, to), hops in hops_by_lane(parcels) {
     for group in groups_in(hops, window) {
-      loads.push(Load {
+      load = Load {
         from,
         to,
         departure: span_of(group, hop => hop.left),
         arrival: span_of(group, hop => hop.arrived),
         witnesses: Set.of(group.map(hop => hop.parcel)),
-      })
+      }
+
+      prove every hop in group { hop.was_scanned(parcels, from, to) }
+      prove group[0].parcel != group[1].parcel
+      prove load.is_revealed_by(parcels, window)
+      loads.push(load)
     }
   }
 
@@ -57,9 +129,24 @@ pub fn discover(parcels: [Parcel], window: Window) -> List<Load> {
 }
 
 fn hops_by_lane(parcels: [Parcel]) -> Map<(Text, Text), List<Hop>> {
+  claim every lane, hops in result {
+    are_separate(hops) and every hop in hops { hop.was_scanned(parcels, lane.0, lane.1) }
+  }
+
   var lanes = Map<(Text, Text), List<Hop>>()
   for position, parcel in parcels {
+    invariant every _, hops in lanes {
+      every hop in hops { hop.parcel < position }
+    }
+
     for i in 1..parcel.scans.size {
+      invariant every _, hops in lanes {
+        every hop in hops {
+          hop.parcel < position
+            or (hop.parcel == position and hop.arrived <= parcel.scans[i - 1].time)
+        }
+      }
+
       start = parcel.scans[i - 1]
       end = parcel.scans[i]
       if is_hop(start, end) {
@@ -76,8 +163,15 @@ fn hops_by_lane(parcels: [Parcel]) -> Map<(Text, Text), List<Hop>> {
 // slots would cut through the middle of a load, and chaining near scans would make a busy lane's
 // whole day into one.
 fn groups_in(hops: [Hop], window: Window) -> List<List<Hop>> {
+  proved require are_separate(hops)
+  claim every group in result {
+    group.size >= 2 and is_part_of(group, hops) and are_together(group, window)
+  }
+
   var groups = List<List<Hop>>(), pending: List<List<Hop>> = [copy hops]
   while pending.pop() is some(group) {
+    invariant every part in pending { is_part_of(part, hops) }
+
     if group.size < 2 { continue }
     if traveled_together(group, window) {
       groups.push(group)
@@ -90,6 +184,8 @@ fn groups_in(hops: [Hop], window: Window) -> List<List<Hop>> {
 }
 
 fn traveled_together(hops: [Hop], window: Window) -> Bool {
+  claim result == are_together(hops, window)
+
   departure = span_of(hops, hop => hop.left)
   arrival = span_of(hops, hop => hop.arrived)
   departure.last - departure.first <= window
@@ -99,6 +195,9 @@ fn traveled_together(hops: [Hop], window: Window) -> Bool {
 
 fn span_of(hops: [Hop], time_of: fn(Hop) -> Moment) -> Span {
   require hops.size > 0
+  claim every hop in hops { result.first <= time_of(hop) <= result.last }
+  claim any hop in hops { time_of(hop) == result.first }
+  claim any hop in hops { time_of(hop) == result.last }
 
   var first = time_of(hops[0]), last = first
   for hop in hops {
@@ -111,6 +210,9 @@ fn span_of(hops: [Hop], time_of: fn(Hop) -> Moment) -> Span {
 
 // The pause may be among the departures or among the arrivals.
 fn cut_at_longest_pause(hops: [Hop]) -> List<List<Hop>> {
+  proved require are_separate(hops)
+  claim every part in result { is_part_of(part, hops) }
+
   by_departure = hops.sorted_by(hop => hop.left)
   by_arrival = hops.sorted_by(hop => hop.arrived)
   departure = longest_pause(by_departure.map(hop => hop.left))
