@@ -27,6 +27,23 @@ fn is_phantom(load: Load, network: Network) -> Bool {
   not legs.is_empty()
 }
 
+// Each leg has its load's places and times, and one that isn't inferred helped to reveal that load.
+spec fn rides_real_loads(steps: [Step], scans: [Scan], position: Int, network: Network) -> Bool {
+  every step in steps {
+    if step is :leg(leg) { is_real(leg, scans, position, network) }
+  }
+}
+
+spec fn is_real(leg: Leg, scans: [Scan], position: Int, network: Network) -> Bool {
+  network.runs(leg, scans)
+    and if leg.basis is :scanned {
+      load = network.loads[leg.load]
+      load.witnesses.has(position)
+        and load.departure.first <= leg.left <= load.departure.last
+        and load.arrival.first <= leg.arrived <= load.arrival.last
+    }
+}
+
 pub fn rebuild_all(parcels: [Parcel], network: Network, watch: Watch) -> List<Journey> {
   // Each parcel has a journey, which has all of its real scans and no others.
   claim result.size == parcels.size
@@ -35,6 +52,9 @@ pub fn rebuild_all(parcels: [Parcel], network: Network, watch: Watch) -> List<Jo
   }
 
   claim every journey in result { journey.timeline.has_no_loose_ends() }
+  claim every i, journey in result {
+    rides_real_loads(journey.timeline.steps, parcels[i].scans, i, network)
+  }
 
   List.filled_by(parcels.size, position => {
     Journey {
@@ -46,6 +66,7 @@ pub fn rebuild_all(parcels: [Parcel], network: Network, watch: Watch) -> List<Jo
 
 fn rebuild(parcel: Parcel, position: Int, network: Network, watch: Watch) -> Timeline {
   claim result.scans() == parcel.scans and result.has_no_loose_ends()
+  claim rides_real_loads(result.steps, parcel.scans, position, network)
 
   scans = parcel.scans
   upcoming = upcoming_loads(scans, position, network)
@@ -59,6 +80,7 @@ fn rebuild(parcel: Parcel, position: Int, network: Network, watch: Watch) -> Tim
   for i in 1..scans.size {
     invariant timeline.scans() == scans[..i] and timeline.steps[0].can_stand_alone()
     invariant timeline.steps.last() == Step.scan(scans[i - 1])
+    invariant rides_real_loads(timeline.steps, scans, position, network)
 
     legs = if network.witnessed(position, scans[i - 1], scans[i]) is some(load) {
       [scanned_leg(load, scans[i - 1], scans[i])]
@@ -67,7 +89,9 @@ fn rebuild(parcel: Parcel, position: Int, network: Network, watch: Watch) -> Tim
       routes.between(network, scans[i - 1], scans[i], company, _ => false)
     }
 
+    prove every leg in legs { is_real(leg, scans, position, network) }
     for at, leg in legs {
+      invariant rides_real_loads(timeline.steps, scans, position, network)
       invariant timeline.scans() == scans[..i] and timeline.steps[0].can_stand_alone()
       invariant timeline.steps.last()
         == if at == 0 { Step.scan(scans[i - 1]) } else { Step.leg(legs[at - 1]) }

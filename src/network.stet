@@ -1,5 +1,5 @@
 // The discovered loads, indexed like a timetable. A load's id is its position in `loads`.
-import ./loads { Load, Window, is_hop }
+import ./loads { Load, Span, Window, is_hop }
 import ./scans { Scan }
 import ./timeline { Leg }
 
@@ -9,8 +9,41 @@ pub type Network {
   departures: Map<Text, List<Int>>,  // by place, in the order that they left
   arrivals: Map<Text, List<Int>>,    // by place, in the order that they arrived
 }
+  claim every load in @loads {
+    load.departure.last - load.departure.first <= @window
+      and load.arrival.last - load.arrival.first <= @window
+  }
+
+  claim every place, ids in @departures {
+    every id in ids { 0 <= id < @loads.size and @loads[id].from == place }
+  }
+
+// The leg runs between its load's two places. At each end it has the load's time, or else the time
+// of one of these scans, which is within the window of all the load's own scans there.
+pub spec fn Network.runs(self, leg: Leg, scans: [Scan]) -> Bool {
+  load = @loads.get(leg.load) else return false
+  leg.from == load.from
+    and leg.to == load.to
+    and leg.left < load.arrival.first
+    and load.departure.last < leg.arrived
+    and (leg.left == load.departure.last
+      or (scans.has(Scan { time: leg.left, place: load.from, event: :departed })
+        and is_near(leg.left, load.departure, @window)))
+    and (leg.arrived == load.arrival.first
+      or (scans.has(Scan { time: leg.arrived, place: load.to, event: :arrived })
+        and is_near(leg.arrived, load.arrival, @window)))
+}
+
+spec fn is_near(time: Moment, span: Span, window: Window) -> Bool {
+  time - span.first <= window and span.last - time <= window
+}
 
 pub fn Network.new(take loads: List<Load>, window: Window) -> Network {
+  proved require every load in loads {
+    load.departure.last - load.departure.first <= window
+      and load.arrival.last - load.arrival.first <= window
+  }
+
   ids = List.filled_by(loads.size, id => id)
   departures = ids.sorted_by(id => loads[id].left()).group_by(id => copy loads[id].from)
   arrivals = ids.sorted_by(id => loads[id].arrived()).group_by(id => copy loads[id].to)
@@ -19,6 +52,8 @@ pub fn Network.new(take loads: List<Load>, window: Window) -> Network {
 
 // The loads that left a place between two times, inclusive.
 pub fn Network.leaving(self, place: Str, earliest: Moment, latest: Moment) -> List<Int> {
+  claim every id in result { 0 <= id < @loads.size and @loads[id].from == place }
+
   ids = @departures.get(place) else return []
   in_period(ids, earliest, latest, id => @loads[id].left())
 }
@@ -60,6 +95,14 @@ pub fn Network.shared_witnesses(self, a: Int, b: Int) -> Int {
 // The load, if any, that these two scans of a parcel helped to reveal.
 pub fn Network.witnessed(self, parcel: Int, start: Scan, end: Scan) -> Int? {
   claim if result is not none { is_hop(start, end) }
+  claim if result is some(id) {
+    @loads.get(id) is some(load)
+      and load.witnesses.has(parcel)
+      and load.from == start.place
+      and load.departure.first <= start.time <= load.departure.last
+      and load.to == end.place
+      and load.arrival.first <= end.time <= load.arrival.last
+  }
 
   if not is_hop(start, end) { return none }
   for id in @leaving(start.place, start.time, start.time + @window) {

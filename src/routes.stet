@@ -24,6 +24,10 @@ pub spec fn is_chain(legs: [Leg]) -> Bool {
 type Route { legs: List<Leg>, companions: Int, has_rivals: Bool = false }
   claim is_chain(@legs)
 
+spec fn Route.leads_from(self, start: Scan, network: Network) -> Bool {
+  @legs[0].follows(start) and every leg in @legs { network.runs(leg, [start]) }
+}
+
 fn Route.last(self) -> read Leg { @legs[@legs.size - 1] }
 
 // Returns the legs that lead from one scan to the next, or nothing if no chain of loads fits. The
@@ -41,6 +45,7 @@ pub fn between(
   }
 
   claim every leg in result { leg.basis is :inferred(_) }
+  claim every leg in result { network.runs(leg, [start, end]) }
 
   if start.place == end.place { return [] }
 
@@ -55,9 +60,13 @@ pub fn between(
 
   var tried = Set<Int>()
   while not routes.is_empty() {
-    invariant every route in routes { route.legs[0].follows(start) }
+    invariant every route in routes { route.leads_from(start, network) }
 
     finished = routes.filter_map(route => finish(network, route, end))
+    prove every route in finished {
+      every leg in route.legs { network.runs(leg, [start, end]) }
+    }
+
     if finished.max_by(route => (route.companions, -route.last().load)) is some(best) {
       return labeled(best.legs, best.has_rivals or finished.size > 1)
     }
@@ -72,6 +81,7 @@ pub fn between(
 // Returns the leg that brought a parcel to its first scan, if that's an arrival with some load.
 pub fn leading_to(network: Network, end: Scan, company: Company) -> Leg? {
   claim if result is some(leg) { leg.precedes(end) and leg.basis is :inferred(_) }
+  claim if result is some(leg) { network.runs(leg, [end]) }
 
   if end.event is not :arrived { return none }
   likeliest(network, last_legs(network, end, end.time), company)
@@ -81,6 +91,7 @@ pub fn leading_to(network: Network, end: Scan, company: Company) -> Leg? {
 // load.
 pub fn leading_from(network: Network, start: Scan, company: Company) -> Leg? {
   claim if result is some(leg) { leg.follows(start) and leg.basis is :inferred(_) }
+  claim if result is some(leg) { network.runs(leg, [start]) }
 
   if start.event is not :departed { return none }
   likeliest(network, first_legs(network, start, start.time), company)
@@ -101,7 +112,7 @@ fn labeled(legs: [Leg], has_rivals: Bool) -> List<Leg> {
 
 // The legs that could come right after a scan, for a parcel that left by the deadline.
 fn first_legs(network: Network, start: Scan, deadline: Moment) -> List<Leg> {
-  claim every leg in result { leg.follows(start) }
+  claim every leg in result { leg.follows(start) and network.runs(leg, [start]) }
 
   ids = if start.event is :departed {
     network.leaving(start.place, start.time - network.window, start.time + network.window)
@@ -115,7 +126,7 @@ fn first_legs(network: Network, start: Scan, deadline: Moment) -> List<Leg> {
 // The legs that could come right before a scan, for a parcel that arrived no sooner than
 // `earliest`.
 fn last_legs(network: Network, end: Scan, earliest: Moment) -> List<Leg> {
-  claim every leg in result { leg.precedes(end) }
+  claim every leg in result { leg.precedes(end) and network.runs(leg, [end]) }
 
   ids = if end.event is :arrived {
     network.arriving(end.place, end.time - network.window, end.time + network.window)
@@ -166,22 +177,22 @@ fn extend(
   company: Company,
   skipped: fn(Int) -> Bool,
 ) -> List<Route> {
-  proved require every route in routes { route.legs[0].follows(start) }
-  claim every route in result { route.legs[0].follows(start) }
+  proved require every route in routes { route.leads_from(start, network) }
+  claim every route in result { route.leads_from(start, network) }
 
   var longer = List<Route>()
   for place, arrivals in routes.group_by(route => copy route.last().to) {
-    invariant every route in longer { route.legs[0].follows(start) }
+    invariant every route in longer { route.leads_from(start, network) }
 
-    prove every route in arrivals { route.legs[0].follows(start) }
+    prove every route in arrivals { route.leads_from(start, network) }
     waiting = contenders(arrivals)
-    prove every route in waiting { route.legs[0].follows(start) }
+    prove every route in waiting { route.leads_from(start, network) }
     for id in network.leaving(place, waiting[0].last().arrived, deadline) {
       if skipped(id) { continue }
       leg = network.leg(id)
       feeders = waiting.filter(route => route.last().connects_to(leg))
       best = feeders.max_by(route => route.companions) else panic("the first to arrive connects")
-      prove best.legs[0].follows(start)
+      prove best.leads_from(start, network)
       longer.push(Route {
         legs: best.legs + [leg],
         companions: best.companions + company.aboard(network, id),

@@ -11,8 +11,16 @@ pub data Leg { load: Int, from: Text, to: Text, left: Moment, arrived: Moment, b
 
 pub fn Leg.connects_to(self, next: Leg) -> Bool { @to == next.from and @arrived <= next.left }
 
-pub spec fn Leg.follows(self, scan: Scan) -> Bool { scan.place == @from and scan.time <= @left }
-pub spec fn Leg.precedes(self, scan: Scan) -> Bool { @to == scan.place and @arrived <= scan.time }
+// A parcel that was scanned onto a vehicle left right then, and any other may have waited.
+pub spec fn Leg.follows(self, scan: Scan) -> Bool {
+  scan.place == @from
+    and if scan.event is :departed { scan.time == @left } else { scan.time <= @left }
+}
+
+pub spec fn Leg.precedes(self, scan: Scan) -> Bool {
+  @to == scan.place
+    and if scan.event is :arrived { @arrived == scan.time } else { @arrived <= scan.time }
+}
 
 pub type Step = scan(Scan) | leg(Leg)
 
