@@ -48,16 +48,27 @@ spec fn got_beyond(journey: Journey, load: Load) -> Bool {
   }
 }
 
-// Another parcel rode in this one's last load, and has a real scan from farther along.
+// The positions below `end` of the parcels that rode in a load, scanned or inferred.
+spec fn riders_of(load: Int, journeys: [Journey], end: Int) -> [Int] {
+  range_list(0, end)
+    .filter(rider => journeys.get(rider) is some(journey) and rode_in(journey, load))
+}
+
+spec fn companions_of(parcel: Int, load: Int, journeys: [Journey]) -> [Int] {
+  riders_of(load, journeys, journeys.size).filter(rider => rider != parcel)
+}
+
+spec fn count_beyond(companions: [Int], journeys: [Journey], load: Load) -> Int {
+  companions.count(other => journeys.get(other) is some(journey) and got_beyond(journey, load))
+}
+
+// More than half of the other parcels in this one's last load have a real scan from farther along.
 spec fn was_passed(parcel: Int, journeys: [Journey], loads: [Load]) -> Bool {
-  0 <= parcel < journeys.size
-    and journeys[parcel].timeline.legs().last() is some(leg)
-    and 0 <= leg.load < loads.size
-    and any other in 0..journeys.size {
-      other != parcel
-        and rode_in(journeys[other], leg.load)
-        and got_beyond(journeys[other], loads[leg.load])
-    }
+  journey = journeys.get(parcel) else return false
+  leg = journey.timeline.legs().last() else return false
+  load = loads.get(leg.load) else return false
+  companions = companions_of(parcel, leg.load, journeys)
+  2 * count_beyond(companions, journeys, load) > companions.size
 }
 
 // The journey shows a departure, a delivery or another place, at any point after its last leg.
@@ -77,12 +88,18 @@ spec fn is_only_quiet(lead: Lead, parcel: Parcel, watch: Watch) -> Bool {
   lead.status is :quiet and lead.due == parcel.last_scan().time + watch.quiet_after
 }
 
-spec fn lists_only_riders(riders: Map<Int, Set<Int>>, journeys: [Journey]) -> Bool {
-  every load, aboard in riders {
-    every rider in aboard {
-      0 <= rider < journeys.size and rode_in(journeys[rider], load)
-    }
-  }
+spec fn is_aboard(steps: [Step]) -> Bool { steps.last() is some(:leg(_)) }
+
+spec fn has_right_status(lead: Lead, journeys: [Journey], loads: [Load]) -> Bool {
+  journey = journeys.get(lead.journey) else return false
+  steps = journey.timeline.steps
+  is_passed = was_passed(lead.journey, journeys, loads)
+  (lead.status is :left_behind) == (is_passed and not has_moved_on(steps))
+    and (lead.status is :not_scanned_off) == (is_aboard(steps) and not is_passed)
+}
+
+spec fn lists_riders(riders: Map<Int, Set<Int>>, journeys: [Journey]) -> Bool {
+  every load, aboard in riders { aboard.keys() == riders_of(load, journeys, journeys.size) }
 }
 
 // Returns a lead for each quiet parcel, with the most overdue first.
@@ -96,6 +113,7 @@ pub fn search_list(journeys: [Journey], network: Network, watch: Watch) -> List<
     if lead.status is :left_behind { was_passed(lead.journey, journeys, network.loads) }
   }
 
+  claim every lead in result { has_right_status(lead, journeys, network.loads) }
   claim every lead in result {
     0 <= lead.journey < journeys.size
       and if has_moved_on(journeys[lead.journey].timeline.steps) {
@@ -120,12 +138,28 @@ pub fn search_list(journeys: [Journey], network: Network, watch: Watch) -> List<
   leads
 }
 
+spec fn listed(riders: Map<Int, Set<Int>>, load: Int) -> [Int] {
+  if riders.get(load) is some(aboard) { aboard.keys() } else { [] }
+}
+
 fn riders_by_load(journeys: [Journey]) -> Map<Int, Set<Int>> {
-  claim lists_only_riders(result, journeys)
+  claim lists_riders(result, journeys)
 
   var riders = Map<Int, Set<Int>>()
   for position, journey in journeys {
-    for leg in journey.timeline.legs() { riders.get_or_insert(leg.load, Set()).add(position) }
+    invariant every load: Int { listed(riders, load) == riders_of(load, journeys, position) }
+
+    legs = journey.timeline.legs()
+    for at, leg in legs {
+      invariant every load: Int {
+        listed(riders, load)
+          == riders_of(load, journeys, position)
+            + if legs[..at].any(done => done.load == load) { [position] } else { [] }
+      }
+
+      prove not riders_of(leg.load, journeys, position).has(position)
+      riders.get_or_insert(leg.load, Set()).add(position)
+    }
   }
 
   riders
@@ -138,9 +172,10 @@ fn lead_for(
   network: Network,
   watch: Watch,
 ) -> Lead {
-  proved require lists_only_riders(riders, journeys)
+  proved require lists_riders(riders, journeys)
   claim result.journey == parcel
   claim if result.status is :left_behind { was_passed(parcel, journeys, network.loads) }
+  claim has_right_status(result, journeys, network.loads)
   claim if has_moved_on(journeys[parcel].timeline.steps) {
     is_only_quiet(result, journeys[parcel].parcel, watch)
   }
@@ -189,6 +224,10 @@ fn status_of(position: Position, farther_along: Int, companions: Int) -> Status 
 
 // Every scan since the leg counts, because a parcel that has moved on may be back there now.
 fn position_after(last_leg: Leg, timeline: Timeline) -> Position {
+  proved require timeline.legs().last() == last_leg
+  claim (result is :aboard) == is_aboard(timeline.steps)
+  claim (result is :moved_on) == has_moved_on(timeline.steps)
+
   var position = Position.aboard
   for step in reverse timeline.steps {
     :scan(scan) = step else break
@@ -202,11 +241,7 @@ fn position_after(last_leg: Leg, timeline: Timeline) -> Position {
 
 // Each companion's first scan that's farther along, for those that have one.
 fn next_appearances(companions: [Int], journeys: [Journey], load: Load) -> List<read Scan> {
-  claim if result.size > 0 {
-    any companion in companions {
-      0 <= companion < journeys.size and got_beyond(journeys[companion], load)
-    }
-  }
+  claim result.size == count_beyond(companions, journeys, load)
 
   companions.filter_map(companion => {
     journeys[companion].parcel.scans.first_where(scan => is_farther_along(scan, load))
