@@ -40,11 +40,16 @@ spec fn rode_in(journey: Journey, load: Int) -> Bool {
 }
 
 // This is worded apart from `is_farther_along`, so that a slip there can't change the rule too.
-spec fn got_beyond(journey: Journey, load: Load) -> Bool {
+spec fn is_beyond(scan: Scan, load: Load) -> Bool {
+  load.departure.last < scan.time
+    and load.arrival.first <= scan.time
+    and not (scan.event is not :delivered and (scan.place == load.from or scan.place == load.to))
+}
+
+// With no deadline, a scan at any time counts.
+spec fn got_beyond(journey: Journey, load: Load, deadline: Moment?) -> Bool {
   any scan in journey.parcel.scans {
-    load.departure.last < scan.time
-      and load.arrival.first <= scan.time
-      and not (scan.event is not :delivered and (scan.place == load.from or scan.place == load.to))
+    is_beyond(scan, load) and scan.time <= (deadline else scan.time)
   }
 }
 
@@ -58,17 +63,19 @@ spec fn companions_of(parcel: Int, load: Int, journeys: [Journey]) -> [Int] {
   riders_of(load, journeys, journeys.size).filter(rider => rider != parcel)
 }
 
-spec fn count_beyond(companions: [Int], journeys: [Journey], load: Load) -> Int {
-  companions.count(other => journeys.get(other) is some(journey) and got_beyond(journey, load))
+spec fn count_beyond(companions: [Int], journeys: [Journey], load: Load, deadline: Moment?) -> Int {
+  companions.count(
+    other => journeys.get(other) is some(journey) and got_beyond(journey, load, deadline)
+  )
 }
 
 // More than half of the other parcels in this one's last load have a real scan from farther along.
-spec fn was_passed(parcel: Int, journeys: [Journey], loads: [Load]) -> Bool {
+spec fn was_passed(parcel: Int, journeys: [Journey], loads: [Load], deadline: Moment?) -> Bool {
   journey = journeys.get(parcel) else return false
   leg = journey.timeline.legs().last() else return false
   load = loads.get(leg.load) else return false
   companions = companions_of(parcel, leg.load, journeys)
-  2 * count_beyond(companions, journeys, load) > companions.size
+  2 * count_beyond(companions, journeys, load, deadline) > companions.size
 }
 
 // The journey shows a departure, a delivery or another place, at any point after its last leg.
@@ -93,9 +100,29 @@ spec fn is_aboard(steps: [Step]) -> Bool { steps.last() is some(:leg(_)) }
 spec fn has_right_status(lead: Lead, journeys: [Journey], loads: [Load]) -> Bool {
   journey = journeys.get(lead.journey) else return false
   steps = journey.timeline.steps
-  is_passed = was_passed(lead.journey, journeys, loads)
+  is_passed = was_passed(lead.journey, journeys, loads, deadline: none)
   (lead.status is :left_behind) == (is_passed and not has_moved_on(steps))
     and (lead.status is :not_scanned_off) == (is_aboard(steps) and not is_passed)
+}
+
+spec fn has_right_due(lead: Lead, journeys: [Journey], loads: [Load], watch: Watch) -> Bool {
+  journey = journeys.get(lead.journey) else return false
+  if lead.status is :quiet {
+    lead.due == journey.parcel.last_scan().time + watch.quiet_after
+  } else if journey.timeline.steps.last() is some(:leg(leg)) {
+    loads.get(leg.load) is some(load) and lead.due == load.arrival.first
+  } else {
+    // It's the first moment at which most of its companions were farther along.
+    every time: Moment {
+      was_passed(lead.journey, journeys, loads, time) == (lead.due <= time)
+    }
+  }
+}
+
+spec fn is_all_past(journeys: [Journey], loads: [Load], now: Moment) -> Bool {
+  (every journey in journeys {
+    every scan in journey.parcel.scans { scan.time <= now }
+  }) and every load in loads { load.arrival.first <= now }
 }
 
 spec fn lists_riders(riders: Map<Int, Set<Int>>, journeys: [Journey]) -> Bool {
@@ -110,10 +137,19 @@ pub fn search_list(journeys: [Journey], network: Network, watch: Watch) -> List<
 
   claim every i in 1..result.size { result[i - 1].due <= result[i].due }
   claim every lead in result {
-    if lead.status is :left_behind { was_passed(lead.journey, journeys, network.loads) }
+    if lead.status is :left_behind {
+      was_passed(lead.journey, journeys, network.loads, deadline: none)
+    }
   }
 
   claim every lead in result { has_right_status(lead, journeys, network.loads) }
+  claim every lead in result { has_right_due(lead, journeys, network.loads, watch) }
+
+  // No parcel is called overdue before it was due.
+  claim if is_all_past(journeys, network.loads, watch.now) {
+    every lead in result { lead.due <= watch.now }
+  }
+
   claim every lead in result {
     0 <= lead.journey < journeys.size
       and if has_moved_on(journeys[lead.journey].timeline.steps) {
@@ -174,8 +210,17 @@ fn lead_for(
 ) -> Lead {
   proved require lists_riders(riders, journeys)
   claim result.journey == parcel
-  claim if result.status is :left_behind { was_passed(parcel, journeys, network.loads) }
+  claim if result.status is :left_behind {
+    was_passed(parcel, journeys, network.loads, deadline: none)
+  }
+
   claim has_right_status(result, journeys, network.loads)
+  claim has_right_due(result, journeys, network.loads, watch)
+  claim if journeys[parcel].parcel.is_quiet(watch)
+      and is_all_past(journeys, network.loads, watch.now) {
+    result.due <= watch.now
+  }
+
   claim if has_moved_on(journeys[parcel].timeline.steps) {
     is_only_quiet(result, journeys[parcel].parcel, watch)
   }
@@ -196,7 +241,7 @@ fn lead_for(
   due = match (status, position) {
     (:quiet, _) => quiet_since
     (_, :aboard) => load.arrived()
-    _ => farther.map(scan => scan.time).sorted()[companions.size / 2]  // This one made a majority.
+    _ => time_of_majority(farther, companions.size)
   }
 
   rivals = if position is :aboard { routes.loads_leaving_with(network, last_scan) } else { [] }
@@ -209,6 +254,40 @@ fn lead_for(
   }
 
   Lead { journey: parcel, status, due, last_load }
+}
+
+// The time of the scan that made those farther along more than half of the companions.
+fn time_of_majority(farther: [read Scan], companions: Size) -> Moment {
+  require farther.size > companions / 2
+  claim any scan in farther { scan.time == result }
+  claim every time: Moment {
+    (2 * farther.count(scan => scan.time <= time) > companions) == (result <= time)
+  }
+
+  times = farther.map(scan => scan.time).sorted()
+  prove every time: Moment {
+    times.count(each => each <= time) == farther.count(scan => scan.time <= time)
+  }
+
+  prove every time: Moment {
+    (times.count(each => each <= time) > companions / 2) == (times[companions / 2] <= time)
+  } by {
+    rank_in_sorted(times, companions / 2, time)
+  }
+
+  times[companions / 2]
+}
+
+proof fn rank_in_sorted(times: [Moment], rank: Int, time: Moment) {
+  require 0 <= rank < times.size
+  require every j in 0..times.size {
+    every i in 0..j { times[i] <= times[j] }
+  }
+
+  claim (times.count(each => each <= time) > rank) == (times[rank] <= time)
+
+  count_join(times[..rank], times[rank..], each => each <= time)
+  count_join(times[..rank + 1], times[rank + 1..], each => each <= time)
 }
 
 // A load splits up at a hub, so a few companions that got away early don't show that this parcel
@@ -241,7 +320,14 @@ fn position_after(last_leg: Leg, timeline: Timeline) -> Position {
 
 // Each companion's first scan that's farther along, for those that have one.
 fn next_appearances(companions: [Int], journeys: [Journey], load: Load) -> List<read Scan> {
-  claim result.size == count_beyond(companions, journeys, load)
+  claim every scan in result {
+    any journey in journeys { journey.parcel.scans.has(scan) }
+  }
+
+  claim result.size == count_beyond(companions, journeys, load, deadline: none)
+  claim every time: Moment {
+    result.count(scan => scan.time <= time) == count_beyond(companions, journeys, load, time)
+  }
 
   companions.filter_map(companion => {
     journeys[companion].parcel.scans.first_where(scan => is_farther_along(scan, load))

@@ -36,6 +36,18 @@ test "a parcel is left behind from when most of its companions were farther alon
   ]
 }
 
+test "it's due at the scan that made a majority, whatever the order of its companions" {
+  text = """
+    a: {ride}, delivered Z 700
+    b: {ride}, delivered Z 200
+    c: {ride}, seen Y 1500
+    d: {ride}, delivered Z 400
+    e f: {ride}, delivered Z 300
+    p: {ride}
+    """
+  expect outline(text) == ["p left_behind 400"]
+}
+
 test "companions that are still there, just leaving or sent back don't leave it behind" {
   later = each("seen Y 1500", "departed Y 1500", "arrived X 1500")
   expect outline("a b: {ride}, {later}\np: {ride}") == ["p quiet 1100"]
