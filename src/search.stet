@@ -119,6 +119,20 @@ spec fn has_right_due(lead: Lead, journeys: [Journey], loads: [Load], watch: Wat
   }
 }
 
+// It names the journey's last leg, and counts that load's companions and those farther along.
+spec fn has_right_load(lead: Lead, journeys: [Journey], loads: [Load]) -> Bool {
+  journey = journeys.get(lead.journey) else return false
+  last_leg = journey.timeline.legs().last()
+  known = lead.last_load else return last_leg is none
+  load = loads.get(known.leg.load) else return false
+  companions = companions_of(lead.journey, known.leg.load, journeys)
+  last_leg == known.leg
+    and (known.position is :aboard) == is_aboard(journey.timeline.steps)
+    and known.companions == companions.size
+    and known.sightings.sum(sighting => sighting.count)
+      == count_beyond(companions, journeys, load, deadline: none)
+}
+
 spec fn is_all_past(journeys: [Journey], loads: [Load], now: Moment) -> Bool {
   (every journey in journeys {
     every scan in journey.parcel.scans { scan.time <= now }
@@ -144,6 +158,8 @@ pub fn search_list(journeys: [Journey], network: Network, watch: Watch) -> List<
 
   claim every lead in result { has_right_status(lead, journeys, network.loads) }
   claim every lead in result { has_right_due(lead, journeys, network.loads, watch) }
+
+  claim every lead in result { has_right_load(lead, journeys, network.loads) }
 
   // No parcel is called overdue before it was due.
   claim if is_all_past(journeys, network.loads, watch.now) {
@@ -216,6 +232,7 @@ fn lead_for(
 
   claim has_right_status(result, journeys, network.loads)
   claim has_right_due(result, journeys, network.loads, watch)
+  claim has_right_load(result, journeys, network.loads)
   claim if journeys[parcel].parcel.is_quiet(watch)
       and is_all_past(journeys, network.loads, watch.now) {
     result.due <= watch.now
@@ -341,8 +358,12 @@ fn is_farther_along(scan: Scan, load: Load) -> Bool {
 }
 
 fn tally(scans: [read Scan]) -> List<Sighting> {
+  claim result.sum(sighting => sighting.count) == scans.size
+
   var by_place = Map<(Str, Bool), Sighting>()
-  for scan in scans {
+  for at, scan in scans {
+    invariant by_place.values().sum(sighting => sighting.count) == at
+
     is_delivery = scan.event is :delivered
     edit sighting = by_place.get_or_insert_by((scan.place[..], is_delivery), () => {
       Sighting { place: scan.place, is_delivery, count: 0, first: scan.time }
