@@ -6,7 +6,7 @@ import ./journeys { Journey }
 import ./loads { Load, is_hop }
 import ./scans { Parcel, Scan, Watch }
 import ./search { LastLoad, Lead, Status }
-import ./timeline { Leg }
+import ./timeline { Leg, Step }
 
 pub fn summary(parcels: [Parcel], loads: [Load]) -> Text {
   counts = [
@@ -38,14 +38,27 @@ pub fn loads_section(loads: [Load], journeys: [Journey]) -> Text {
 }
 
 pub fn journeys_section(journeys: [Journey]) -> Text {
+  claim every journey in journeys { result.contains(journey_text(journey)) }
+
   if journeys.is_empty() { return "\nJOURNEYS\nNone.\n" }
   "\nJOURNEYS\n{journeys.map(journey => journey_text(journey)).join("\n")}"
 }
 
+spec fn shows_legs(text: [u8], steps: [Step]) -> Bool {
+  every step in steps {
+    if step is :leg(leg) { text.contains("\n".bytes + leg_heading(leg)) }
+  }
+}
+
 fn journey_text(journey: Journey) -> Text {
+  claim shows_legs(result, journey.timeline.steps)
+
   steps = journey.timeline.steps
   var text = line(journey.parcel.id)
   for i, step in steps {
+    invariant text.bytes.last() == '\n'
+    invariant shows_legs(text, steps[..i])
+
     match step {
       :leg(leg) => text += leg_line(leg, is_last: i == steps.size - 1)
       :scan(scan) => {
@@ -61,16 +74,40 @@ fn journey_text(journey: Journey) -> Text {
   text
 }
 
+// How a leg's line starts: with a label that says whether it's inferred, and then its load.
+spec fn leg_heading(leg: Leg) -> [u8] {
+  label = if leg.basis is :inferred(_) { "INFERRED   " } else { "rode       " }
+  "                    ".bytes + label.bytes + load_heading(leg)
+}
+
+spec fn load_heading(leg: Leg) -> [u8] {
+  claim is_plain(result)
+
+  "L".bytes + signed_decimal(leg.load + 1) + " ".bytes
+}
+
 fn leg_line(leg: Leg, is_last: Bool) -> Text {
+  claim is_one_line(result) and result.bytes.starts_with(leg_heading(leg))
+
   ride = ride_name(leg)
-  match leg.basis {
-    :scanned => step_line("", "rode", ride)
+  (label, detail) = match leg.basis {
+    :scanned => ("rode", ride)
     :inferred(has_rivals) => {
       doubt = if has_rivals { " (other loads fit too)" } else { "" }
       ending = if is_last { ", but never scanned off" } else { "" }
-      step_line("", "INFERRED", "{ride}, {period(leg.left, leg.arrived)}{ending}{doubt}")
+      ("INFERRED", "{ride}, {period(leg.left, leg.arrived)}{ending}{doubt}")
     }
   }
+
+  text = step_line("", label, detail)
+  prove detail.bytes.starts_with(load_heading(leg))
+  prove "".pad_end(16) == "                "
+  prove "rode".pad_end(9) == "rode     "
+  prove "INFERRED".pad_end(9) == "INFERRED "
+  spec raw = "  {"".pad_end(16)}  {label.pad_end(9)}  {detail}"
+  prove raw.starts_with(leg_heading(leg))
+  proof start_is_printed(text, raw, leg_heading(leg))
+  text
 }
 
 // A move that no load accounts for.
@@ -87,13 +124,27 @@ fn step_line(when: Str, label: Str, detail: Str) -> Text {
 }
 
 pub fn search_section(leads: [Lead], journeys: [Journey], loads: [Load], watch: Watch) -> Text {
+  claim every lead in leads {
+    result.contains(lead_text(lead, journeys[lead.journey].parcel, loads, watch.now))
+  }
+
   heading = "\nSEARCH LIST as of {clock(watch.now)}, most overdue first\n"
   if leads.is_empty() {
     return "{heading}None. A parcel is listed after {length(watch.quiet_after)} with no scan.\n"
   }
 
-  heading
-    + leads.map(lead => lead_text(lead, journeys[lead.journey].parcel, loads, watch.now)).join("\n")
+  entries = leads.map(lead => lead_text(lead, journeys[lead.journey].parcel, loads, watch.now))
+  list = entries.join("\n")
+  proof join_keeps_parts(entries.map(entry => entry.bytes), "\n")
+  prove every entry in entries { list.contains(entry) }
+  prove every entry in entries { (heading + list).contains(entry) }
+  heading + list
+}
+
+proof fn join_keeps_parts(parts: [[u8]], separator: [u8]) {
+  claim every part in parts { parts.join(separator).contains(part) }
+
+  if parts.size > 1 { join_keeps_parts(parts[..parts.size - 1], separator) }
 }
 
 table status_label(status: Status) -> Str {
@@ -103,17 +154,14 @@ table status_label(status: Status) -> Str {
 }
 
 fn lead_text(lead: Lead, parcel: Parcel, loads: [Load], now: Moment) -> Text {
+  claim if lead.last_load is some(known) { result.contains(last_load_heading(known.leg)) }
+
   scan = parcel.last_scan()
   var text = line("{parcel.id}: {length(now - lead.due)} overdue, {status_label(lead.status)}")
   text += fact_line("Look", where_to_look(scan, lead.last_load))
   text += fact_line("Last scan", "{scan.event.name} {scan.place}, {clock(scan.time)}")
   last_load = lead.last_load else return text + fact_line("Last load", "none found")
-  leg = last_load.leg
-  label = if leg.basis is :scanned { "" } else { "INFERRED " }
-  text += fact_line(
-    "Last load",
-    "{label}{ride_name(leg)}, which arrived {clock(loads[leg.load].arrived())}",
-  )
+  text += last_load_line(last_load.leg, loads)
   farther = last_load.sightings.sum(sighting => sighting.count)
   text += fact_line("Companions", "{farther} of {last_load.companions} scanned farther along")
   for sighting in last_load.sightings {
@@ -131,6 +179,23 @@ fn lead_text(lead: Lead, parcel: Parcel, loads: [Load], now: Moment) -> Text {
   text
 }
 
+// How the line about a parcel's last load starts: with the label if it's inferred, and the load.
+spec fn last_load_heading(leg: Leg) -> [u8] {
+  label = if leg.basis is :inferred(_) { "INFERRED " } else { "" }
+  "  Last load   ".bytes + label.bytes + load_heading(leg)
+}
+
+fn last_load_line(leg: Leg, loads: [Load]) -> Text {
+  claim is_one_line(result) and result.bytes.starts_with(last_load_heading(leg))
+
+  label = if leg.basis is :scanned { "" } else { "INFERRED " }
+  detail = "{label}{ride_name(leg)}, which arrived {clock(loads[leg.load].arrived())}"
+  text = fact_line("Last load", detail)
+  prove "Last load".pad_end(10) == "Last load "
+  proof start_is_printed(text, "  {"Last load".pad_end(10)}  {detail}", last_load_heading(leg))
+  text
+}
+
 fn where_to_look(last_scan: Scan, last_load: LastLoad?) -> Text {
   if last_load is some(known) and known.position is :aboard {
     "at {known.leg.to}, on the vehicle, or on the dock at {known.leg.from}"
@@ -144,11 +209,69 @@ fn where_to_look(last_scan: Scan, last_load: LastLoad?) -> Text {
 fn fact_line(label: Str, detail: Str) -> Text { line("  {label.pad_end(10)}  {detail}") }
 
 // Ids and places come from the carrier, and mustn't forge a line or drive the terminal.
-fn line(text: Str) -> Text { "{printf.replace_control_chars(text)}\n" }
+fn line(text: Str) -> Text {
+  claim is_one_line(result)
+  claim keeps_plain_start(result, text)
+
+  safe = printf.replace_control_chars(text)
+  prove every size in 0..=text.size {
+    if is_plain(text.bytes[..size]) { safe.bytes.starts_with(text.bytes[..size]) }
+  } by {
+    plain_start_is_kept(text.bytes, safe.bytes, size)
+  }
+
+  "{safe}\n"
+}
+
+spec fn is_plain(text: [u8]) -> Bool {
+  every byte in text { ' ' <= byte <= '~' }
+}
+
+// Whatever printable ASCII the original starts with, the printed text starts with too.
+spec fn keeps_plain_start(printed: [u8], original: [u8]) -> Bool {
+  opaque
+  every size in 0..=original.size {
+    if is_plain(original[..size]) { printed.starts_with(original[..size]) }
+  }
+}
+
+proof fn start_is_printed(printed: [u8], original: [u8], start: [u8]) {
+  require keeps_plain_start(printed, original), is_plain(start), original.starts_with(start)
+  claim printed.starts_with(start)
+
+  prove original[..start.size] == start
+}
+
+spec fn is_one_line(text: [u8]) -> Bool {
+  text.last() == '\n' and every at in 0..text.size - 1 { text[at] >= ' ' and text[at] != 127 }
+}
+
+proof fn plain_start_is_kept(text: [u8], safe: [u8], size: Int) {
+  require is_utf8(text), is_utf8(safe), 0 <= size <= text.size, is_plain(text[..size])
+  require utf8_chars(safe).size == utf8_chars(text).size
+  require every at, c in utf8_chars(text) {
+    if 32 <= c <= 126 { utf8_chars(safe)[at] == c }
+  }
+
+  claim safe.starts_with(text[..size])
+
+  if size > 0 {
+    utf8_rest(text)
+    prove utf8_chars(text) == [Int(text[0])] + utf8_chars(text[1..])
+    utf8_rest(safe)
+    prove safe[0] == text[0]
+    prove utf8_chars(safe) == [Int(safe[0])] + utf8_chars(safe[1..])
+    plain_start_is_kept(text[1..], safe[1..], size - 1)
+  }
+}
 
 fn load_name(id: Int) -> Text { "L{id + 1}" }
 
-fn ride_name(leg: Leg) -> Text { "{load_name(leg.load)} {leg.from} -> {leg.to}" }
+fn ride_name(leg: Leg) -> Text {
+  claim result.bytes.starts_with(load_heading(leg))
+
+  "{load_name(leg.load)} {leg.from} -> {leg.to}"
+}
 
 fn length(duration: Duration) -> Text {
   minutes = duration / 1m
