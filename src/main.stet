@@ -34,6 +34,12 @@ type Mismatch = scan_after_now(Moment) | unknown_parcel(Text)
 
 // Leaving out the scans after --now would let an inferred leg contradict them, so it's refused.
 fn present_time(parcels: [Parcel], given: Moment?) -> Moment {
+  claim if succeeds {
+    every parcel in parcels {
+      every scan in parcel.scans { scan.time <= result }
+    }
+  }
+
   latest = parcels.map(parcel => parcel.last_scan().time).max() else panic("there are scans")
   now = given else latest
   if now < latest { fail Mismatch.scan_after_now(latest) }
@@ -42,6 +48,40 @@ fn present_time(parcels: [Parcel], given: Moment?) -> Moment {
 
 // --only and --parcel choose what's printed. Every parcel still counts as evidence.
 fn findings(parcels: [Parcel], options: Options) -> Text {
+  // What's proved of the journeys and the search list still holds of those that are printed.
+  claim before journeys.rebuild_all(_, network, _) {
+    network.window == options.window
+      and every load in network.loads { load.is_revealed_by(parcels, options.window) }
+  }
+
+  claim before report.journeys_section(shown) {
+    any journeys.rebuild_all(all_parcels, _, _) returned rebuilt {
+      all_parcels == parcels
+        and shown == rebuilt.filter(journey => options.concerns(journey.parcel))
+    }
+  }
+
+  claim before report.search_section(leads, rebuilt, all_loads, watch) {
+    watch.quiet_after == options.quiet_after
+      and rebuilt.map(journey => journey.parcel) == parcels
+      and (every i, parcel in parcels {
+        leads.count(lead => lead.journey == i)
+          == if parcel.is_quiet(watch) and options.concerns(parcel) { 1 } else { 0 }
+      })
+      and search.is_in_order(leads)
+      and every lead in leads {
+        lead.due <= watch.now and search.is_right(lead, rebuilt, all_loads, watch)
+      }
+  }
+
+  claim if succeeds {
+    every report.journeys_section(_) returned section { result.contains(section) }
+  }
+
+  claim if succeeds {
+    every report.search_section(_, _, _, _) returned section { result.ends_with(section) }
+  }
+
   for id in options.parcels {
     if not parcels.any(parcel => parcel.id == id) { fail Mismatch.unknown_parcel(id) }
   }
@@ -55,7 +95,13 @@ fn findings(parcels: [Parcel], options: Options) -> Text {
 
   var output = report.summary(parcels, network.loads)
   if options.shows(:loads) { output += report.loads_section(network.loads, chosen) }
-  if options.shows(:journeys) { output += report.journeys_section(chosen) }
+  if options.shows(:journeys) {
+    section = report.journeys_section(chosen)
+    spec start = output.size
+    output += section
+    prove appears_at(output, section, start)
+  }
+
   if options.shows(:search) {
     var leads = search.search_list(rebuilt, network, watch)
     leads.retain(lead => options.concerns(rebuilt[lead.journey].parcel))
@@ -66,6 +112,10 @@ fn findings(parcels: [Parcel], options: Options) -> Text {
 }
 
 fn main() -> u8 {
+  claim before io.write_stdout(bytes) {
+    any findings(_, _) returned text { bytes == text.bytes }
+  }
+
   options = cli.read<Options>("parcels") catch e { return cli.report(e) }
   input = io.reader_or_stdin(options.file.path()).read_all() catch e {
     return io.report(2, "parcels: {e}")

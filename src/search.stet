@@ -133,6 +133,19 @@ spec fn has_right_load(lead: Lead, journeys: [Journey], loads: [Load]) -> Bool {
       == count_beyond(companions, journeys, load, deadline: none)
 }
 
+pub spec fn is_right(lead: Lead, journeys: [Journey], loads: [Load], watch: Watch) -> Bool {
+  has_right_status(lead, journeys, loads)
+    and has_right_due(lead, journeys, loads, watch)
+    and has_right_load(lead, journeys, loads)
+}
+
+// The most overdue comes first.
+pub spec fn is_in_order(leads: [Lead]) -> Bool {
+  every j in 0..leads.size {
+    every i in 0..j { leads[i].due <= leads[j].due }
+  }
+}
+
 spec fn is_all_past(journeys: [Journey], loads: [Load], now: Moment) -> Bool {
   (every journey in journeys {
     every scan in journey.parcel.scans { scan.time <= now }
@@ -149,17 +162,14 @@ pub fn search_list(journeys: [Journey], network: Network, watch: Watch) -> List<
     result.count(lead => lead.journey == i) == if journey.parcel.is_quiet(watch) { 1 } else { 0 }
   }
 
-  claim every i in 1..result.size { result[i - 1].due <= result[i].due }
+  claim is_in_order(result)
   claim every lead in result {
     if lead.status is :left_behind {
       was_passed(lead.journey, journeys, network.loads, deadline: none)
     }
   }
 
-  claim every lead in result { has_right_status(lead, journeys, network.loads) }
-  claim every lead in result { has_right_due(lead, journeys, network.loads, watch) }
-
-  claim every lead in result { has_right_load(lead, journeys, network.loads) }
+  claim every lead in result { is_right(lead, journeys, network.loads, watch) }
 
   // No parcel is called overdue before it was due.
   claim if is_all_past(journeys, network.loads, watch.now) {
