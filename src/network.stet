@@ -18,6 +18,10 @@ pub type Network {
     every id in ids { 0 <= id < @loads.size and @loads[id].from == place }
   }
 
+  claim every place, ids in @arrivals {
+    every id in ids { 0 <= id < @loads.size and @loads[id].to == place }
+  }
+
 // The leg runs between its load's two places. At each end it has the load's time, or else the time
 // of one of these scans, which is within the window of all the load's own scans there.
 pub spec fn Network.runs(self, leg: Leg, scans: [Scan]) -> Bool {
