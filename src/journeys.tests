@@ -25,6 +25,11 @@ test "a leg that's scanned at both ends has the parcel's own times" {
   expect legs_of_p(text) == ["X 5 Y 110 scanned"]
 }
 
+test "a parcel that was loaded a whole window early is still scanned on its load" {
+  expect legs_of_p("a: departed X 30, arrived Y 100\np: departed X 0, arrived Y 130")
+    == ["X 0 Y 130 scanned"]
+}
+
 test "a parcel's lone trip isn't mistaken for its next one on the same lane" {
   text = """
     a: departed X 20, arrived Y 25
@@ -66,6 +71,14 @@ test "two parcels that both missed a hub aren't a direct load" {
     p q: departed X 100, arrived Z 400
     """
   expect legs_of_p(text) == ["X 100 Y 200 inferred", "Y 300 Z 400 inferred"]
+}
+
+test "a load that leaves and arrives with a bigger one on its own lane is dropped" {
+  bigger = "a b c: departed X 100, arrived Y 200\n"
+  expect legs_of_p(bigger + "q: departed X 65, arrived Y 200\np: departed X 75, arrived Y 200")
+    == ["X 75 Y 200 inferred"]
+  expect legs_of_p(bigger + "p: departed X 65, arrived Y 200\nq: departed X 75, arrived Y 200")
+    .is_empty()
 }
 
 test "a direct load stands if it's as big as the others, or keeps its own times" {
@@ -117,6 +130,39 @@ test "later companions count too, even for the first leg of a chain" {
     """
   expect legs_of_p(text)
     == ["W 200 X 210 one of several", "X 300 Y 400 one of several", "Y 500 Z 600 scanned"]
+}
+
+test "earlier companions count after a first arrival, and for a last departure" {
+  text = """
+    a b: departed Y 150, arrived W 180
+    c d: departed X 0, arrived Y 100, departed Y 160, arrived Z 190
+    """
+  last = each("departed Y 160", "departed Y 160, seen Z 900")
+  expect legs_of_p("{text}\np: arrived Y 100, {last}")[1].starts_with("Y 160 Z 190")
+}
+
+test "later companions count for a first arrival, even across other scans" {
+  text = """
+    a b: departed W 0, arrived Y 100
+    c d: departed X 10, arrived Y 100, departed Y 300, arrived Z 400
+    p: arrived Y 100, seen Y 200, departed Y 300, arrived Z 400
+    """
+  expect legs_of_p(text) == ["X 10 Y 100 one of several", "Y 300 Z 400 scanned"]
+}
+
+test "each of a load's witnesses is shown as scanned on it" (
+  trips: List<Trip>,
+  sketches: List<Sketch>,
+) {
+  parcels = parcels_of(trips, sketches)
+  network = build_network(parcels, 30m)
+  for position, journey in rebuild_all(parcels, network, watch) {
+    legs = journey.timeline.legs()
+    for id, load in network.loads {
+      scanned = legs.count(leg => leg.load == id and leg.basis is :scanned)
+      expect scanned == if load.witnesses.has(position) { 1 } else { 0 }
+    }
+  }
 }
 
 test "no leg overlaps another or contradicts a scan" (trips: List<Trip>, sketches: List<Sketch>) {

@@ -50,6 +50,17 @@ test "trucks that were loaded at the same time are told apart by their arrivals"
   expect outline(text) == ["X-Y a b", "X-Y c d"]
 }
 
+test "loads are in the order that they left, then arrived, and then by their places" {
+  text = """
+    a b: departed X 10, arrived Z 100
+    c d: departed X 10, arrived Y 100
+    e f: departed W 10, arrived Z 100
+    g h: departed Y 10, arrived X 90
+    i j: departed Z 0, arrived X 500
+    """
+  expect outline(text) == ["Z-X i j", "Y-X g h", "W-Z e f", "X-Y c d", "X-Z a b"]
+}
+
 test "a load's witnesses all left together and arrived together" (
   trips: List<Trip>,
   sketches: List<Sketch>,

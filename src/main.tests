@@ -102,6 +102,39 @@ test "an inferred leg is labeled, and shows its times" with scenarios {
   })
 }
 
+test "a leg that runs overnight shows both days, and a trip alone is a move" with scenarios {
+  night = ["2027-01-04T22:00:00Z,Leeds,departed", "2027-01-05T03:00:00Z,York,arrived"]
+  rows = rows_of("a", night) + rows_of("b", night) + rows_of("c", [
+    "2027-01-04T20:00:00Z,Leeds,seen",
+    "2027-01-05T08:00:00Z,York,departed",
+    "2027-01-05T09:00:00Z,Hull,arrived",
+  ])
+  journey = """
+    c
+      2027-01-04 20:00  seen       Leeds
+                        INFERRED   L1 Leeds -> York, 2027-01-04 22:00 to 2027-01-05 03:00
+      2027-01-05 08:00  departed   York
+                        moved      York -> Hull, in no shared load
+      2027-01-05 09:00  arrived    Hull
+    """
+  with_tool(() => {
+    expect run_command("-", input: "parcel,time,place,event\n{rows}").stdout.contains(journey)
+  })
+}
+
+test "a parcel that left in no known load is looked for on the way out" with scenarios {
+  with_tool(() => {
+    expect search_beside_a_and_b(rows_of("P", ["2027-01-05T08:00:00Z,York,departed"])).stdout
+      .contains("P: 3d 4h overdue, quiet\n  Look        on the way out of York\n")
+  })
+}
+
+test "--now may be the time of the latest scan" with scenarios {
+  with_tool(() => {
+    expect run_command("one.csv --now 2027-01-04T08:00:00Z") == run_command("one.csv")
+  })
+}
+
 test "the example's whole report, whatever the order of its rows" (seed: u16) with scenarios {
   var rows = example.lines(), rng = random.new(seed)
   rng.shuffle(edit rows[1..])

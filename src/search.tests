@@ -78,6 +78,16 @@ test "other loads that left at the same time are named" {
   expect last_load.leg.load == 0 and last_load.rivals == [1]
 }
 
+test "a parcel that was last seen in a building has no other load that it may have left on" {
+  text = "a: {ride}\nb c: departed Z 200, arrived W 300\np: {ride}, seen Z 200"
+  expect last_load_of_p(text).rivals.is_empty()
+}
+
+test "places where as many companions appeared are in order of time" {
+  text = "a: {ride}, seen W 1600\nb: {ride}, seen Z 1500\np: {ride}"
+  expect last_load_of_p(text).sightings.map(sighting => sighting.place) == ["Z", "W"]
+}
+
 test "a parcel that has moved on by itself isn't left behind" {
   later = each("departed Y 200", "seen W 200")
   expect outline("a b: {ride}, delivered Z 500\np: {ride}, {later}") == ["p quiet 1200"]

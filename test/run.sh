@@ -12,3 +12,9 @@ code=0
 printf '\377' | "$PROGRAM" - 2> err || code=$?
 test "$code" = 1
 grep -q "aren't UTF-8" err
+
+# A report that can't be written mustn't pass for one that was.
+code=0
+"$PROGRAM" scans.csv > /dev/full 2> err || code=$?
+test "$code" = 3
+grep -q 'output was lost' err
