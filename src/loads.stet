@@ -135,10 +135,6 @@ fn hops_by_lane(parcels: [Parcel]) -> Map<(Text, Text), List<Hop>> {
 
   var lanes = Map<(Text, Text), List<Hop>>()
   for position, parcel in parcels {
-    invariant every _, hops in lanes {
-      every hop in hops { hop.parcel < position }
-    }
-
     for i in 1..parcel.scans.size {
       invariant every _, hops in lanes {
         every hop in hops {

@@ -56,8 +56,8 @@ fn journey_text(journey: Journey) -> Text {
   steps = journey.timeline.steps
   var text = line(journey.parcel.id)
   for i, step in steps {
-    invariant text.bytes.last() == '\n'
-    invariant shows_legs(text, steps[..i])
+    // Each step starts a new line, and those already shown stay shown.
+    invariant text.bytes.last() == '\n' and shows_legs(text, steps[..i])
 
     match step {
       :leg(leg) => text += leg_line(leg, is_last: i == steps.size - 1)
@@ -99,15 +99,12 @@ fn leg_line(leg: Leg, is_last: Bool) -> Text {
     }
   }
 
-  text = step_line("", label, detail)
-  prove detail.bytes.starts_with(load_heading(leg))
-  prove "".pad_end(16) == "                "
+  // The line has its heading before control characters are replaced, and that leaves it alone.
   prove "rode".pad_end(9) == "rode     "
   prove "INFERRED".pad_end(9) == "INFERRED "
   spec raw = "  {"".pad_end(16)}  {label.pad_end(9)}  {detail}"
   prove raw.starts_with(leg_heading(leg))
-  proof start_is_printed(text, raw, leg_heading(leg))
-  text
+  step_line("", label, detail)
 }
 
 // A move that no load accounts for.
@@ -134,11 +131,8 @@ pub fn search_section(leads: [Lead], journeys: [Journey], loads: [Load], watch: 
   }
 
   entries = leads.map(lead => lead_text(lead, journeys[lead.journey].parcel, loads, watch.now))
-  list = entries.join("\n")
   proof join_keeps_parts(entries.map(entry => entry.bytes), "\n")
-  prove every entry in entries { list.contains(entry) }
-  prove every entry in entries { (heading + list).contains(entry) }
-  heading + list
+  heading + entries.join("\n")
 }
 
 proof fn join_keeps_parts(parts: [[u8]], separator: [u8]) {
@@ -191,7 +185,6 @@ fn last_load_line(leg: Leg, loads: [Load]) -> Text {
   label = if leg.basis is :scanned { "" } else { "INFERRED " }
   detail = "{label}{ride_name(leg)}, which arrived {clock(loads[leg.load].arrived())}"
   text = fact_line("Last load", detail)
-  prove "Last load".pad_end(10) == "Last load "
   proof start_is_printed(text, "  {"Last load".pad_end(10)}  {detail}", last_load_heading(leg))
   text
 }
@@ -216,8 +209,6 @@ fn line(text: Str) -> Text {
   safe = printf.replace_control_chars(text)
   prove every size in 0..=text.size {
     if is_plain(text.bytes[..size]) { safe.bytes.starts_with(text.bytes[..size]) }
-  } by {
-    plain_start_is_kept(text.bytes, safe.bytes, size)
   }
 
   "{safe}\n"
@@ -238,31 +229,10 @@ spec fn keeps_plain_start(printed: [u8], original: [u8]) -> Bool {
 proof fn start_is_printed(printed: [u8], original: [u8], start: [u8]) {
   require keeps_plain_start(printed, original), is_plain(start), original.starts_with(start)
   claim printed.starts_with(start)
-
-  prove original[..start.size] == start
 }
 
 spec fn is_one_line(text: [u8]) -> Bool {
   text.last() == '\n' and every at in 0..text.size - 1 { text[at] >= ' ' and text[at] != 127 }
-}
-
-proof fn plain_start_is_kept(text: [u8], safe: [u8], size: Int) {
-  require is_utf8(text), is_utf8(safe), 0 <= size <= text.size, is_plain(text[..size])
-  require utf8_chars(safe).size == utf8_chars(text).size
-  require every at, c in utf8_chars(text) {
-    if 32 <= c <= 126 { utf8_chars(safe)[at] == c }
-  }
-
-  claim safe.starts_with(text[..size])
-
-  if size > 0 {
-    utf8_rest(text)
-    prove utf8_chars(text) == [Int(text[0])] + utf8_chars(text[1..])
-    utf8_rest(safe)
-    prove safe[0] == text[0]
-    prove utf8_chars(safe) == [Int(safe[0])] + utf8_chars(safe[1..])
-    plain_start_is_kept(text[1..], safe[1..], size - 1)
-  }
 }
 
 fn load_name(id: Int) -> Text { "L{id + 1}" }

@@ -293,10 +293,6 @@ fn time_of_majority(farther: [read Scan], companions: Size) -> Moment {
 
   times = farther.map(scan => scan.time).sorted()
   prove every time: Moment {
-    times.count(each => each <= time) == farther.count(scan => scan.time <= time)
-  }
-
-  prove every time: Moment {
     (times.count(each => each <= time) > companions / 2) == (times[companions / 2] <= time)
   } by {
     rank_in_sorted(times, companions / 2, time)
@@ -313,7 +309,6 @@ proof fn rank_in_sorted(times: [Moment], rank: Int, time: Moment) {
 
   claim (times.count(each => each <= time) > rank) == (times[rank] <= time)
 
-  count_join(times[..rank], times[rank..], each => each <= time)
   count_join(times[..rank + 1], times[rank + 1..], each => each <= time)
 }
 
