@@ -66,23 +66,53 @@ delivery, or at a place other than that leg's destination. That holds even if it
 as after a failed delivery. Just arriving or being seen there again isn't moving on.
 
 ## What's proved, and what's only tested
-These are proved of the journeys and the search list, for any scans that have been read:
+These are proved for any scans that have been read, in any run that prints a report.
+
+**Loads**
+- A load has two or more different parcels that were scanned out of one place and next into the
+  other. Their scans are within `--window` at each end, and all left before any arrived.
+- It left with the last of them, and arrived with the first.
+
+**Journeys**
 - A journey has each of its parcel's scans, in order of time, and no others.
 - No two legs of a journey overlap, so no parcel rides in two loads at once.
 - No scan of a parcel falls in the middle of one of its legs. A leg starts where the scan or leg
   before it puts the parcel, and ends where the next one does.
-- A leg is marked as inferred unless the parcel's own departure and arrival scans are its two ends.
-- A parcel is called left behind only if another parcel, which was scanned or inferred on its last
-  load, has a real scan from farther along.
-- A listed parcel that has moved on since its last leg is called `quiet`, never left behind, and is
-  due at its last scan plus `--quiet-after`.
-- Each quiet parcel is on the search list once, no other is, and the earliest due comes first.
+- A leg runs between its load's two places. Its times are the load's, or else those of the parcel's
+  own departure or arrival scan, which is then within `--window` of the load's scans.
+- A leg is marked as inferred unless the parcel's own departure and arrival scans are its two ends,
+  and the parcel is one of those that revealed its load.
 
-The rest is only tested: reading the CSV, discovering loads, finding a chain that fits and choosing
-the likeliest, that a leg's places and times are its load's, picking a journey's legs out of its
-steps, deciding that a parcel is quiet, the due time of one that hasn't moved on, that such a parcel
-is left behind once more than half are farther along, and the printing, labels included. That each
-load and leg arrives after it leaves is checked at run time.
+**The search list**
+- A parcel is quiet just when all its scans are older than `--quiet-after`, and there's no delivery
+  among the latest. Each quiet parcel is listed once, no other is, and the earliest due comes first.
+  That holds too of the parcels that `--parcel` keeps.
+- A listed parcel is left behind just when it hasn't moved on, and more than half of the other
+  parcels on its last load, scanned or inferred, have a real scan from farther along.
+- The other two statuses, and every due time, are as in the table above. None is in the future.
+- An entry has its journey's last leg, and the right counts of all companions and of those that are
+  farther along.
+
+**What's printed**
+- Each leg of a printed journey has a line that starts with `INFERRED` if it's inferred, or with
+  `rode` if it isn't, and then its load's number. On the search list, a last load that's inferred is
+  labeled too. No name of a place can remove a label or break its line.
+
+The proofs say that the loads and legs that were found are sound, and not that any are found. So
+these are only tested:
+- Reading the CSV and the options, taking the present from `--now` or the latest scan, and which
+  parts and parcels `--only` and `--parcel` choose.
+- That every shared load is discovered, how a lane is split into loads, which loads are dropped as
+  missed scans at a hub, and that each parcel that revealed a load is shown as riding it.
+- That a chain of loads is found whenever one fits, that it's the likeliest, and when other loads
+  fit too. These are held against a model that tries every chain.
+- Where to look, the places where companions next appeared, and the other loads that a parcel may
+  have left on.
+- The rest of the printing: the scans' lines, places, times, counts, the words for the statuses, and
+  that lines and entries come out in the order that was proved.
+
+That each load and leg arrives after it leaves is also checked at run time. It isn't proved that the
+program never panics. Tests give it damaged files, extreme times and very large inputs.
 
 One test simulates a carrier with 20,000 parcels, hides 15% of the scans, and holds the printed
 report against the real manifests. There, over 99.9% of the inferred legs with no rival are the real
