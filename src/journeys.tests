@@ -73,12 +73,32 @@ test "two parcels that both missed a hub aren't a direct load" {
   expect legs_of_p(text) == ["X 100 Y 200 inferred", "Y 300 Z 400 inferred"]
 }
 
-test "a load that leaves and arrives with a bigger one on its own lane is dropped" {
-  bigger = "a b c: departed X 100, arrived Y 200\n"
+const bigger = "a b c: departed X 100, arrived Y 200\n"
+
+test "a load whose parcels all fit a bigger one on its own lane is dropped" {
+  // The lane is cut after p and q, and then before them.
+  text = """
+    first: departed X 30, arrived Y 200
+    second: departed X 52, arrived Y 200
+    p q: departed X 75, arrived Y 200
+    """
+  expect legs_of_p(bigger + text) == ["X 75 Y 200 inferred"]
+}
+
+test "a load stands if a bigger one on its own lane can't take all of its parcels" {
   expect legs_of_p(bigger + "q: departed X 65, arrived Y 200\np: departed X 75, arrived Y 200")
-    == ["X 75 Y 200 inferred"]
+    == ["X 75 Y 200 scanned"]
   expect legs_of_p(bigger + "p: departed X 65, arrived Y 200\nq: departed X 75, arrived Y 200")
-    .is_empty()
+    == ["X 65 Y 200 scanned"]
+}
+
+test "a direct load stands if the loads through a hub can't take all of its parcels" {
+  text = """
+    a b c: departed X 100, arrived Y 200, departed Y 300, arrived Z 390
+    p: departed X 65, arrived Z 400
+    q: departed X 75, arrived Z 425
+    """
+  expect legs_of_p(text) == ["X 65 Z 400 scanned"]
 }
 
 test "a direct load stands if it's as big as the others, or keeps its own times" {
