@@ -1,4 +1,4 @@
-import ./samples { Sketch, Trip, minute, parcels_from, parcels_of }
+import ./samples { Sketch, Trip, minute, parcels_from, parcels_of, slow_docks }
 
 const watch = Watch { now: Moment.epoch() + 1000m, quiet_after: 800m }
 
@@ -182,6 +182,14 @@ test "each of a load's witnesses is shown as scanned on it" (
       scanned = legs.count(leg => leg.load == id and leg.basis is :scanned)
       expect scanned == if load.witnesses.has(position) { 1 } else { 0 }
     }
+  }
+}
+
+test "a parcel that revealed a load has a leg, whichever loads are dropped" (seed: u32) {
+  parcels = slow_docks(seed)
+  journeys = rebuild_all(parcels, build_network(parcels, 30m), watch)
+  for load in loads.discover(parcels, 30m) {
+    for witness in load.witnesses { expect not journeys[witness].timeline.legs().is_empty() }
   }
 }
 

@@ -1,4 +1,5 @@
 // Helpers for writing scans briefly in tests.
+import random
 import ./scans { Event, Parcel, Scan }
 
 pub fn minute(n: Int) -> Moment { Moment.epoch() + 1m * n }
@@ -56,4 +57,19 @@ pub fn parcels_of(trips: [Trip], sketches: [Sketch]) -> List<Parcel> {
 
 fn tick_scan(place: Place, tick: Int, event: Event) -> Scan {
   Scan { time: minute(20 * tick), place: place.name, event }
+}
+
+// Parcels on X-Y, on Y-Z, and on X-Z as if they had missed Y. The scans at each dock are spread
+// over more than a 30-minute window, so there are many ways to group them.
+pub fn slow_docks(seed: u32) -> List<Parcel> {
+  lanes = [("X", 0, "Y", 100), ("Y", 200, "Z", 300), ("X", 0, "Z", 300)]
+  var rng = random.new(seed), text = ""
+  for (from, left, to, arrived) in lanes {
+    for n in 0..1 + rng.below(12) {
+      text += "{from}{to}{n}: departed {from} {left + rng.below(60)}, "
+      text += "arrived {to} {arrived + rng.below(60)}\n"
+    }
+  }
+
+  parcels_from(text)
 }
