@@ -30,8 +30,8 @@
 - Trips on one lane that don't all fit in the window are split at their longest pause.
 - A load that leaves with a bigger one, and arrives with a bigger one that connects to it, is taken
   to be parcels that missed their scans at a hub. It's dropped, and their legs are inferred. So
-  is one that leaves and arrives with a single bigger load on its own lane. A parcel of it that's
-  outside the bigger load's window is then shown as `moved`.
+  is one that leaves and arrives with a single bigger load on its own lane. But it stands if any
+  of its parcels doesn't fit the bigger loads that are kept.
 - A gap is explained all the way from one scan to the next, or not at all. The chain with the fewest
   legs wins, then the one with the most parcels from this parcel's loads before and after, and then
   the earliest. "Other loads fit too" counts only chains that are as short. No round trip is

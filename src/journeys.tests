@@ -101,6 +101,17 @@ test "a direct load stands if the loads through a hub can't take all of its parc
   expect legs_of_p(text) == ["X 65 Z 400 scanned"]
 }
 
+test "a load stands if the bigger one that it fits is dropped" {
+  text = """
+    a b c d: departed X 100, arrived Y 200, departed Y 300, arrived Z 400
+    first: departed X 10, arrived Z 400
+    second: departed X 32, arrived Z 400
+    p q: departed X 55, arrived Z 400
+    e f g: departed X 80, arrived Z 400
+    """
+  expect legs_of_p(text) == ["X 55 Z 400 scanned"]
+}
+
 test "a direct load stands if it's as big as the others, or keeps its own times" {
   expect legs_of_p(two_loads + "p q: departed X 100, arrived Z 400") == ["X 100 Z 400 scanned"]
   text = """
