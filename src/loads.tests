@@ -40,6 +40,16 @@ test "an early straggler doesn't cut a load in two" {
   expect outline(text) == ["X-Y a b c d"]
 }
 
+test "two parcels that a cut leaves alone are still a load" {
+  // The longest pause is after a leaves, but b and c arrived too far apart to be together.
+  text = """
+    a: departed X 0, arrived Y 220
+    b: departed X 25, arrived Y 200
+    c: departed X 26, arrived Y 240
+    """
+  expect outline(text) == ["X-Y a b"]
+}
+
 test "trucks that were loaded at the same time are told apart by their arrivals" {
   text = """
     a: departed X 0, arrived Y 200
