@@ -1,4 +1,4 @@
-import ./samples { Sketch, Trip, minute, parcels_from, parcels_of }
+import ./samples { Sketch, Trip, minute, parcels_from, parcels_of, slow_docks }
 
 fn outline(text: Str) -> List<Text> {
   parcels = parcels_from(text)
@@ -69,6 +69,26 @@ test "loads are in the order that they left, then arrived, and then by their pla
     i j: departed Z 0, arrived X 500
     """
   expect outline(text) == ["Z-X i j", "Y-X g h", "W-Z e f", "X-Y c d", "X-Z a b"]
+}
+
+test "of any two parcels that left and arrived together, at least one is in a load" (seed: u32) {
+  parcels = slow_docks(seed)
+  loads = discover(parcels, 30m)
+  var alone = List<Parcel>()
+  for position, parcel in parcels {
+    rides = loads.count(load => load.witnesses.has(position))
+    expect rides <= 1
+    if rides == 0 { alone.push(parcel) }
+  }
+
+  for i, parcel in alone {
+    for other in alone[..i] {
+      expect not [0, 1].all(end => {
+        parcel.scans[end].place == other.scans[end].place
+          and -30m <= parcel.scans[end].time - other.scans[end].time <= 30m
+      })
+    }
+  }
 }
 
 test "a load's witnesses all left together and arrived together" (
