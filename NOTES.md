@@ -27,7 +27,9 @@
   with the one beside it.
 - A load takes two parcels that were scanned at both ends, and the last of them left before the
   first arrived. It left at its last departure scan, and arrived at its first arrival scan.
-- Trips on one lane that don't all fit in the window are split at their longest pause.
+- Trips on one lane that don't all fit in the window are split at their longest pause. Those that
+  this leaves alone are then taken in the order that they left, and each joins the first group of
+  the others that it fits.
 - A load that leaves with a bigger one, and arrives with a bigger one that connects to it, is taken
   to be parcels that missed their scans at a hub. It's dropped, and their legs are inferred. So
   is one that leaves and arrives with a single bigger load on its own lane. But it stands if any

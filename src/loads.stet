@@ -176,7 +176,35 @@ fn groups_in(hops: [Hop], window: Window) -> List<List<Hop>> {
     }
   }
 
-  groups
+  grouped = Set.of(groups.flat_map(group => copy group))
+  groups + gather(hops.filter(hop => not grouped.has(hop)), window)
+}
+
+// A cut can part two hops that were together, and leave both alone. So each such hop, in the order
+// that they left, joins the first group of the others that it fits.
+fn gather(alone: [Hop], window: Window) -> List<List<Hop>> {
+  proved require are_separate(alone)
+  claim every group in result {
+    group.size >= 2 and is_part_of(group, alone) and are_together(group, window)
+  }
+
+  hops = alone.sorted_by(hop => hop.left)
+  var groups = List<List<Hop>>()
+  for at, hop in hops {
+    invariant every group in groups { is_part_of(group, hops[..at]) }
+    invariant every group in groups { group.size == 1 or are_together(group, window) }
+
+    recent = groups.partition_point(group => hop.left - group[0].left > window)
+    fitting = groups[recent..].find_where(group => {
+      // The first test only saves copying most of the groups.
+      -window <= hop.arrived - group[0].arrived <= window
+        and traveled_together(group + [hop], window)
+    })
+
+    if fitting is some(i) { groups[recent + i].push(hop) } else { groups.push([hop]) }
+  }
+
+  groups.filter(group => group.size >= 2)
 }
 
 fn traveled_together(hops: [Hop], window: Window) -> Bool {

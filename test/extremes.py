@@ -37,6 +37,9 @@ check("one huge load", scans, (" 1 shared load.", 1), ("overdue, left behind", 4
 scans = [scan for n in range(50_000) for scan in hop(n, "A", 7 * n, "B", 7 * n + 9000)]
 check("a lane that never pauses", scans, (" rode ", 50_000))
 
+scans = [scan for n in range(30_000) for scan in hop(n, "A", 0, "B", 9000 + 1900 * n)]
+check("all leave together, and each arrives alone", scans, (" 0 shared loads.", 1))
+
 scans = [
     scan
     for tote in range(2)
