@@ -68,6 +68,22 @@ test "where its companions were before the load doesn't count" {
   expect outline("a: seen W -50, {ride}, seen Y 1500\np: {ride}") == ["p quiet 1100"]
 }
 
+test "a companion that was scanned off early is farther along from then on" {
+  text = """
+    a: {ride}, delivered Y 400
+    b c: seen X -10, arrived Y 75, delivered Y 90
+    p: {ride}
+    """
+  expect outline(text) == ["p left_behind 90"]
+  expect last_load_of_p(text).sightings
+    == [Sighting { place: "Y", is_delivery: true, count: 3, first: minute(90) }]
+}
+
+test "where a companion was before it was loaded late doesn't count" {
+  text = "a: {ride}, seen Y 1500\nb c: seen W 10, departed X 20, seen Y 1500\np: {ride}"
+  expect outline(text) == ["p quiet 1100"] and last_load_of_p(text).companions == 3
+}
+
 test "a parcel that left with a load was due when the load arrived" {
   expect outline("a b: {ride}, seen Y 1500\np: departed X 5") == ["p not_scanned_off 100"]
   expect outline("a b: {ride}, seen Z 1500\np: departed X 5") == ["p left_behind 100"]
