@@ -40,16 +40,24 @@ spec fn rode_in(journey: Journey, load: Int) -> Bool {
 }
 
 // This is worded apart from `is_farther_along`, so that a slip there can't change the rule too.
-spec fn is_beyond(scan: Scan, load: Load) -> Bool {
-  load.departure.last < scan.time
-    and load.arrival.first <= scan.time
-    and not (scan.event is not :delivered and (scan.place == load.from or scan.place == load.to))
+spec fn is_beyond(scan: Scan, ride: Leg) -> Bool {
+  not (scan.event is not :delivered and (scan.place == ride.from or scan.place == ride.to))
 }
 
-// With no deadline, a scan at any time counts.
-spec fn got_beyond(journey: Journey, load: Load, deadline: Moment?) -> Bool {
+// The journey's own leg in this load had ended by then.
+spec fn was_off(journey: Journey, load: Int, time: Moment) -> Bool {
+  any step in journey.timeline.steps {
+    step is :leg(own) and own.load == load and own.arrived <= time
+  }
+}
+
+// Whether a companion on this ride has a scan from farther along. With no deadline, a scan at any
+// later time counts.
+spec fn got_beyond(journey: Journey, ride: Leg, deadline: Moment?) -> Bool {
   any scan in journey.parcel.scans {
-    is_beyond(scan, load) and scan.time <= (deadline else scan.time)
+    was_off(journey, ride.load, scan.time)
+      and is_beyond(scan, ride)
+      and scan.time <= (deadline else scan.time)
   }
 }
 
@@ -63,19 +71,18 @@ spec fn companions_of(parcel: Int, load: Int, journeys: [Journey]) -> [Int] {
   riders_of(load, journeys, journeys.size).filter(rider => rider != parcel)
 }
 
-spec fn count_beyond(companions: [Int], journeys: [Journey], load: Load, deadline: Moment?) -> Int {
+spec fn count_beyond(companions: [Int], journeys: [Journey], ride: Leg, deadline: Moment?) -> Int {
   companions.count(
-    other => journeys.get(other) is some(journey) and got_beyond(journey, load, deadline)
+    other => journeys.get(other) is some(journey) and got_beyond(journey, ride, deadline)
   )
 }
 
 // More than half of the other parcels in this one's last load have a real scan from farther along.
-spec fn was_passed(parcel: Int, journeys: [Journey], loads: [Load], deadline: Moment?) -> Bool {
+spec fn was_passed(parcel: Int, journeys: [Journey], deadline: Moment?) -> Bool {
   journey = journeys.get(parcel) else return false
   leg = journey.timeline.legs().last() else return false
-  load = loads.get(leg.load) else return false
   companions = companions_of(parcel, leg.load, journeys)
-  2 * count_beyond(companions, journeys, load, deadline) > companions.size
+  2 * count_beyond(companions, journeys, leg, deadline) > companions.size
 }
 
 // The journey shows a departure, a delivery or another place, at any point after its last leg.
@@ -97,10 +104,10 @@ spec fn is_only_quiet(lead: Lead, parcel: Parcel, watch: Watch) -> Bool {
 
 spec fn is_aboard(steps: [Step]) -> Bool { steps.last() is some(:leg(_)) }
 
-spec fn has_right_status(lead: Lead, journeys: [Journey], loads: [Load]) -> Bool {
+spec fn has_right_status(lead: Lead, journeys: [Journey]) -> Bool {
   journey = journeys.get(lead.journey) else return false
   steps = journey.timeline.steps
-  is_passed = was_passed(lead.journey, journeys, loads, deadline: none)
+  is_passed = was_passed(lead.journey, journeys, deadline: none)
   (lead.status is :left_behind) == (is_passed and not has_moved_on(steps))
     and (lead.status is :not_scanned_off) == (is_aboard(steps) and not is_passed)
 }
@@ -114,7 +121,7 @@ spec fn has_right_due(lead: Lead, journeys: [Journey], loads: [Load], watch: Wat
   } else {
     // It's the first moment at which most of its companions were farther along.
     every time: Moment {
-      was_passed(lead.journey, journeys, loads, time) == (lead.due <= time)
+      was_passed(lead.journey, journeys, time) == (lead.due <= time)
     }
   }
 }
@@ -124,17 +131,17 @@ spec fn has_right_load(lead: Lead, journeys: [Journey], loads: [Load]) -> Bool {
   journey = journeys.get(lead.journey) else return false
   last_leg = journey.timeline.legs().last()
   known = lead.last_load else return last_leg is none
-  load = loads.get(known.leg.load) else return false
   companions = companions_of(lead.journey, known.leg.load, journeys)
   last_leg == known.leg
+    and 0 <= known.leg.load < loads.size
     and (known.position is :aboard) == is_aboard(journey.timeline.steps)
     and known.companions == companions.size
     and known.sightings.sum(sighting => sighting.count)
-      == count_beyond(companions, journeys, load, deadline: none)
+      == count_beyond(companions, journeys, known.leg, deadline: none)
 }
 
 pub spec fn is_right(lead: Lead, journeys: [Journey], loads: [Load], watch: Watch) -> Bool {
-  has_right_status(lead, journeys, loads)
+  has_right_status(lead, journeys)
     and has_right_due(lead, journeys, loads, watch)
     and has_right_load(lead, journeys, loads)
 }
@@ -164,9 +171,7 @@ pub fn search_list(journeys: [Journey], network: Network, watch: Watch) -> List<
 
   claim is_in_order(result)
   claim every lead in result {
-    if lead.status is :left_behind {
-      was_passed(lead.journey, journeys, network.loads, deadline: none)
-    }
+    if lead.status is :left_behind { was_passed(lead.journey, journeys, deadline: none) }
   }
 
   claim every lead in result { is_right(lead, journeys, network.loads, watch) }
@@ -236,11 +241,9 @@ fn lead_for(
 ) -> Lead {
   proved require lists_riders(riders, journeys)
   claim result.journey == parcel
-  claim if result.status is :left_behind {
-    was_passed(parcel, journeys, network.loads, deadline: none)
-  }
+  claim if result.status is :left_behind { was_passed(parcel, journeys, deadline: none) }
 
-  claim has_right_status(result, journeys, network.loads)
+  claim has_right_status(result, journeys)
   claim has_right_due(result, journeys, network.loads, watch)
   claim has_right_load(result, journeys, network.loads)
   claim if journeys[parcel].parcel.is_quiet(watch)
@@ -262,7 +265,7 @@ fn lead_for(
   load = network.loads[leg.load]
   aboard = riders.get(leg.load) else panic("it rode that load")
   companions = aboard.keys().filter(rider => rider != parcel)
-  farther = next_appearances(companions, journeys, load)
+  farther = next_appearances(companions, journeys, leg, network.loads)
   position = position_after(leg, journey.timeline)
   status = status_of(position, farther.size, companions.size)
   due = match (status, position) {
@@ -341,25 +344,31 @@ fn position_after(last_leg: Leg, timeline: Timeline) -> Position {
 }
 
 // Each companion's first scan that's farther along, for those that have one.
-fn next_appearances(companions: [Int], journeys: [Journey], load: Load) -> List<read Scan> {
+fn next_appearances(
+  companions: [Int],
+  journeys: [Journey],
+  ride: Leg,
+  loads: [Load],
+) -> List<read Scan> {
   claim every scan in result {
     any journey in journeys { journey.parcel.scans.has(scan) }
   }
 
-  claim result.size == count_beyond(companions, journeys, load, deadline: none)
+  claim result.size == count_beyond(companions, journeys, ride, deadline: none)
   claim every time: Moment {
-    result.count(scan => scan.time <= time) == count_beyond(companions, journeys, load, time)
+    result.count(scan => scan.time <= time) == count_beyond(companions, journeys, ride, time)
   }
 
   companions.filter_map(companion => {
-    journeys[companion].parcel.scans.first_where(scan => is_farther_along(scan, load))
+    journeys[companion].parcel.scans.first_where(scan => {
+      scan.time >= loads[ride.load].arrived() and is_farther_along(scan, ride)
+    })
   })
 }
 
 // Being scanned out of the load's destination isn't farther along yet, and nor is being sent back.
-fn is_farther_along(scan: Scan, load: Load) -> Bool {
-  scan.time >= load.arrived()
-    and (scan.event is :delivered or (scan.place != load.to and scan.place != load.from))
+fn is_farther_along(scan: Scan, ride: Leg) -> Bool {
+  scan.event is :delivered or (scan.place != ride.to and scan.place != ride.from)
 }
 
 fn tally(scans: [read Scan]) -> List<Sighting> {
