@@ -42,7 +42,8 @@
   departure is put on a load that left with it, but only once the parcel is quiet. If several left
   with it, the search list names the others.
 - On the search list, a parcel's companions are all the others on its last load, scanned or inferred.
-  One is farther along once it's delivered, or scanned anywhere but that load's two ends.
+  One is farther along once it has come off that load, and is delivered or scanned anywhere but the
+  load's two ends.
 - A parcel that comes back in a shared load has a new last load, and is judged by that alone.
 - A parcel that's scanned again after its delivery can go quiet again.
 - The present is the latest scan unless `--now` is given, so one scan that's dated far in the future

@@ -265,7 +265,7 @@ fn lead_for(
   load = network.loads[leg.load]
   aboard = riders.get(leg.load) else panic("it rode that load")
   companions = aboard.keys().filter(rider => rider != parcel)
-  farther = next_appearances(companions, journeys, leg, network.loads)
+  farther = next_appearances(companions, journeys, leg)
   position = position_after(leg, journey.timeline)
   status = status_of(position, farther.size, companions.size)
   due = match (status, position) {
@@ -344,12 +344,7 @@ fn position_after(last_leg: Leg, timeline: Timeline) -> Position {
 }
 
 // Each companion's first scan that's farther along, for those that have one.
-fn next_appearances(
-  companions: [Int],
-  journeys: [Journey],
-  ride: Leg,
-  loads: [Load],
-) -> List<read Scan> {
+fn next_appearances(companions: [Int], journeys: [Journey], ride: Leg) -> List<read Scan> {
   claim every scan in result {
     any journey in journeys { journey.parcel.scans.has(scan) }
   }
@@ -360,10 +355,23 @@ fn next_appearances(
   }
 
   companions.filter_map(companion => {
-    journeys[companion].parcel.scans.first_where(scan => {
-      scan.time >= loads[ride.load].arrived() and is_farther_along(scan, ride)
-    })
+    journey = journeys[companion]
+    off = time_off(journey, ride.load) else panic("a companion rode in the load")
+    journey.parcel.scans.first_where(scan => scan.time >= off and is_farther_along(scan, ride))
   })
+}
+
+// When a parcel came off a load, if it rode in it. That may be before any of its witnesses did.
+fn time_off(journey: Journey, load: Int) -> Moment? {
+  claim every time: Moment {
+    was_off(journey, load, time) == (result is some(off) and off <= time)
+  }
+
+  for step in journey.timeline.steps {
+    if step is :leg(leg) and leg.load == load { return leg.arrived }
+  }
+
+  none
 }
 
 // Being scanned out of the load's destination isn't farther along yet, and nor is being sent back.
