@@ -31,6 +31,12 @@ test "columns are found by name, and case and padding don't make another place" 
   expect outline(text) == ["a: arrived Leeds, departed Leeds"]
 }
 
+test "other columns are ignored, even if they share a name" {
+  others = each("note,note", "Ref,REF", ",")
+  text = "parcel,time,place,event,{others}\na,2027-01-04T08:00:00Z,York,seen,x,y"
+  expect outline(text) == ["a: seen York"]
+}
+
 test "a bad row is refused with its line" {
   row = each(
     ",2027-01-04T08:00:00Z,York,seen",
