@@ -1,3 +1,5 @@
+import random
+
 const header = "parcel,time,place,event\n"
 
 fn outline(text: Str) -> List<Text> {
@@ -37,6 +39,30 @@ test "other columns are ignored, even if they share a name" {
   expect outline(text) == ["a: seen York"]
 }
 
+type Other = note | notes | parcels | blank
+
+test "other columns make no difference, wherever they are" (others: List<Other>, seed: u32) {
+  var cells: List<(Text, Text)> = [
+    ("parcel", "a"),
+    ("time", "2027-01-04T08:00:00Z"),
+    ("place", "York"),
+    ("event", "seen"),
+  ]
+  for other in others {
+    cells.push((if other is :blank { "" } else { other.name }, "x"))
+  }
+
+  var rng = random.new(seed)
+  rng.shuffle(edit cells)
+  text = "{cells.map(pair => pair.0).join(",")}\n{cells.map(pair => pair.1).join(",")}"
+  expect read_parcels(text) == read_parcels("{header}a,2027-01-04T08:00:00Z,York,seen")
+}
+
+test "a column that's needed can't be given twice" {
+  name = each("parcel", "Time", "PLACE", " event")
+  expect read_parcels("parcel,time,place,event,{name}\n") fails BadInput { line: 1, .. }
+}
+
 test "a bad row is refused with its line" {
   row = each(
     ",2027-01-04T08:00:00Z,York,seen",
@@ -45,6 +71,7 @@ test "a bad row is refused with its line" {
     "a,2027-01-04T08:00:00Z, ,seen",
     "a,2027-01-04T08:00:00Z,York,lost",
     "a,2027-01-04T08:00:00Z,York",
+    "a,2027-01-04T08:00:00Z,York,seen,wet",
     "a,2027-01-04T08:00:00Z,\"York,seen",
   )
   expect read_parcels("{header}a,2027-01-04T07:00:00Z,York,seen\n{row}\n") fails BadInput {
