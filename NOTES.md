@@ -20,7 +20,8 @@
 
 ## Other rules that a user would notice
 - Columns are found by name in any case, others are ignored, and the separator may be a comma, a
-  semicolon, a tab or a bar. One bad row stops the run, and its line is named.
+  semicolon, a tab or a bar. One bad row stops the run, and its line is named. So does a header that
+  has one of the four columns twice.
 - Places that differ only in case are one place. Parcel ids are compared exactly, after trimming.
 - An exact repeat of a scan counts once. A parcel's scans at one instant are taken in the order
   arrived, seen, departed, delivered. If they name different places, all are shown, and a leg agrees

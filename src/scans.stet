@@ -78,41 +78,54 @@ pub fn read_parcels(text: Str) -> List<Parcel> {
   parcels
 }
 
+// csv.named_reader would refuse a name that's repeated, even among the columns that are ignored.
 fn read_rows(text: Str) -> Map<Text, List<Scan>> {
-  var reader = csv.named_reader(text, csv.guess_separator(text))
-  reader.rename_columns(name => unicode.name_key(name))
+  var reader = csv.reader(text, csv.guess_separator(text))
+  names: List<Text> = if reader.next() {
+    reader.row.map(name => unicode.name_key(name))
+  } else {
+    []
+  }
+
   for column in columns {
-    if not reader.names.has(column) {
-      fail BadInput { line: 1, problem: "the header has no column called {column}" }
+    count = names.count(name => name == column)
+    if count != 1 {
+      amount = if count == 0 { "no" } else { "more than one" }
+      fail BadInput { line: reader.line, problem: "the header has {amount} column called {column}" }
     }
   }
 
   var scans_by_id = Map<Text, List<Scan>>()
   while reader.next() {
-    scans_by_id.get_or_insert(cell(reader, "parcel"), []).push(read_scan(reader))
+    if reader.row.size != names.size {
+      fail csv.ParseError { line: reader.line, kind: :wrong_cell_count }
+    }
+
+    scans_by_id.get_or_insert(cell(reader, names, "parcel"), []).push(read_scan(reader, names))
   }
 
   scans_by_id
 }
 
-fn read_scan(reader: csv.Reader) -> Scan {
-  stamp = cell(reader, "time")
+fn read_scan(reader: csv.Reader, names: [Text]) -> Scan {
+  stamp = cell(reader, names, "time")
   moment = time.parse(stamp) else fail BadInput {
     line: reader.line,
     problem: "expected a time with its zone, such as 2027-01-04T08:30:00Z, but got \"{stamp}\"",
   }
 
-  word = cell(reader, "event")
+  word = cell(reader, names, "event")
   event = Event.from_name(word.lower_ascii()) else fail BadInput {
     line: reader.line,
     problem: "expected departed, arrived, seen or delivered, but got \"{word}\"",
   }
 
-  Scan { time: moment, place: cell(reader, "place"), event }
+  Scan { time: moment, place: cell(reader, names, "place"), event }
 }
 
-fn cell(reader: csv.Reader, column: Str) -> Text {
-  value = unicode.trim(reader.get(column) else panic("the header has every column"))
+fn cell(reader: csv.Reader, names: [Text], column: Str) -> Text {
+  at = names.find_where(name => name == column) else panic("the header has every column")
+  value = unicode.trim(reader.row[at])
   if value.is_empty() {
     fail BadInput { line: reader.line, problem: "the {column} is blank" }
   }
