@@ -61,6 +61,19 @@ fn findings(parcels: [Parcel], options: Options) -> Text {
     }
   }
 
+  // The three parts of the report are about the same loads and journeys.
+  claim before report.loads_section(all_loads, _) {
+    any journeys.rebuild_all(_, network, _) returned _ { all_loads == network.loads }
+  }
+
+  claim before report.search_section(_, searched, all_loads, watch) {
+    any journeys.rebuild_all(_, network, used) returned rebuilt {
+      searched == rebuilt and all_loads == network.loads and used == watch
+    }
+  }
+
+  claim journeys.rebuild_all.calls.size <= 1
+
   claim before report.search_section(leads, rebuilt, all_loads, watch) {
     watch.quiet_after == options.quiet_after
       and rebuilt.map(journey => journey.parcel) == parcels
