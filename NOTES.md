@@ -7,6 +7,23 @@
   hours, and both are options.
 - How many companions have to be farther along before a parcel is left behind? A load splits up at
   a hub, so one isn't enough. The program asks for more than half.
+- Should a guess be enough to call a parcel left behind? Today it is, in three ways. The alternative
+  in each is to call the parcel quiet.
+  - A parcel that's lost on a delivery van is put on any truck that left the depot within the
+    window, and is looked for at that truck's destination. A van's parcels don't arrive together, so
+    they aren't a load, and the report shows no rival.
+  - If several loads fit between a parcel's last scans, it's judged by the likeliest, which may be
+    days too early. Its journey says that other loads fit too, but the search list doesn't.
+  - Parcels that fit several loads count as full companions of the one chosen, and can outvote
+    those that were scanned on it.
+- Is a companion that's sent back and delivered at the load's origin, or scanned at a stop before
+  it, farther along? Today it is, since a local parcel returns from the hub in the same way.
+- Should a scan that's dated far in the future be refused? Today it becomes the present, and `--now`
+  can't go before it, so the row has to be mended in the file.
+- Should a gap be explained in part? Today a parcel that leaves with a load, misses its arrival scan
+  and is delivered at a street address is shown in no load, and isn't a companion.
+- Should a small direct load stand if no parcel was scanned all the way through the hub? Today a
+  real one that happens to leave and arrive with the hub's loads is dropped, and no rival is shown.
 
 ## Rules that must always hold
 1. A journey shows every real scan of its parcel, in order.
@@ -17,6 +34,7 @@
 6. The parcels that reveal a load really did leave together and arrive together.
 7. Every parcel that has gone quiet is on the search list, with the most overdue first.
 8. A parcel that has moved on since its last load is never called left behind.
+9. Two parcels that left together and arrived together are never both shown in no load.
 
 ## Other rules that a user would notice
 - Columns are found by name in any case, others are ignored, and the separator may be a comma, a

@@ -88,7 +88,8 @@ These are proved for any scans that have been read, in any run that prints a rep
   among the latest. Each quiet parcel is listed once, no other is, and the earliest due comes first.
   That holds too of the parcels that `--parcel` keeps.
 - A listed parcel is left behind just when it hasn't moved on, and more than half of the other
-  parcels on its last load, scanned or inferred, have a real scan from farther along.
+  parcels on its last load, scanned or inferred, have a real scan from farther along, after their
+  own ride in it.
 - The other two statuses, and every due time, are as in the table above. None is in the future.
 - An entry has its journey's last leg, and the right counts of all companions and of those that are
   farther along.
@@ -102,8 +103,10 @@ The proofs say that the loads and legs that were found are sound, and not that a
 these are only tested:
 - Reading the CSV and the options, taking the present from `--now` or the latest scan, and which
   parts and parcels `--only` and `--parcel` choose.
-- That every shared load is discovered, how a lane is split into loads, which loads are dropped as
-  missed scans at a hub, and that each parcel that revealed a load is shown as riding it.
+- That of two parcels that left and arrived together, at least one is in a load. The other may be
+  left out, if it doesn't fit the rest of that load.
+- How a lane is split into loads, and which loads are dropped as missed scans at a hub. Each parcel
+  that revealed a load is shown as riding it, or has inferred legs if it was dropped.
 - That a chain of loads is found whenever one fits, that it's the likeliest, and when other loads
   fit too. These are held against a model that tries every chain.
 - Where to look, the places where companions next appeared, and the other loads that a parcel may
@@ -118,4 +121,8 @@ One test simulates a carrier with 20,000 parcels, hides 15% of the scans, and ho
 report against the real manifests. There, over 99.9% of the inferred legs with no rival are the real
 truck, over 80% of those with rivals are, and the search list names the right place for over 95% of
 the lost parcels on it. Another 200 parcels there go out on the van three times and come back, and
-none is called left behind. That run takes under a second. Real scans may be messier.
+none is called left behind. That run takes under a second.
+
+Real scans may be messier, and thinner traffic does worse. With 3,000 parcels on the same trucks,
+99% of the legs with no rival are right, and about two thirds of those with rivals. Set `--window` to
+the time that a truck takes to load, or it will show as several loads that rival each other.
