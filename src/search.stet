@@ -312,6 +312,7 @@ proof fn rank_in_sorted(times: [Moment], rank: Int, time: Moment) {
 
   claim (times.count(each => each <= time) > rank) == (times[rank] <= time)
 
+  // Either all the times up to that rank are counted, or none from it on is.
   count_join(times[..rank + 1], times[rank + 1..], each => each <= time)
 }
 
