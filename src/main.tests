@@ -260,8 +260,8 @@ fn search_beside_a_and_b(rows: Str) -> CommandResult {
   run_command("- --only search --now 2027-01-09T12:00:00Z", input: input)
 }
 
-fn search_report(counts: Str, leads: Str) -> CommandResult {
-  heading = "SEARCH LIST as of 2027-01-09 12:00, most overdue first"
+fn search_report(counts: Str, leads: Str, now: Str = "2027-01-09 12:00") -> CommandResult {
+  heading = "SEARCH LIST as of {now}, most overdue first"
   CommandResult { stdout: "{counts}. Times are in UTC.\n\n{heading}\n{leads}\n" }
 }
 
@@ -370,5 +370,107 @@ test "a parcel that came back in a shared load is judged by that load" with scen
     """
   with_tool(() => {
     expect search_beside_a_and_b(rows) == search_report("4 parcels, 17 scans, 2 shared loads", lead)
+  })
+}
+
+// Each of these parcels has the same scans, such as "04T08:00 Derby departed" in January 2027.
+fn alike(ids: Str, scans: [Str]) -> Text {
+  cells = scans.map(scan => {
+    [time, place, event] = scan.words().list() else panic("a scan has three words")
+    "2027-01-{time}:00Z,{place},{event}"
+  })
+
+  ids.words().map(id => rows_of(id, cells.map(each => each[..]))).join("")
+}
+
+fn run_on_the_6th(options: Str, rows: Str) -> CommandResult {
+  run_command("- {options} --now 2027-01-06T12:00:00Z", input: "parcel,time,place,event\n{rows}")
+}
+
+fn search_on_the_6th(counts: Str, leads: Str) -> CommandResult {
+  search_report(counts, leads, now: "2027-01-06 12:00")
+}
+
+fn truck_to_stoke(day: Str, left: Str) -> Text {
+  alike("A B", [
+    "{day}T{left} Derby departed",
+    "{day}T10:00 Stoke arrived",
+    "{day}T15:00 Stoke delivered",
+  ])
+}
+
+test "a parcel that may have left on a van is quiet, and its journey ends there" with scenarios {
+  rows = truck_to_stoke("05", "08:05")
+    + via_derby("P", ["2027-01-05T08:00:00Z,Derby,departed"])
+    + via_derby("V", [
+      "2027-01-05T08:02:00Z,Derby,departed", "2027-01-05T11:00:00Z,Derby,delivered",
+    ])
+  lead = """
+    P: 4h 0m overdue, quiet
+      Look        on the way out of Derby
+      Last scan   departed Derby, 2027-01-05 08:00
+      Last load   L1 Leeds -> Derby, which arrived 2027-01-04 10:30
+      Companions  1 of 1 scanned farther along
+                  1 delivered at Derby, from 2027-01-05 11:00
+      Or          it left on L2 to Stoke
+    """
+  journey = """
+    4 parcels, 13 scans, 2 shared loads. Times are in UTC.
+
+    JOURNEYS
+    P
+      2027-01-04 08:00  departed   Leeds
+                        rode       L1 Leeds -> Derby
+      2027-01-04 10:30  arrived    Derby
+      2027-01-05 08:00  departed   Derby
+    """
+  with_tool(() => {
+    expect run_on_the_6th("--only search", rows)
+      == search_on_the_6th("4 parcels, 13 scans, 2 shared loads", lead)
+    expect run_on_the_6th("--only journeys --parcel P", rows)
+      == CommandResult { stdout: "{journey}\n" }
+  })
+}
+
+test "a van counts up to a whole window away, wherever it delivers" with scenarios {
+  rows = truck_to_stoke("04", "08:35")
+    + alike("P", ["04T08:30 Derby departed"])
+    + alike("Q", ["04T08:31 Derby departed"])
+    + alike("V", ["04T08:00 Derby departed", "04T11:00 Belper delivered"])
+  leads = """
+    Q: 2d 2h overdue, left behind
+      Look        at Stoke, on the vehicle, or on the dock at Derby
+      Last scan   departed Derby, 2027-01-04 08:31
+      Last load   INFERRED L1 Derby -> Stoke, which arrived 2027-01-04 10:00
+      Companions  2 of 2 scanned farther along
+                  2 delivered at Stoke, from 2027-01-04 15:00
+
+    P: 1d 3h overdue, quiet
+      Look        on the way out of Derby
+      Last scan   departed Derby, 2027-01-04 08:30
+      Last load   none found
+      Or          it left on L1 to Stoke
+    """
+  with_tool(() => {
+    expect run_on_the_6th("--only search", rows)
+      == search_on_the_6th("5 parcels, 10 scans, 1 shared load", leads)
+  })
+}
+
+test "a delivery that a load explains doesn't show a van" with scenarios {
+  rows = truck_to_stoke("04", "08:05")
+    + alike("P", ["04T08:00 Derby departed"])
+    + alike("V", ["04T08:02 Derby departed", "04T16:00 Stoke delivered"])
+  lead = """
+    P: 2d 2h overdue, left behind
+      Look        at Stoke, on the vehicle, or on the dock at Derby
+      Last scan   departed Derby, 2027-01-04 08:00
+      Last load   INFERRED L1 Derby -> Stoke, which arrived 2027-01-04 10:00
+      Companions  3 of 3 scanned farther along
+                  3 delivered at Stoke, from 2027-01-04 15:00
+    """
+  with_tool(() => {
+    expect run_on_the_6th("--only search", rows)
+      == search_on_the_6th("4 parcels, 9 scans, 1 shared load", lead)
   })
 }
