@@ -75,6 +75,28 @@ spec fn is_real(leg: Leg, scans: [Scan], position: Int, network: Network) -> Boo
     }
 }
 
+// The journey has a departure from this scan's place, within the window of it, and its very next
+// step is a delivery.
+spec fn shows_van_beside(steps: [Step], scan: Scan, window: Window) -> Bool {
+  any at in 1..steps.size {
+    steps[at - 1] is :scan(out)
+      and out.event is :departed
+      and out.place == scan.place
+      and -window <= out.time - scan.time <= window
+      and steps[at] is :scan(next)
+      and next.event is :delivered
+  }
+}
+
+// The parcel's last scan is a departure, and another parcel shows that a van left with it.
+pub spec fn may_be_on_van(parcel: Int, journeys: [Journey], window: Window) -> Bool {
+  journey = journeys.get(parcel) else return false
+  last = journey.parcel.last_scan()
+  last.event is :departed and any other in 0..journeys.size {
+    other != parcel and shows_van_beside(journeys[other].timeline.steps, last, window)
+  }
+}
+
 pub fn rebuild_all(parcels: [Parcel], network: Network, watch: Watch) -> List<Journey> {
   // Each parcel has a journey, which has all of its real scans and no others.
   claim result.size == parcels.size
@@ -85,6 +107,12 @@ pub fn rebuild_all(parcels: [Parcel], network: Network, watch: Watch) -> List<Jo
   claim every journey in result { journey.timeline.has_no_loose_ends() }
   claim every i, journey in result {
     rides_real_loads(journey.timeline.steps, parcels[i].scans, i, network)
+  }
+
+  claim every i, journey in result {
+    if may_be_on_van(i, result, network.window) {
+      journey.timeline.steps.last() == Step.scan(parcels[i].last_scan())
+    }
   }
 
   List.filled_by(parcels.size, position => {

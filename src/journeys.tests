@@ -60,6 +60,40 @@ test "a last departure is put on a load only once the parcel is quiet" {
   expect legs_of_p(two_loads + "p: departed Y 300").is_empty()
 }
 
+// These minutes, in tens, run from beyond one end of the window around minute 90 to beyond the
+// other.
+type Tens = Int where 5 <= it <= 13
+data Outing { left: Tens, is_elsewhere: Bool, sequel: Sequel }
+
+table Sequel     | scans: Str                      | shows_van: Bool {
+  delivered_here | ", delivered X 500"             | true
+  delivered_away | ", delivered V 500"             | true
+  came_back      | ", delivered V 500, seen X 600" | true
+  seen_first     | ", seen X 400, delivered X 500" | false
+  lost           | ""                              | false
+}
+
+test "a last departure is put on a load just if no van left with it" (outings: List<Outing>) {
+  // A load explains c's delivery, and p's own earlier delivery shows no van that it could be on.
+  earlier = each("", "departed X 70, delivered X 80, ")
+  var text = "{two_loads}c: departed X 90, delivered Y 500\np: {earlier}departed X 90"
+  for n, outing in outings {
+    place = if outing.is_elsewhere { "W" } else { "X" }
+    text += "\nv{n}: departed {place} {10 * outing.left}{outing.sequel.scans}"
+  }
+
+  has_van = outings.any(outing => {
+    outing.sequel.shows_van and not outing.is_elsewhere and 6 <= outing.left <= 12
+  })
+
+  expect legs_of_p(text).join("") == if has_van { "" } else { "X 90 Y 200 inferred" }
+}
+
+test "a van makes no difference to a departure that isn't the last scan" {
+  text = "{two_loads}v: departed X 90, delivered X 150\np: departed X 90, seen Y 250"
+  expect legs_of_p(text) == ["X 90 Y 200 inferred"]
+}
+
 test "a chain of loads explains a whole stop that was missed" {
   expect legs_of_p(two_loads + "p: departed X 95, arrived Z 405")
     == ["X 95 Y 200 inferred", "Y 300 Z 405 inferred"]

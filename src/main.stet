@@ -87,6 +87,13 @@ fn findings(parcels: [Parcel], options: Options) -> Text {
       }
   }
 
+  // Nobody is sent to search a depot for a parcel that may be on a van.
+  claim before report.search_section(leads, rebuilt, _, _) {
+    every lead in leads {
+      if journeys.may_be_on_van(lead.journey, rebuilt, options.window) { lead.status is :quiet }
+    }
+  }
+
   claim if succeeds {
     every report.journeys_section(_) returned section { result.contains(section) }
   }
