@@ -7,11 +7,8 @@
   hours, and both are options.
 - How many companions have to be farther along before a parcel is left behind? A load splits up at
   a hub, so one isn't enough. The program asks for more than half.
-- Should a guess be enough to call a parcel left behind? Today it is, in three ways. The alternative
+- Should a guess be enough to call a parcel left behind? Today it is, in two ways. The alternative
   in each is to call the parcel quiet.
-  - A parcel that's lost on a delivery van is put on any truck that left the depot within the
-    window, and is looked for at that truck's destination. A van's parcels don't arrive together, so
-    they aren't a load, and the report shows no rival.
   - If several loads fit between a parcel's last scans, it's judged by the likeliest, which may be
     days too early. Its journey says that other loads fit too, but the search list doesn't.
   - Parcels that fit several loads count as full companions of the one chosen, and can outvote
@@ -35,6 +32,7 @@
 7. Every parcel that has gone quiet is on the search list, with the most overdue first.
 8. A parcel that has moved on since its last load is never called left behind.
 9. Two parcels that left together and arrived together are never both shown in no load.
+10. A parcel that may have left on a van is never called left behind.
 
 ## Other rules that a user would notice
 - Columns are found by name in any case, others are ignored, and the separator may be a comma, a
@@ -58,8 +56,9 @@
   the earliest. "Other loads fit too" counts only chains that are as short. No round trip is
   inferred between two scans at one place.
 - A first scan that's an arrival is put on a load that arrived with it. A last scan that's a
-  departure is put on a load that left with it, but only once the parcel is quiet. If several left
-  with it, the search list names the others.
+  departure is put on a load that left with it, but only once the parcel is quiet, and only if no
+  van left with it. The search list names each load that it could have left on and wasn't put on, in
+  order of their numbers.
 - On the search list, a parcel's companions are all the others on its last load, scanned or inferred.
   One is farther along once it has come off that load, and is delivered or scanned anywhere but the
   load's two ends.

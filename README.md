@@ -65,6 +65,18 @@ A parcel has moved on if any scan after its last leg, scanned or inferred, is a 
 delivery, or at a place other than that leg's destination. That holds even if it's back there now,
 as after a failed delivery. Just arriving or being seen there again isn't moving on.
 
+### Vans
+A van left with a departure scan if some other parcel departed from that place within `--window` of
+it, before or after, inclusive, and that parcel's next scan is a delivery, anywhere, with no leg
+between the two. A last scan that a van left with is put on no load. The journey ends there, and the
+parcel is `quiet`, with its earlier last load, if any. Its entry ends with an `Or` line for each load
+that it could have left on.
+
+The scans can't always tell a van from a truck. A parcel that really left on a truck is only `quiet`
+if a van left beside it, so follow its `Or` lines too. And if no other parcel on a van was scanned
+out and then delivered, that van goes unseen. A parcel that's lost on it can still be put on a
+truck, and called `left behind`.
+
 ## What's proved, and what's only tested
 These are proved for any scans that have been read, in any run that prints a report.
 
@@ -82,6 +94,7 @@ These are proved for any scans that have been read, in any run that prints a rep
   own departure or arrival scan, which is then within `--window` of the load's scans.
 - A leg is marked as inferred unless the parcel's own departure and arrival scans are its two ends,
   and the parcel is one of those that revealed its load.
+- A journey ends at its last scan if a van left with that scan.
 
 **The search list**
 - A parcel is quiet just when all its scans are older than `--quiet-after`, and there's no delivery
@@ -90,6 +103,7 @@ These are proved for any scans that have been read, in any run that prints a rep
 - A listed parcel is left behind just when it hasn't moved on, and more than half of the other
   parcels on its last load, scanned or inferred, have a real scan from farther along, after their
   own ride in it.
+- A listed parcel whose last scan a van left with is always called `quiet`.
 - The other two statuses, and every due time, are as in the table above. None is in the future.
 - An entry has its journey's last leg, and the right counts of all companions and of those that are
   farther along.
@@ -109,6 +123,7 @@ these are only tested:
   that revealed a load is shown as riding it, or has inferred legs if it was dropped.
 - That a chain of loads is found whenever one fits, that it's the likeliest, and when other loads
   fit too. These are held against a model that tries every chain.
+- That a quiet parcel's last departure is put on a load that fits it whenever no van left with it.
 - Where to look, the places where companions next appeared, and the other loads that a parcel may
   have left on.
 - The rest of the printing: the scans' lines, places, times, counts, the words for the statuses, and

@@ -75,16 +75,18 @@ spec fn is_real(leg: Leg, scans: [Scan], position: Int, network: Network) -> Boo
     }
 }
 
-// The journey has a departure from this scan's place, within the window of it, and its very next
-// step is a delivery.
+// The step at this position, if it's a departure and the very next step is a delivery.
+spec fn van_scan_at(steps: [Step], at: Int) -> Scan? {
+  some(:scan(out)) = steps.get(at) else return none
+  some(:scan(next)) = steps.get(at + 1) else return none
+  if out.event is :departed and next.event is :delivered { out } else { none }
+}
+
 spec fn shows_van_beside(steps: [Step], scan: Scan, window: Window) -> Bool {
-  any at in 1..steps.size {
-    steps[at - 1] is :scan(out)
-      and out.event is :departed
+  any at in 0..steps.size {
+    van_scan_at(steps, at) is some(out)
       and out.place == scan.place
       and -window <= out.time - scan.time <= window
-      and steps[at] is :scan(next)
-      and next.event is :delivered
   }
 }
 
@@ -95,6 +97,10 @@ pub spec fn may_be_on_van(parcel: Int, journeys: [Journey], window: Window) -> B
   last.event is :departed and any other in 0..journeys.size {
     other != parcel and shows_van_beside(journeys[other].timeline.steps, last, window)
   }
+}
+
+spec fn adds_a_leg(steps: [Step], draft: [Step]) -> Bool {
+  steps.last() is some(:leg(_)) and steps[..steps.size - 1] == draft
 }
 
 pub fn rebuild_all(parcels: [Parcel], network: Network, watch: Watch) -> List<Journey> {
@@ -115,16 +121,48 @@ pub fn rebuild_all(parcels: [Parcel], network: Network, watch: Watch) -> List<Jo
     }
   }
 
-  List.filled_by(parcels.size, position => {
-    Journey {
-      parcel: parcels[position],
-      timeline: rebuild(parcels[position], position, network, watch),
-    }
+  var journeys = List.filled_by(parcels.size, position => {
+    Journey { parcel: parcels[position], timeline: rebuild(parcels[position], position, network) }
   })
+
+  // The vans are known only now, since a delivery that a load explains doesn't show one.
+  vans = van_departures(journeys)
+  spec drafts = journeys
+  for position, edit journey in journeys {
+    invariant journeys.size == drafts.size
+    invariant every i in position..journeys.size { journeys[i] == drafts[i] }
+    invariant every i in 0..position {
+      steps = journeys[i].timeline.steps
+      steps == drafts[i].timeline.steps
+        or (adds_a_leg(steps, drafts[i].timeline.steps)
+          and not may_be_on_van(i, drafts, network.window))
+    }
+
+    // Until it's quiet, it may be on a truck that hasn't arrived, and so isn't a known load yet.
+    if journey.parcel.is_quiet(watch)
+        and not has_van_beside(vans, position, journey.parcel.last_scan(), network.window) {
+      journey.add_last_leg(network)
+    }
+  }
+
+  // A leg at the end of a journey shows no new van.
+  prove every i, journey in journeys {
+    every at in 0..journey.timeline.steps.size {
+      van_scan_at(journey.timeline.steps, at) == van_scan_at(drafts[i].timeline.steps, at)
+    }
+  }
+
+  prove every i in 0..journeys.size {
+    if may_be_on_van(i, journeys, network.window) { may_be_on_van(i, drafts, network.window) }
+  }
+
+  journeys
 }
 
-fn rebuild(parcel: Parcel, position: Int, network: Network, watch: Watch) -> Timeline {
+// A parcel's journey as far as its last scan.
+fn rebuild(parcel: Parcel, position: Int, network: Network) -> Timeline {
   claim result.scans() == parcel.scans and result.has_no_loose_ends()
+  claim result.steps.last() == Step.scan(parcel.last_scan())
   claim rides_real_loads(result.steps, parcel.scans, position, network)
 
   scans = parcel.scans
@@ -162,15 +200,85 @@ fn rebuild(parcel: Parcel, position: Int, network: Network, watch: Watch) -> Tim
     timeline.add(:scan(scans[i]))
   }
 
-  // Until it's quiet, it may just be on a truck that hasn't arrived, and so isn't a known load yet.
-  if parcel.is_quiet(watch) {
-    company = Company { before: latest_load }
-    if routes.leading_from(network, parcel.last_scan(), company) is some(leg) {
-      timeline.add(:leg(leg))
+  timeline
+}
+
+// Puts the parcel on a load that left with its last scan, if any did.
+fn Journey.add_last_leg(edit self, network: Network) {
+  proved require @timeline.steps.last() == Step.scan(@parcel.last_scan())
+
+  company = Company { before: @timeline.legs().last().map(leg => leg.load) }
+  if routes.leading_from(network, @parcel.last_scan(), company) is some(leg) {
+    @timeline.add(:leg(leg))
+  }
+}
+
+// A van's parcels don't arrive together, so they aren't a load. All that shows it is a departure
+// that leads straight to a delivery.
+data VanDeparture { parcel: Int, time: Moment }
+
+// By the place that they left.
+type Vans = Map<Text, List<VanDeparture>>
+
+// Each of a parcel's van departures below the position `end` is listed.
+spec fn lists_vans(vans: Vans, parcel: Int, steps: [Step], end: Int) -> Bool {
+  every at in 0..end {
+    if van_scan_at(steps, at) is some(out) {
+      vans.get(out.place) is some(here)
+        and here.any(van => van.parcel == parcel and van.time == out.time)
+    }
+  }
+}
+
+spec fn lists_all_vans(vans: Vans, journeys: [Journey]) -> Bool {
+  every parcel, journey in journeys {
+    lists_vans(vans, parcel, journey.timeline.steps, journey.timeline.steps.size)
+  }
+}
+
+spec fn is_in_order(vans: [VanDeparture]) -> Bool {
+  every j in 0..vans.size {
+    every i in 0..j { vans[i].time <= vans[j].time }
+  }
+}
+
+fn van_departures(journeys: [Journey]) -> Vans {
+  claim lists_all_vans(result, journeys)
+  claim every _, here in result { is_in_order(here) }
+
+  var vans: Vans = Map()
+  for parcel, journey in journeys {
+    invariant lists_all_vans(vans, journeys[..parcel])
+
+    steps = journey.timeline.steps
+    for at in 1..steps.size {
+      invariant lists_vans(vans, parcel, steps, at - 1)
+
+      if steps[at - 1] is :scan(out)
+          and out.event is :departed
+          and steps[at] is :scan(next)
+          and next.event is :delivered {
+        vans.get_or_insert(out.place, []).push(VanDeparture { parcel, time: out.time })
+      }
     }
   }
 
-  timeline
+  for _, edit departures in vans { departures.sort_by(van => van.time) }
+
+  vans
+}
+
+// Whether another parcel left this scan's place on a van, within the window of it.
+fn has_van_beside(vans: Vans, parcel: Int, scan: Scan, window: Window) -> Bool {
+  proved require every _, here in vans { is_in_order(here) }
+  claim result
+    == (vans.get(scan.place) is some(all) and any van in all {
+      van.parcel != parcel and -window <= van.time - scan.time <= window
+    })
+
+  here = vans.get(scan.place) else return false
+  later = here[here.partition_point(van => scan.time - van.time > window)..]
+  later.first_where(van => van.parcel != parcel) is some(first) and first.time - scan.time <= window
 }
 
 // For each scan, the next load from there on that the parcel is a witness of.

@@ -154,20 +154,29 @@ fn lead_text(lead: Lead, parcel: Parcel, loads: [Load], now: Moment) -> Text {
   var text = line("{parcel.id}: {length(now - lead.due)} overdue, {status_label(lead.status)}")
   text += fact_line("Look", where_to_look(scan, lead.last_load))
   text += fact_line("Last scan", "{scan.event.name} {scan.place}, {clock(scan.time)}")
-  last_load = lead.last_load else return text + fact_line("Last load", "none found")
-  text += last_load_line(last_load.leg, loads)
+  if lead.last_load is some(last_load) {
+    text += last_load_line(last_load.leg, loads)
+    text += companion_lines(last_load)
+  } else {
+    text += fact_line("Last load", "none found")
+  }
+
+  for rival in lead.rivals {
+    text += fact_line("Or", "it left on {load_name(rival)} to {loads[rival].to}")
+  }
+
+  text
+}
+
+fn companion_lines(last_load: LastLoad) -> Text {
   farther = last_load.sightings.sum(sighting => sighting.count)
-  text += fact_line("Companions", "{farther} of {last_load.companions} scanned farther along")
+  var text = fact_line("Companions", "{farther} of {last_load.companions} scanned farther along")
   for sighting in last_load.sightings {
     verb = if sighting.is_delivery { "delivered" } else { "next appeared" }
     text += fact_line(
       "",
       "{sighting.count} {verb} at {sighting.place}, from {clock(sighting.first)}",
     )
-  }
-
-  for rival in last_load.rivals {
-    text += fact_line("Or", "it left on {load_name(rival)} to {loads[rival].to}")
   }
 
   text

@@ -25,7 +25,6 @@ pub data LastLoad {
   position: Position,
   companions: Int,
   sightings: List<Sighting>,  // the commonest place first
-  rivals: List<Int>,          // other loads that it may have left on
 }
 
 pub data Lead {
@@ -33,6 +32,7 @@ pub data Lead {
   status: Status,
   due: Moment,  // when the parcel should have been scanned again
   last_load: LastLoad?,
+  rivals: List<Int>,  // the loads that it may have left on, but wasn't put on
 }
 
 spec fn rode_in(journey: Journey, load: Int) -> Bool {
@@ -258,9 +258,10 @@ fn lead_for(
   journey = journeys[parcel]
   last_scan = journey.parcel.last_scan()
   quiet_since = last_scan.time + watch.quiet_after
+  rivals = rivals_of(journey, network)
   legs = journey.timeline.legs()
   leg = legs.last()
-    else return Lead { journey: parcel, status: :quiet, due: quiet_since, last_load: none }
+    else return Lead { journey: parcel, status: :quiet, due: quiet_since, last_load: none, rivals }
 
   load = network.loads[leg.load]
   aboard = riders.get(leg.load) else panic("it rode that load")
@@ -274,16 +275,20 @@ fn lead_for(
     _ => time_of_majority(farther, companions.size)
   }
 
-  rivals = if position is :aboard { routes.loads_leaving_with(network, last_scan) } else { [] }
-  last_load = LastLoad {
-    leg,
-    position,
-    companions: companions.size,
-    sightings: tally(farther),
-    rivals: rivals.filter(id => id != leg.load),
-  }
+  last_load = LastLoad { leg, position, companions: companions.size, sightings: tally(farther) }
+  Lead { journey: parcel, status, due, last_load, rivals }
+}
 
-  Lead { journey: parcel, status, due, last_load }
+// The loads that left with the parcel's last scan, apart from one that its journey ends on.
+fn rivals_of(journey: Journey, network: Network) -> List<Int> {
+  last_scan = journey.parcel.last_scan()
+  if last_scan.event is not :departed { return [] }
+  ids = routes.loads_leaving_with(network, last_scan)
+  if journey.timeline.steps.last() is some(:leg(leg)) {
+    ids.filter(id => id != leg.load)
+  } else {
+    ids
+  }
 }
 
 // The time of the scan that made those farther along more than half of the companions.

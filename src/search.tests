@@ -15,10 +15,12 @@ fn outline(text: Str) -> List<Text> {
   leads_in(text).map(((id, lead)) => "{id} {lead.status.name} {(lead.due - minute(0)) / 1m}")
 }
 
-fn last_load_of_p(text: Str) -> LastLoad {
+fn lead_of_p(text: Str) -> Lead {
   (_, lead) = leads_in(text).first_where(((id, _)) => id == "p") else panic("p is listed")
-  lead.last_load else panic("p has a load")
+  lead
 }
+
+fn last_load_of_p(text: Str) -> LastLoad { lead_of_p(text).last_load else panic("p has a load") }
 
 const ride = "departed X 0, arrived Y 100"
 
@@ -90,13 +92,30 @@ test "a parcel that left with a load was due when the load arrived" {
 }
 
 test "other loads that left at the same time are named" {
-  last_load = last_load_of_p("a b: {ride}\nc d: departed X 10, arrived Z 200\np: departed X 5")
-  expect last_load.leg.load == 0 and last_load.rivals == [1]
+  text = "a b: {ride}\nc d: departed X 10, arrived Z 200\np: departed X 5"
+  expect last_load_of_p(text).leg.load == 0 and lead_of_p(text).rivals == [1]
+}
+
+test "a parcel that may be on a van has each load that it could have left on named, in order" {
+  text = """
+    a b: departed X 10, arrived Z 200
+    c d: {ride}
+    e f: departed X 36, arrived W 200
+    p: departed X 5
+    v: departed X 5, delivered X 300
+    """
+  expect lead_of_p(text)
+    == Lead { journey: 6, status: :quiet, due: minute(1005), last_load: none, rivals: [0, 1] }
+}
+
+test "a parcel that may be on a van isn't a companion in the load that left beside it" {
+  text = "a: {ride}, delivered Y 500\np: {ride}\nq: departed X 5\nv: departed X 5, delivered X 300"
+  expect outline(text) == ["p left_behind 500", "q quiet 1005"]
 }
 
 test "a parcel that was last seen in a building has no other load that it may have left on" {
   text = "a: {ride}\nb c: departed Z 200, arrived W 300\np: {ride}, seen Z 200"
-  expect last_load_of_p(text).rivals.is_empty()
+  expect lead_of_p(text).rivals.is_empty()
 }
 
 test "places where as many companions appeared are in order of time" {
