@@ -136,7 +136,8 @@ One test simulates a carrier with 20,000 parcels, hides 15% of the scans, and ho
 report against the real manifests. There, over 99.9% of the inferred legs with no rival are the real
 truck, over 80% of those with rivals are, and the search list names the right place for over 95% of
 the lost parcels on it. Another 200 parcels there go out on the van three times and come back, and
-none is called left behind. That run takes under a second.
+none is called left behind. A further 100 are lost on vans, and each is looked for on the way out of
+its depot if its van delivered any other parcel. That run takes under a second.
 
 Real scans may be messier, and thinner traffic does worse. With 3,000 parcels on the same trucks,
 99% of the legs with no rival are right, and about two thirds of those with rivals. Set `--window` to

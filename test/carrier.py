@@ -64,6 +64,21 @@ def fail_to_deliver(trucks):
     return scans, rode, None
 
 
+def van_round(trucks, is_lost):
+    """Like ship, for a parcel that goes out on the next day's van, and may be lost on it. The
+    vans' hour changes from day to day, so some leave beside a truck."""
+    while True:
+        (*scans, last), rode, _ = ship(trucks)
+        if last.event == "delivered" and last.time + 3 * DAY <= END:
+            break
+    day = last.time // DAY + 1
+    out = day * DAY + (6 + day % 8) * 60 - rng.randrange(20)
+    scans.append(Scan(out, "departed", last.place))
+    if not is_lost:
+        scans.append(Scan(out + rng.randrange(60, 500), "delivered", last.place))
+    return scans, rode, None
+
+
 def minutes(stamp):
     return int((datetime.datetime.fromisoformat(stamp) - START).total_seconds()) // 60
 
@@ -145,12 +160,31 @@ def check_search_list(leads, parcels):
     return counts
 
 
+def check_van_losses(leads, parcels):
+    """A parcel that's lost on a van is looked for there, if that van delivered any other."""
+    vans = {
+        (scans[-2].place, scans[-2].time // DAY)
+        for name, (scans, _, _) in parcels.items()
+        if name.startswith("ByVan")
+    }
+    count = 0
+    for title, look, *_ in leads:
+        out = parcels[title.split(":")[0]][0][-1]
+        if title.startswith("LostOnVan") and (out.place, out.time // DAY) in vans:
+            assert title.endswith(", quiet") and look.endswith(f"on the way out of {out.place}"), title
+            count += 1
+    return count
+
+
 trucks = timetable()
 parcels = {f"P{n}": ship(trucks) for n in range(PARCELS)}
 parcels |= {f"Undelivered{n}": fail_to_deliver(trucks) for n in range(PARCELS // 100)}
+parcels |= {f"ByVan{n}": van_round(trucks, is_lost=False) for n in range(PARCELS // 20)}
+parcels |= {f"LostOnVan{n}": van_round(trucks, is_lost=True) for n in range(PARCELS // 200)}
 journeys, leads = run(parcels)
 legs, found = check_journeys(journeys, parcels), check_search_list(leads, parcels)
 print(dict(legs), dict(found), sep="\n")
+assert check_van_losses(leads, parcels) > 0
 
 # Nearly every gap is explained, and a leg with no rival is nearly always the real truck.
 assert legs["gap"] + legs["moved"] <= 0.01 * legs["inferred"]

@@ -48,6 +48,11 @@ scans = [
 ]
 check("two totes that shuttle for years", scans, (" 20,000 shared loads.", 1), (" rode ", 40_000))
 
+scans = hop("a", "A", 0, "B", 9000) + hop("b", "A", 0, "B", 9000)
+for n in range(50_000):
+    scans += [(f"lost{n}", n, "A", "departed"), (n, n, "A", "departed"), (n, 200_000, "A", "delivered")]
+check("vans that never stop leaving", scans, ("on the way out of A", 50_000), ("it left on L1", 1801))
+
 # Loads run all month among ten hubs. One also runs between two islands, which no hub leads to.
 scans = [
     scan
