@@ -474,3 +474,49 @@ test "a delivery that a load explains doesn't show a van" with scenarios {
       == search_on_the_6th("4 parcels, 9 scans, 1 shared load", lead)
   })
 }
+
+// These parcels ride from Leeds to Derby on this day, and are delivered there.
+fn delivered_via_derby(ids: Str, day: Str) -> Text {
+  truck_to_derby(ids, day) + alike(ids, ["{day}T15:00 Derby delivered"])
+}
+
+fn truck_to_derby(ids: Str, day: Str) -> Text {
+  alike(ids, ["{day}T08:00 Leeds departed", "{day}T10:30 Derby arrived"])
+}
+
+test "a parcel that came off one of several loads is quiet" with scenarios {
+  rows = delivered_via_derby("A B", "04")
+    + delivered_via_derby("C D", "05")
+    + alike("P", ["04T07:00 Leeds seen", "05T11:00 Derby seen"])
+  lead = """
+    P: 1h 0m overdue, quiet
+      Look        at Derby
+      Last scan   seen Derby, 2027-01-05 11:00
+      Last load   INFERRED L1 Leeds -> Derby, which arrived 2027-01-04 10:30 (other loads fit too)
+      Companions  2 of 2 scanned farther along
+                  2 delivered at Derby, from 2027-01-04 15:00
+    """
+  with_tool(() => {
+    expect run_on_the_6th("--only search", rows)
+      == search_on_the_6th("5 parcels, 14 scans, 2 shared loads", lead)
+  })
+}
+
+test "a parcel that left on one of several loads is not scanned off its load" with scenarios {
+  rows = truck_to_stoke("04", "08:05")
+    + alike("C D", ["04T08:10 Derby departed", "04T11:00 York arrived", "04T16:00 York delivered"])
+    + alike("P", ["04T08:00 Derby departed"])
+  lead = """
+    P: 2d 2h overdue, not scanned off its load
+      Look        at Stoke, on the vehicle, or on the dock at Derby
+      Last scan   departed Derby, 2027-01-04 08:00
+      Last load   INFERRED L1 Derby -> Stoke, which arrived 2027-01-04 10:00 (other loads fit too)
+      Companions  2 of 2 scanned farther along
+                  2 delivered at Stoke, from 2027-01-04 15:00
+      Or          it left on L2 to York
+    """
+  with_tool(() => {
+    expect run_on_the_6th("--only search", rows)
+      == search_on_the_6th("5 parcels, 13 scans, 2 shared loads", lead)
+  })
+}
