@@ -104,10 +104,16 @@ spec fn is_only_quiet(lead: Lead, parcel: Parcel, watch: Watch) -> Bool {
 
 spec fn is_aboard(steps: [Step]) -> Bool { steps.last() is some(:leg(_)) }
 
+spec fn is_guess(leg: Leg) -> Bool { leg.basis == :inferred(has_rivals: true) }
+
+spec fn ends_in_guess(journey: Journey) -> Bool {
+  journey.timeline.legs().last() is some(leg) and is_guess(leg)
+}
+
 spec fn has_right_status(lead: Lead, journeys: [Journey]) -> Bool {
   journey = journeys.get(lead.journey) else return false
   steps = journey.timeline.steps
-  is_passed = was_passed(lead.journey, journeys, deadline: none)
+  is_passed = was_passed(lead.journey, journeys, deadline: none) and not ends_in_guess(journey)
   (lead.status is :left_behind) == (is_passed and not has_moved_on(steps))
     and (lead.status is :not_scanned_off) == (is_aboard(steps) and not is_passed)
 }
@@ -175,6 +181,11 @@ pub fn search_list(journeys: [Journey], network: Network, watch: Watch) -> List<
   }
 
   claim every lead in result { is_right(lead, journeys, network.loads, watch) }
+
+  // Nobody is told that a parcel was left behind by a load that it may never have been in.
+  claim every lead in result {
+    if ends_in_guess(journeys[lead.journey]) { lead.status is not :left_behind }
+  }
 
   // No parcel is called overdue before it was due.
   claim if is_all_past(journeys, network.loads, watch.now) {

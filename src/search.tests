@@ -150,6 +150,16 @@ test "a parcel is left behind just if it has stayed where its load took it" (lat
     == [if has_stayed { "p left_behind 500" } else { "p quiet 1900" }]
 }
 
+test "rivals to an earlier leg don't stop a parcel from being left behind" {
+  text = """
+    a: {ride}, delivered Y 500
+    b c: departed W -300, arrived X -200, delivered X 500
+    d e: departed W -200, arrived X -100, delivered X 500
+    p: seen W -400, {ride}
+    """
+  expect outline(text) == ["p left_behind 500"]
+}
+
 test "a lost truck's parcels aren't left behind by a smaller load that left beside it" {
   leads = leads_in("a b: {ride}, delivered Z 500\np q r: departed X 5")
   expect leads.size == 3 and leads.all(((_, lead)) => lead.status != :left_behind)
