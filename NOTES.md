@@ -7,10 +7,8 @@
   hours, and both are options.
 - How many companions have to be farther along before a parcel is left behind? A load splits up at
   a hub, so one isn't enough. The program asks for more than half.
-- Should a guess be enough to call a parcel left behind? Today it is, in two ways. The alternative
-  in each is to call the parcel quiet.
-  - If several loads fit between a parcel's last scans, it's judged by the likeliest, which may be
-    days too early. Its journey says that other loads fit too, but the search list doesn't.
+- Should a guess be enough to call a parcel left behind? Today it is, in one way. The alternative
+  is to call the parcel quiet.
   - Parcels that fit several loads count as full companions of the one chosen, and can outvote
     those that were scanned on it.
 - Is a companion that's sent back and delivered at the load's origin, or scanned at a stop before
@@ -32,7 +30,8 @@
 7. Every parcel that has gone quiet is on the search list, with the most overdue first.
 8. A parcel that has moved on since its last load is never called left behind.
 9. Two parcels that left together and arrived together are never both shown in no load.
-10. A parcel that may have left on a van is never called left behind.
+10. A parcel that may have left on a van, or whose last leg fits other loads too, is never called
+    left behind.
 
 ## Other rules that a user would notice
 - Columns are found by name in any case, others are ignored, and the separator may be a comma, a

@@ -57,13 +57,15 @@ A time is in RFC 3339, with its zone. An event is `departed` (onto a vehicle), `
 
 | On the search list | Meaning | Overdue since |
 |-|-|-|
-| `left behind` | It hasn't moved on, and more than half of its companions have been scanned farther along | The scan that made them more than half, or the load's arrival if it was never scanned off |
-| `not scanned off its load` | It left with a load, which has arrived but is mostly no farther along | The load's arrival |
-| `quiet` | It has moved on, its companions don't tell, or it has none | Its last scan, plus `--quiet-after` |
+| `left behind` | It hasn't moved on, no other load fits its last leg, and more than half of its companions have been scanned farther along | The scan that made them more than half, or the load's arrival if it was never scanned off |
+| `not scanned off its load` | It left with a load, which has arrived. That load is mostly no farther along, or other loads fit too | The load's arrival |
+| `quiet` | It has moved on, it came off one of several loads that fit, its companions don't tell, or it has none | Its last scan, plus `--quiet-after` |
 
 A parcel has moved on if any scan after its last leg, scanned or inferred, is a departure, a
 delivery, or at a place other than that leg's destination. That holds even if it's back there now,
 as after a failed delivery. Just arriving or being seen there again isn't moving on.
+
+If a parcel's last leg says `(other loads fit too)`, so does its `Last load` line.
 
 ### Vans
 A van left with a departure scan if some other parcel departed from that place within `--window` of
@@ -100,9 +102,9 @@ These are proved for any scans that have been read, in any run that prints a rep
 - A parcel is quiet just when all its scans are older than `--quiet-after`, and there's no delivery
   among the latest. Each quiet parcel is listed once, no other is, and the earliest due comes first.
   That holds too of the parcels that `--parcel` keeps.
-- A listed parcel is left behind just when it hasn't moved on, and more than half of the other
-  parcels on its last load, scanned or inferred, have a real scan from farther along, after their
-  own ride in it.
+- A listed parcel is left behind just when it hasn't moved on, its last leg isn't marked as fitting
+  other loads too, and more than half of the other parcels on its last load, scanned or inferred,
+  have a real scan from farther along, after their own ride in it.
 - A listed parcel whose last scan a van left with is always called `quiet`.
 - The other two statuses, and every due time, are as in the table above. None is in the future.
 - An entry has its journey's last leg, and the right counts of all companions and of those that are
@@ -126,8 +128,8 @@ these are only tested:
 - That a quiet parcel's last departure is put on a load that fits it whenever no van left with it.
 - Where to look, the places where companions next appeared, and the other loads that a parcel may
   have left on.
-- The rest of the printing: the scans' lines, places, times, counts, the words for the statuses, and
-  that lines and entries come out in the order that was proved.
+- The rest of the printing: the scans' lines, places, times, counts, the words for the statuses,
+  `(other loads fit too)`, and that lines and entries come out in the order that was proved.
 
 That each load and leg arrives after it leaves is also checked at run time. It isn't proved that the
 program never panics. Tests give it damaged files, extreme times and very large inputs.

@@ -173,7 +173,7 @@ test "the search list names the other loads that a parcel may have left on" with
     e: 1h 0m overdue, not scanned off its load
       Look        at York, on the vehicle, or on the dock at Leeds
       Last scan   departed Leeds, 2027-01-04 08:05
-      Last load   INFERRED L1 Leeds -> York, which arrived 2027-01-04 10:00
+      Last load   INFERRED L1 Leeds -> York, which arrived 2027-01-04 10:00 (other loads fit too)
       Companions  0 of 2 scanned farther along
       Or          it left on L2 to Hull
     """
@@ -518,5 +518,15 @@ test "a parcel that left on one of several loads is not scanned off its load" wi
   with_tool(() => {
     expect run_on_the_6th("--only search", rows)
       == search_on_the_6th("5 parcels, 13 scans, 2 shared loads", lead)
+  })
+}
+
+test "a last load with rivals says so even after the parcel has moved on" with scenarios {
+  rows = delivered_via_derby("A B", "04")
+    + delivered_via_derby("C D", "05")
+    + alike("P", ["04T07:00 Leeds seen", "05T11:00 Derby departed"])
+  with_tool(() => {
+    expect run_on_the_6th("--only search", rows).stdout
+      .contains("which arrived 2027-01-04 10:30 (other loads fit too)\n")
   })
 }

@@ -92,10 +92,9 @@ fn leg_line(leg: Leg, is_last: Bool) -> Text {
   ride = ride_name(leg)
   (label, detail) = match leg.basis {
     :scanned => ("rode", ride)
-    :inferred(has_rivals) => {
-      doubt = if has_rivals { " (other loads fit too)" } else { "" }
+    :inferred(_) => {
       ending = if is_last { ", but never scanned off" } else { "" }
-      ("INFERRED", "{ride}, {period(leg.left, leg.arrived)}{ending}{doubt}")
+      ("INFERRED", "{ride}, {period(leg.left, leg.arrived)}{ending}{doubt(leg)}")
     }
   }
 
@@ -105,6 +104,10 @@ fn leg_line(leg: Leg, is_last: Bool) -> Text {
   spec raw = "  {"".pad_end(16)}  {label.pad_end(9)}  {detail}"
   prove raw.starts_with(leg_heading(leg))
   step_line("", label, detail)
+}
+
+fn doubt(leg: Leg) -> Str {
+  if leg.has_rivals() { " (other loads fit too)" } else { "" }
 }
 
 // A move that no load accounts for.
@@ -192,7 +195,7 @@ fn last_load_line(leg: Leg, loads: [Load]) -> Text {
   claim is_one_line(result) and result.bytes.starts_with(last_load_heading(leg))
 
   label = if leg.basis is :scanned { "" } else { "INFERRED " }
-  detail = "{label}{ride_name(leg)}, which arrived {clock(loads[leg.load].arrived())}"
+  detail = "{label}{ride_name(leg)}, which arrived {clock(loads[leg.load].arrived())}{doubt(leg)}"
   text = fact_line("Last load", detail)
   proof start_is_printed(text, "  {"Last load".pad_end(10)}  {detail}", last_load_heading(leg))
   text

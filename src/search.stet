@@ -9,7 +9,7 @@ import ./timeline { Leg, Step, Timeline }
 pub type Status =
   | left_behind      // most of its companions have been scanned farther along
   | not_scanned_off  // its load arrived, with no scan of it
-  | quiet            // it has moved on, or its companions don't tell
+  | quiet            // it has moved on, its load is a guess, or its companions don't tell
 
 // What a parcel's scans since its last load show.
 pub type Position =
@@ -279,7 +279,7 @@ fn lead_for(
   companions = aboard.keys().filter(rider => rider != parcel)
   farther = next_appearances(companions, journeys, leg)
   position = position_after(leg, journey.timeline)
-  status = status_of(position, farther.size, companions.size)
+  status = status_of(leg, position, farther.size, companions.size)
   due = match (status, position) {
     (:quiet, _) => quiet_since
     (_, :aboard) => load.arrived()
@@ -333,11 +333,12 @@ proof fn rank_in_sorted(times: [Moment], rank: Int, time: Moment) {
 }
 
 // A load splits up at a hub, so a few companions that got away early don't show that this parcel
-// missed its own truck. Once it has moved on, that load says nothing about where it is.
-fn status_of(position: Position, farther_along: Int, companions: Int) -> Status {
+// missed its own truck. Once it has moved on, that load says nothing about where it is. Nor does a
+// load that it may never have been in.
+fn status_of(last_leg: Leg, position: Position, farther_along: Int, companions: Int) -> Status {
   match position {
     :moved_on => :quiet
-    _ if farther_along > companions / 2 => :left_behind
+    _ if farther_along > companions / 2 and not last_leg.has_rivals() => :left_behind
     :aboard => :not_scanned_off
     :unloaded => :quiet
   }

@@ -9,6 +9,8 @@ pub type Basis =
 pub data Leg { load: Int, from: Text, to: Text, left: Moment, arrived: Moment, basis: Basis }
   where @left < @arrived
 
+pub fn Leg.has_rivals(self) -> Bool { @basis is :inferred(true) }
+
 pub fn Leg.connects_to(self, next: Leg) -> Bool { @to == next.from and @arrived <= next.left }
 
 // A parcel that was scanned onto a vehicle left right then, and any other may have waited.

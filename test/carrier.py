@@ -150,11 +150,14 @@ def check_search_list(leads, parcels):
         overdue.append(int(amount) * (24 if unit == "d" else 1))
         lost_at = parcels[name][2]
         assert status == "quiet" or not name.startswith("Undelivered"), title
+        has_rivals = any(line.endswith(" (other loads fit too)") for line in rest)
+        assert status != "left behind" or not has_rivals, title
         counts[status] += 1
         counts[f"{status} and lost"] += lost_at is not None
         if lost_at:
             named = " ".join([look] + [line for line in rest if line.startswith("  Or ")])
             counts["lost"] += 1
+            counts["lost with no rival"] += not has_rivals
             counts["lost and placed"] += lost_at in re.findall(r"\w+", named)
     assert overdue == sorted(overdue, reverse=True)
     return counts
@@ -191,7 +194,7 @@ assert legs["gap"] + legs["moved"] <= 0.01 * legs["inferred"]
 assert legs["inferred rightly"] >= 0.999 * legs["inferred"]
 assert legs["doubted rightly"] >= 0.8 * legs["doubted"]
 assert found["left behind and lost"] >= 0.99 * found["left behind"]
-assert found["left behind"] >= 0.95 * found["lost"] > 0
+assert found["left behind"] >= 0.95 * found["lost with no rival"] > 0
 
 # About 2% of lost parcels missed both scans of their last truck, and so seem to be a stop back.
 assert found["lost and placed"] >= 0.95 * found["lost"]
