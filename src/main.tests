@@ -530,3 +530,39 @@ test "a last load with rivals says so even after the parcel has moved on" with s
       .contains("which arrived 2027-01-04 10:30 (other loads fit too)\n")
   })
 }
+
+test "guessed companions don't make a parcel left behind" with scenarios {
+  rows = truck_to_derby("A B P", "04")
+    + delivered_via_derby("C D", "05")
+    + alike("X Y Z", ["04T07:00 Leeds seen", "05T15:00 Derby delivered"])
+  lead = """
+    P: 1d 1h overdue, quiet
+      Look        at Derby
+      Last scan   arrived Derby, 2027-01-04 10:30
+      Last load   L1 Leeds -> Derby, which arrived 2027-01-04 10:30
+      Companions  0 of 2 scanned farther along
+    """
+  with_tool(() => {
+    expect run_on_the_6th("--only search --parcel P", rows)
+      == search_on_the_6th("8 parcels, 18 scans, 2 shared loads", lead)
+  })
+}
+
+test "guessed companions don't hide a parcel that's left behind" with scenarios {
+  rows = delivered_via_derby("A B", "04")
+    + truck_to_derby("C D", "06")
+    + truck_to_derby("P", "04")
+    + alike("X Y Z", ["04T07:00 Leeds seen", "06T11:00 Derby seen"])
+  lead = """
+    P: 1d 21h overdue, left behind
+      Look        at Derby
+      Last scan   arrived Derby, 2027-01-04 10:30
+      Last load   L1 Leeds -> Derby, which arrived 2027-01-04 10:30
+      Companions  2 of 2 scanned farther along
+                  2 delivered at Derby, from 2027-01-04 15:00
+    """
+  with_tool(() => {
+    expect run_on_the_6th("--only search", rows)
+      == search_on_the_6th("8 parcels, 18 scans, 2 shared loads", lead)
+  })
+}

@@ -160,6 +160,28 @@ test "rivals to an earlier leg don't stop a parcel from being left behind" {
   expect outline(text) == ["p left_behind 500"]
 }
 
+test "guessed companions change neither the due time nor the sightings" {
+  text = """
+    a: {ride}, delivered Z 700
+    b c: departed X 200, arrived Y 300, delivered Y 900
+    p: {ride}
+    x y: seen X -10, delivered Y 400
+    """
+  expect outline(text) == ["p left_behind 700"]
+  expect last_load_of_p(text).sightings
+    == [Sighting { place: "Z", is_delivery: true, count: 1, first: minute(700) }]
+}
+
+test "a companion counts even if its leg in another load is a guess" {
+  text = """
+    a: {ride}, delivered Z 700
+    b c: departed Y 200, arrived Z 300, delivered Z 900
+    d e: departed Y 400, arrived Z 500, delivered Z 900
+    p: {ride}
+    """
+  expect outline(text) == ["p left_behind 700"]
+}
+
 test "a lost truck's parcels aren't left behind by a smaller load that left beside it" {
   leads = leads_in("a b: {ride}, delivered Z 500\np q r: departed X 5")
   expect leads.size == 3 and leads.all(((_, lead)) => lead.status != :left_behind)
