@@ -35,8 +35,10 @@ pub data Lead {
   rivals: List<Int>,  // the loads that it may have left on, but wasn't put on
 }
 
+spec fn is_guess(leg: Leg) -> Bool { leg.basis == :inferred(has_rivals: true) }
+
 spec fn rode_in(journey: Journey, load: Int) -> Bool {
-  journey.timeline.legs().any(leg => leg.load == load)
+  journey.timeline.legs().any(leg => leg.load == load and not is_guess(leg))
 }
 
 // This is worded apart from `is_farther_along`, so that a slip there can't change the rule too.
@@ -47,7 +49,7 @@ spec fn is_beyond(scan: Scan, ride: Leg) -> Bool {
 // The journey's own leg in this load had ended by then.
 spec fn was_off(journey: Journey, load: Int, time: Moment) -> Bool {
   any step in journey.timeline.steps {
-    step is :leg(own) and own.load == load and own.arrived <= time
+    step is :leg(own) and own.load == load and not is_guess(own) and own.arrived <= time
   }
 }
 
@@ -61,7 +63,7 @@ spec fn got_beyond(journey: Journey, ride: Leg, deadline: Moment?) -> Bool {
   }
 }
 
-// The positions below `end` of the parcels that rode in a load, scanned or inferred.
+// The positions below `end` of the parcels that rode in a load, leaving out guesses.
 spec fn riders_of(load: Int, journeys: [Journey], end: Int) -> [Int] {
   range_list(0, end)
     .filter(rider => journeys.get(rider) is some(journey) and rode_in(journey, load))
@@ -103,8 +105,6 @@ spec fn is_only_quiet(lead: Lead, parcel: Parcel, watch: Watch) -> Bool {
 }
 
 spec fn is_aboard(steps: [Step]) -> Bool { steps.last() is some(:leg(_)) }
-
-spec fn is_guess(leg: Leg) -> Bool { leg.basis == :inferred(has_rivals: true) }
 
 spec fn ends_in_guess(journey: Journey) -> Bool {
   journey.timeline.legs().last() is some(leg) and is_guess(leg)
