@@ -7,10 +7,6 @@
   hours, and both are options.
 - How many companions have to be farther along before a parcel is left behind? A load splits up at
   a hub, so one isn't enough. The program asks for more than half.
-- Should a guess be enough to call a parcel left behind? Today it is, in one way. The alternative
-  is to call the parcel quiet.
-  - Parcels that fit several loads count as full companions of the one chosen, and can outvote
-    those that were scanned on it.
 - Is a companion that's sent back and delivered at the load's origin, or scanned at a stop before
   it, farther along? Today it is, since a local parcel returns from the hub in the same way.
 - Should a scan that's dated far in the future be refused? Today it becomes the present, and `--now`
@@ -25,7 +21,8 @@
 2. An inferred leg is always labeled as inferred.
 3. An inferred leg never contradicts a real scan.
 4. No parcel rides in two loads at once.
-5. A parcel is called left behind only after its companions have been scanned farther along.
+5. A parcel is called left behind only after more than half of its companions have been scanned
+   farther along.
 6. The parcels that reveal a load really did leave together and arrive together.
 7. Every parcel that has gone quiet is on the search list, with the most overdue first.
 8. A parcel that has moved on since its last load is never called left behind.
@@ -58,9 +55,11 @@
   departure is put on a load that left with it, but only once the parcel is quiet, and only if no
   van left with it. The search list names each load that it could have left on and wasn't put on, in
   order of their numbers.
-- On the search list, a parcel's companions are all the others on its last load, scanned or inferred.
-  One is farther along once it has come off that load, and is delivered or scanned anywhere but the
-  load's two ends.
+- On the search list, a parcel's companions are all the others on its last load, scanned or inferred,
+  whose leg in it doesn't say "other loads fit too". One that's shown in that load twice counts by
+  its first leg that doesn't.
+- A companion is farther along once it has come off that load, and is delivered or scanned anywhere
+  but the load's two ends.
 - A parcel that comes back in a shared load has a new last load, and is judged by that alone.
 - A parcel that's scanned again after its delivery can go quiet again.
 - The present is the latest scan unless `--now` is given, so one scan that's dated far in the future

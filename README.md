@@ -65,7 +65,9 @@ A parcel has moved on if any scan after its last leg, scanned or inferred, is a 
 delivery, or at a place other than that leg's destination. That holds even if it's back there now,
 as after a failed delivery. Just arriving or being seen there again isn't moving on.
 
-If a parcel's last leg says `(other loads fit too)`, so does its `Last load` line.
+If a parcel's last leg says `(other loads fit too)`, so does its `Last load` line. Its companions are
+the other parcels on its last load, scanned or inferred, apart from those whose own leg in that load
+says so. Those count in neither number, nor in where companions next appeared, nor toward a due time.
 
 ### Vans
 A van left with a departure scan if some other parcel departed from that place within `--window` of
@@ -103,8 +105,8 @@ These are proved for any scans that have been read, in any run that prints a rep
   among the latest. Each quiet parcel is listed once, no other is, and the earliest due comes first.
   That holds too of the parcels that `--parcel` keeps.
 - A listed parcel is left behind just when it hasn't moved on, its last leg isn't marked as fitting
-  other loads too, and more than half of the other parcels on its last load, scanned or inferred,
-  have a real scan from farther along, after their own ride in it.
+  other loads too, and more than half of its companions have a real scan from farther along, after
+  their own ride in its last load.
 - A listed parcel whose last scan a van left with is always called `quiet`.
 - The other two statuses, and every due time, are as in the table above. None is in the future.
 - An entry has its journey's last leg, and the right counts of all companions and of those that are

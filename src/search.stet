@@ -220,6 +220,7 @@ spec fn listed(riders: Map<Int, Set<Int>>, load: Int) -> [Int] {
   if riders.get(load) is some(aboard) { aboard.keys() } else { [] }
 }
 
+// A parcel that fits other loads too may not have been aboard, so it tells nothing about this one.
 fn riders_by_load(journeys: [Journey]) -> Map<Int, Set<Int>> {
   claim lists_riders(result, journeys)
 
@@ -232,11 +233,15 @@ fn riders_by_load(journeys: [Journey]) -> Map<Int, Set<Int>> {
       invariant every load: Int {
         listed(riders, load)
           == riders_of(load, journeys, position)
-            + if legs[..at].any(done => done.load == load) { [position] } else { [] }
+            + if legs[..at].any(done => done.load == load and not is_guess(done)) {
+              [position]
+            } else {
+              []
+            }
       }
 
       prove not riders_of(leg.load, journeys, position).has(position)
-      riders.get_or_insert(leg.load, Set()).add(position)
+      if not leg.has_rivals() { riders.get_or_insert(leg.load, Set()).add(position) }
     }
   }
 
@@ -275,7 +280,7 @@ fn lead_for(
     else return Lead { journey: parcel, status: :quiet, due: quiet_since, last_load: none, rivals }
 
   load = network.loads[leg.load]
-  aboard = riders.get(leg.load) else panic("it rode that load")
+  aboard = riders.get(leg.load) else panic("a load's witnesses rode in it")
   companions = aboard.keys().filter(rider => rider != parcel)
   farther = next_appearances(companions, journeys, leg)
   position = position_after(leg, journey.timeline)
@@ -386,7 +391,7 @@ fn time_off(journey: Journey, load: Int) -> Moment? {
   }
 
   for step in journey.timeline.steps {
-    if step is :leg(leg) and leg.load == load { return leg.arrived }
+    if step is :leg(leg) and leg.load == load and not leg.has_rivals() { return leg.arrived }
   }
 
   none
