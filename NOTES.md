@@ -1,20 +1,7 @@
 # Notes
 
 ## Open questions about the spec
-- The spec gives no format for the scans. The program reads CSV with a parcel, a time, a place and
-  an event. A carrier's own event codes have to be mapped to the four events first.
-- How close in time is "together", and how long is "quiet"? The defaults are 30 minutes and 24
-  hours, and both are options.
-- How many companions have to be farther along before a parcel is left behind? A load splits up at
-  a hub, so one isn't enough. The program asks for more than half.
-- Is a companion that's sent back and delivered at the load's origin, or scanned at a stop before
-  it, farther along? Today it is, since a local parcel returns from the hub in the same way.
-- Should a scan that's dated far in the future be refused? Today it becomes the present, and `--now`
-  can't go before it, so the row has to be mended in the file.
-- Should a gap be explained in part? Today a parcel that leaves with a load, misses its arrival scan
-  and is delivered at a street address is shown in no load, and isn't a companion.
-- Should a small direct load stand if no parcel was scanned all the way through the hub? Today a
-  real one that happens to leave and arrive with the hub's loads is dropped, and no rival is shown.
+None.
 
 ## Rules that must always hold
 1. A journey shows every real scan of its parcel, in order.
@@ -31,6 +18,8 @@
     left behind.
 
 ## Other rules that a user would notice
+- Scans are read from CSV, with four events. A carrier's own codes have to be mapped to those first.
+- By default, "together" is within 30 minutes, and "quiet" is after 24 hours.
 - Columns are found by name in any case, others are ignored, and the separator may be a comma, a
   semicolon, a tab or a bar. One bad row stops the run, and its line is named. So does a header that
   has one of the four columns twice.
@@ -45,12 +34,13 @@
   the others that it fits.
 - A load that leaves with a bigger one, and arrives with a bigger one that connects to it, is taken
   to be parcels that missed their scans at a hub. It's dropped, and their legs are inferred. So
-  is one that leaves and arrives with a single bigger load on its own lane. But it stands if any
-  of its parcels doesn't fit the bigger loads that are kept.
+  is one that leaves and arrives with a single bigger load on its own lane. That holds even if it
+  was a real direct load, and it isn't shown as a rival. But it stands if any of its parcels doesn't
+  fit the bigger loads that are kept.
 - A gap is explained all the way from one scan to the next, or not at all. The chain with the fewest
   legs wins, then the one with the most parcels from this parcel's loads before and after, and then
-  the earliest. "Other loads fit too" counts only chains that are as short. No round trip is
-  inferred between two scans at one place.
+  the earliest. "Other loads fit too" counts only chains that are as short, and is said of every leg
+  of the chain. No round trip is inferred between two scans at one place.
 - A first scan that's an arrival is put on a load that arrived with it. A last scan that's a
   departure is put on a load that left with it, but only once the parcel is quiet, and only if no
   van left with it. The search list names each load that it could have left on and wasn't put on, in
@@ -59,11 +49,13 @@
   whose leg in it doesn't say "other loads fit too". One that's shown in that load twice counts by
   its first leg that doesn't.
 - A companion is farther along once it has come off that load, and is delivered or scanned anywhere
-  but the load's two ends.
+  but the load's two ends. That includes a delivery at the load's origin, and a scan at an earlier
+  stop.
 - A parcel that comes back in a shared load has a new last load, and is judged by that alone.
 - A parcel that's scanned again after its delivery can go quiet again.
-- The present is the latest scan unless `--now` is given, so one scan that's dated far in the future
-  makes every undelivered parcel quiet. The search list's heading shows the time that was used.
+- The present is the latest scan unless `--now` is given. A scan that's dated far ahead isn't
+  refused, so it makes every other undelivered parcel quiet until its row is mended. The search
+  list's heading shows the time that was used.
 - Journeys, and equally overdue parcels, are in order of their ids. Loads are numbered in the order
   that they left, so their numbers can change when the file does.
 - A file with a header and no scans gets just the line of counts.
