@@ -129,7 +129,6 @@ pub fn rebuild_all(parcels: [Parcel], network: Network, watch: Watch) -> List<Jo
   vans = van_departures(journeys)
   spec drafts = journeys
   for position, edit journey in journeys {
-    invariant journeys.size == drafts.size
     invariant every i in position..journeys.size { journeys[i] == drafts[i] }
     invariant every i in 0..position {
       steps = journeys[i].timeline.steps
@@ -248,10 +247,12 @@ fn van_departures(journeys: [Journey]) -> Vans {
 
   var vans: Vans = Map()
   for parcel, journey in journeys {
+    // Those of the earlier parcels stay listed.
     invariant lists_all_vans(vans, journeys[..parcel])
 
     steps = journey.timeline.steps
     for at in 1..steps.size {
+      // So do this parcel's, as far as the last pair of steps.
       invariant lists_vans(vans, parcel, steps, at - 1)
 
       if steps[at - 1] is :scan(out)
