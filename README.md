@@ -65,9 +65,11 @@ A parcel has moved on if any scan after its last leg, scanned or inferred, is a 
 delivery, or at a place other than that leg's destination. That holds even if it's back there now,
 as after a failed delivery. Just arriving or being seen there again isn't moving on.
 
-If a parcel's last leg says `(other loads fit too)`, so does its `Last load` line. Its companions are
-the other parcels on its last load, scanned or inferred, apart from those whose own leg in that load
-says so. Those count in neither number, nor in where companions next appeared, nor toward a due time.
+If a parcel's last leg says `(other loads fit too)`, so does its `Last load` line.
+
+A parcel's companions are the others on its last load, scanned or inferred, apart from those whose
+own leg in that load says `(other loads fit too)`. Those count in neither number on the `Companions`
+line, nor in where companions next appeared, nor toward a due time.
 
 ### Vans
 A van left with a departure scan if some other parcel departed from that place within `--window` of
