@@ -1,7 +1,10 @@
 # Notes
 
 ## Open questions about the spec
-None.
+1. Should a file with no scans print the `SEARCH SHEETS` heading and `None.`? It has no latest scan
+   to date the heading by, so for now it gets just the line of counts, as it does for every part.
+2. Of equally late `found` rows, does "first by name" ignore case? For now it does, so `annex` comes
+   before `Derby`.
 
 ## Rules that must always hold
 1. A journey shows every real scan of its parcel, in order.
@@ -16,6 +19,9 @@ None.
 9. Two parcels that left together and arrived together are never both shown in no load.
 10. A parcel that may have left on a van, or whose last leg fits other loads too, is never called
     left behind.
+11. Every parcel on the search list is in the sheets exactly once, and no other is.
+12. A search made before the parcel could have been there never rules a place out.
+13. The search log changes no load, journey or search list entry.
 
 ## Other rules that a user would notice
 - Scans are read from CSV, with four events. A carrier's own codes have to be mapped to those first.
@@ -59,3 +65,10 @@ None.
 - Journeys, and equally overdue parcels, are in order of their ids. Loads are numbered in the order
   that they left, so their numbers can change when the file does.
 - A file with a header and no scans gets just the line of counts.
+- The search log is read by the same rules as the scans. A bad row stops the run even if its parcel
+  is unknown, or the sheets aren't printed. A log that isn't UTF-8 has a bad row.
+- Times in the log are compared exactly, though the report shows only minutes.
+- Of equally late `found` rows, only the one that's taken is judged. If a `missing` row undoes it, the
+  parcel isn't found. A `missing` row does that even if it's too early to rule its place out.
+- If equally late `found` rows spell one place in several ways, and no scan names it, the spelling
+  with the most lower case is printed.
