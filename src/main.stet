@@ -7,6 +7,7 @@ import ./loads
 import ./report
 import ./scans { Parcel, Watch }
 import ./search
+import ./sheets
 
 // Rebuilds parcel journeys from patchy scans, and lists where to look for the quiet ones.
 data Options {
@@ -22,12 +23,15 @@ Options is cli.Cli {
   file as "SCANS", now as "--now WHEN", only as "--only", parcels as "--parcel ID"
 }
 
-fn Options.shows(self, section: Section) -> Bool { @only is none or @only == section }
+fn Options.shows(self, section: Section) -> Bool {
+  if @only is some(only) { only == section } else { section is not :sheets }
+}
+
 fn Options.concerns(self, parcel: Parcel) -> Bool { @parcels.is_empty() or @parcels.has(parcel.id) }
 
 type Patience = Duration where it >= 0s, "can't be negative"
 
-type Section = loads | journeys | search
+type Section = loads | journeys | search | sheets
 
 // An option that doesn't suit these scans.
 type Mismatch = scan_after_now(Moment) | unknown_parcel(Text)
@@ -122,10 +126,16 @@ fn findings(parcels: [Parcel], options: Options) -> Text {
     prove appears_at(output, section, start)
   }
 
+  if not options.shows(:search) and not options.shows(:sheets) { return output }
+  var leads = search.search_list(rebuilt, network, watch)
+  leads.retain(lead => options.concerns(rebuilt[lead.journey].parcel))
   if options.shows(:search) {
-    var leads = search.search_list(rebuilt, network, watch)
-    leads.retain(lead => options.concerns(rebuilt[lead.journey].parcel))
     output += report.search_section(leads, rebuilt, network.loads, watch)
+  }
+
+  if options.shows(:sheets) {
+    sorted = sheets.sheets_for(leads, rebuilt, network.loads)
+    output += report.sheets_section(sorted, leads, rebuilt, now)
   }
 
   output

@@ -566,3 +566,48 @@ test "guessed companions don't hide a parcel that's left behind" with scenarios 
       == search_on_the_6th("8 parcels, 18 scans, 2 shared loads", lead)
   })
 }
+
+// A and B go on from Derby to Bristol, and C to Stoke. P, Q and R are quiet.
+fn three_quiet_parcels() -> Text {
+  "parcel,time,place,event\n"
+    + truck_to_derby("A B", "04")
+    + alike("A B", [
+      "04T14:00 Derby departed",
+      "04T17:15 Bristol arrived",
+      "05T11:00 Bristol delivered",
+    ])
+    + alike("C", [
+      "04T08:05 Leeds departed",
+      "04T10:32 Derby arrived",
+      "04T16:00 Stoke seen",
+      "06T09:00 Stoke delivered",
+    ])
+    + alike("P", ["04T08:07 Leeds departed", "04T10:36 Derby arrived"])
+    + alike("Q", ["04T08:10 Leeds departed"])
+    + alike("R", ["05T06:00 Exeter seen"])
+}
+
+const three_quiet_counts = "6 parcels, 18 scans, 2 shared loads"
+
+fn sheets_report(counts: Str, groups: Str) -> CommandResult {
+  heading = "SEARCH SHEETS as of 2027-01-06 09:00"
+  CommandResult { stdout: "{counts}. Times are in UTC.\n\n{heading}\n{groups}\n" }
+}
+
+const unsearched_sheets = """
+  Look at Derby: 2 parcels
+    Q: 1d 22h overdue, left behind; departed Leeds, 2027-01-04 08:10
+    P: 1d 15h overdue, left behind; arrived Derby, 2027-01-04 10:36
+
+  Look at Exeter: 1 parcel
+    R: 3h 0m overdue, quiet; seen Exeter, 2027-01-05 06:00
+  """
+
+test "--only sheets puts each listed parcel on the sheet of its first place" with scenarios {
+  with_tool(() => {
+    expect run_command("- --only sheets", input: three_quiet_parcels())
+      == sheets_report(three_quiet_counts, unsearched_sheets)
+    expect run_command("- --only sheets --parcel A", input: three_quiet_parcels())
+      == sheets_report(three_quiet_counts, "None.")
+  })
+}

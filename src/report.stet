@@ -6,6 +6,7 @@ import ./journeys { Journey }
 import ./loads { Load, is_hop }
 import ./scans { Parcel, Scan, Watch }
 import ./search { LastLoad, Lead, Status }
+import ./sheets { Sheet }
 import ./timeline { Leg, Step }
 
 pub fn summary(parcels: [Parcel], loads: [Load]) -> Text {
@@ -154,9 +155,9 @@ fn lead_text(lead: Lead, parcel: Parcel, loads: [Load], now: Moment) -> Text {
   claim if lead.last_load is some(known) { result.contains(last_load_heading(known.leg)) }
 
   scan = parcel.last_scan()
-  var text = line("{parcel.id}: {length(now - lead.due)} overdue, {status_label(lead.status)}")
+  var text = line(lead_heading(lead, parcel, now))
   text += fact_line("Look", where_to_look(scan, lead.last_load))
-  text += fact_line("Last scan", "{scan.event.name} {scan.place}, {clock(scan.time)}")
+  text += fact_line("Last scan", scan_name(scan))
   if lead.last_load is some(last_load) {
     text += last_load_line(last_load.leg, loads)
     text += companion_lines(last_load)
@@ -170,6 +171,12 @@ fn lead_text(lead: Lead, parcel: Parcel, loads: [Load], now: Moment) -> Text {
 
   text
 }
+
+fn lead_heading(lead: Lead, parcel: Parcel, now: Moment) -> Text {
+  "{parcel.id}: {length(now - lead.due)} overdue, {status_label(lead.status)}"
+}
+
+fn scan_name(scan: Scan) -> Text { "{scan.event.name} {scan.place}, {clock(scan.time)}" }
 
 fn companion_lines(last_load: LastLoad) -> Text {
   farther = last_load.sightings.sum(sighting => sighting.count)
@@ -212,6 +219,23 @@ fn where_to_look(last_scan: Scan, last_load: LastLoad?) -> Text {
 }
 
 fn fact_line(label: Str, detail: Str) -> Text { line("  {label.pad_end(10)}  {detail}") }
+
+pub fn sheets_section(sheets: [Sheet], leads: [Lead], journeys: [Journey], now: Moment) -> Text {
+  heading = "\nSEARCH SHEETS as of {clock(now)}\n"
+  if sheets.is_empty() { return "{heading}None.\n" }
+  heading + sheets.map(sheet => sheet_text(sheet, leads, journeys, now)).join("\n")
+}
+
+fn sheet_text(sheet: Sheet, leads: [Lead], journeys: [Journey], now: Moment) -> Text {
+  var text = line("Look at {sheet.place}: {sheet.entries.size.with_noun("parcel", "parcels")}")
+  for entry in sheet.entries {
+    lead = leads[entry.lead]
+    parcel = journeys[lead.journey].parcel
+    text += line("  {lead_heading(lead, parcel, now)}; {scan_name(parcel.last_scan())}")
+  }
+
+  text
+}
 
 // Ids and places come from the carrier, and mustn't forge a line or drive the terminal.
 fn line(text: Str) -> Text {
