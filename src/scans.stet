@@ -1,8 +1,6 @@
 // Carrier scans, and reading them from CSV.
-import csv
-import system
-import time
 import unicode
+import ./rows { Row }
 
 // The cases are in the order that they happen at one place, which settles ties between scans.
 pub type Event =
@@ -58,79 +56,24 @@ pub fn Parcel.is_quiet(self, watch: Watch) -> Bool {
   last.event is not :delivered and watch.now - last.time > watch.quiet_after
 }
 
-pub data BadInput { line: Int, problem: Text }
-
-pub BadInput is Shown {
-  fn text(self) -> LogLine { "line {@line}: {system.unquoted_line(@problem)}" }
-}
-
 const columns = ["parcel", "time", "place", "event"]
 
 // Returns the parcels in order of their ids. The order of the rows makes no difference.
 pub fn read_parcels(text: Str) -> List<Parcel> {
-  var scans_by_id = read_rows(text) catch csv.ParseError(e) {
-    fail BadInput { line: e.line, problem: "{e.kind.message()}" }
-  }
-
+  var scans_by_id = rows.by_parcel(text, columns, read_scan)
   unify_place_names(edit scans_by_id)
   var parcels = scans_by_id.map((id, scans) => Parcel(id, scans))
   parcels.sort_by(parcel => parcel.id[..])
   parcels
 }
 
-// csv.named_reader would refuse a name that's repeated, even among the columns that are ignored.
-fn read_rows(text: Str) -> Map<Text, List<Scan>> {
-  var reader = csv.reader(text, csv.guess_separator(text))
-  names: List<Text> = if reader.next() {
-    reader.row.map(name => unicode.name_key(name))
-  } else {
-    []
-  }
+fn read_scan(row: Row) -> Scan {
+  time = row.moment("time")
+  word = row.cell("event")
+  event = Event.from_name(word.lower_ascii())
+    else fail row.error("expected departed, arrived, seen or delivered, but got \"{word}\"")
 
-  for column in columns {
-    count = names.count(name => name == column)
-    if count != 1 {
-      amount = if count == 0 { "no" } else { "more than one" }
-      fail BadInput { line: reader.line, problem: "the header has {amount} column called {column}" }
-    }
-  }
-
-  var scans_by_id = Map<Text, List<Scan>>()
-  while reader.next() {
-    if reader.row.size != names.size {
-      fail csv.ParseError { line: reader.line, kind: :wrong_cell_count }
-    }
-
-    scans_by_id.get_or_insert(cell(reader, names, "parcel"), []).push(read_scan(reader, names))
-  }
-
-  scans_by_id
-}
-
-fn read_scan(reader: csv.Reader, names: [Text]) -> Scan {
-  stamp = cell(reader, names, "time")
-  moment = time.parse(stamp) else fail BadInput {
-    line: reader.line,
-    problem: "expected a time with its zone, such as 2027-01-04T08:30:00Z, but got \"{stamp}\"",
-  }
-
-  word = cell(reader, names, "event")
-  event = Event.from_name(word.lower_ascii()) else fail BadInput {
-    line: reader.line,
-    problem: "expected departed, arrived, seen or delivered, but got \"{word}\"",
-  }
-
-  Scan { time: moment, place: cell(reader, names, "place"), event }
-}
-
-fn cell(reader: csv.Reader, names: [Text], column: Str) -> Text {
-  at = names.find_where(name => name == column) else panic("the header has every column")
-  value = unicode.trim(reader.row[at])
-  if value.is_empty() {
-    fail BadInput { line: reader.line, problem: "the {column} is blank" }
-  }
-
-  value
+  Scan { time, place: row.cell("place"), event }
 }
 
 // "LEEDS" and "Leeds" are one place, or a parcel would seem to move from one to the other. Of a

@@ -1,4 +1,6 @@
 import random
+import time
+import ./rows { BadInput }
 
 const header = "parcel,time,place,event\n"
 

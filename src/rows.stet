@@ -1,0 +1,71 @@
+// Reads a CSV file that has rows about parcels, in any order, with its columns found by name.
+import csv
+import system
+import time
+import unicode
+
+pub data BadInput { line: Int, problem: Text }
+
+pub BadInput is Shown {
+  fn text(self) -> LogLine { "line {@line}: {system.unquoted_line(@problem)}" }
+}
+
+pub type Row { reader: csv.Reader, names: List<Text> }
+
+// Returns each parcel's rows, by its id. One of the columns has to be "parcel".
+pub fn by_parcel<T: Owned>(
+  text: Str,
+  columns: [Str],
+  parse: fn(Row) -> T fails BadInput,
+) -> Map<Text, List<T>> {
+  read_rows(text, columns, parse) catch csv.ParseError(e) {
+    fail BadInput { line: e.line, problem: "{e.kind.message()}" }
+  }
+}
+
+// csv.named_reader would refuse a name that's repeated, even among the columns that are ignored.
+fn read_rows<T: Owned>(
+  text: Str,
+  columns: [Str],
+  parse: fn(Row) -> T fails BadInput,
+) -> Map<Text, List<T>> {
+  var row = Row { reader: csv.reader(text, csv.guess_separator(text)), names: [] }
+  if row.reader.next() {
+    row.names = row.reader.row.map(name => unicode.name_key(name))
+  }
+
+  for column in columns {
+    count = row.names.count(name => name == column)
+    if count != 1 {
+      amount = if count == 0 { "no" } else { "more than one" }
+      fail row.error("the header has {amount} column called {column}")
+    }
+  }
+
+  var by_id = Map<Text, List<T>>()
+  while row.reader.next() {
+    if row.reader.row.size != row.names.size {
+      fail csv.ParseError { line: row.reader.line, kind: :wrong_cell_count }
+    }
+
+    by_id.get_or_insert(row.cell("parcel"), []).push(parse(row))
+  }
+
+  by_id
+}
+
+pub fn Row.cell(self, column: Str) -> Text {
+  at = @names.find_where(name => name == column) else panic("the header has every column")
+  value = unicode.trim(@reader.row[at])
+  if value.is_empty() { fail @error("the {column} is blank") }
+  value
+}
+
+pub fn Row.moment(self, column: Str) -> Moment {
+  stamp = @cell(column)
+  time.parse(stamp) else fail @error(
+    "expected a time with its zone, such as 2027-01-04T08:30:00Z, but got \"{stamp}\""
+  )
+}
+
+pub fn Row.error(self, problem: Str) -> BadInput { BadInput { line: @reader.line, problem } }
