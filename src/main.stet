@@ -1,12 +1,14 @@
-// The command: reads the options and the scans, and prints the report.
+// The command: reads the options, the scans and any search log, and prints the report.
 import cli
 import io
 import time
 import ./journeys
 import ./loads
 import ./report
+import ./rows { BadInput }
 import ./scans { Parcel, Watch }
 import ./search
+import ./search_log { SearchLog }
 import ./sheets
 
 // Rebuilds parcel journeys from patchy scans, and lists where to look for the quiet ones.
@@ -15,16 +17,22 @@ data Options {
   window: loads.Window = 30m,  // how far apart the scans at one end of a load may be
   quiet_after: Patience = 24h,  // how long a parcel may go unscanned before it's searched for
   now: time.Timestamp?,  // the present, such as 2027-01-06T09:00:00Z (the latest scan by default)
+  searches: cli.FileOrDash?,  // CSV with the columns parcel, time, place and result, or - for stdin
   only: Section?,  // print just this part
   parcels: List<Text>,  // print just what concerns this parcel
 }
 
 Options is cli.Cli {
-  file as "SCANS", now as "--now WHEN", only as "--only", parcels as "--parcel ID"
+  file as "SCANS",
+  now as "--now WHEN",
+  searches as "--searches FILE",
+  only as "--only",
+  parcels as "--parcel ID"
 }
 
 fn Options.shows(self, section: Section) -> Bool {
-  if @only is some(only) { only == section } else { section is not :sheets }
+  if @only is some(only) { return only == section }
+  section is not :sheets or @searches is not none
 }
 
 fn Options.concerns(self, parcel: Parcel) -> Bool { @parcels.is_empty() or @parcels.has(parcel.id) }
@@ -51,7 +59,7 @@ fn present_time(parcels: [Parcel], given: Moment?) -> Moment {
 }
 
 // --only and --parcel choose what's printed. Every parcel still counts as evidence.
-fn findings(parcels: [Parcel], options: Options) -> Text {
+fn findings(parcels: [Parcel], log: SearchLog, options: Options) -> Text {
   // What's proved of the journeys and the search list still holds of those that are printed.
   claim before journeys.rebuild_all(_, network, _) {
     network.window == options.window
@@ -103,7 +111,13 @@ fn findings(parcels: [Parcel], options: Options) -> Text {
   }
 
   claim if succeeds {
-    every report.search_section(_, _, _, _) returned section { result.ends_with(section) }
+    every report.search_section(_, _, _, _) returned section {
+      if options.shows(:sheets) { result.contains(section) } else { result.ends_with(section) }
+    }
+  }
+
+  claim if succeeds {
+    every report.sheets_section(_, _, _, _) returned section { result.ends_with(section) }
   }
 
   for id in options.parcels {
@@ -134,26 +148,42 @@ fn findings(parcels: [Parcel], options: Options) -> Text {
   }
 
   if options.shows(:sheets) {
-    sorted = sheets.sheets_for(leads, rebuilt, network.loads)
+    sorted = sheets.sheets_for(leads, rebuilt, network.loads, log)
     output += report.sheets_section(sorted, leads, rebuilt, now)
   }
 
   output
 }
 
+fn read_searches(given: cli.FileOrDash?, parcels: [Parcel]) -> SearchLog {
+  file = given else return Map()
+  search_log.read_log(io.reader_or_stdin(file.path()).read_all(), parcels)
+}
+
 fn main() -> u8 {
   claim before io.write_stdout(bytes) {
-    any findings(_, _) returned text { bytes == text.bytes }
+    any findings(_, _, _) returned text { bytes == text.bytes }
   }
 
   options = cli.read<Options>("parcels") catch e { return cli.report(e) }
+  if options.file.path() is none and options.searches is some(file) and file.path() is none {
+    return io.report(2, "parcels: the scans and the search log can't both be standard input")
+  }
+
   input = io.reader_or_stdin(options.file.path()).read_all() catch e {
     return io.report(2, "parcels: {e}")
   }
 
   text = input.utf8() else return io.report(1, "parcels: the scans aren't UTF-8 text")
   parcels = scans.read_parcels(text) catch e { return io.report(1, "parcels: {e}") }
-  output = findings(parcels, options) catch e {
+  log = read_searches(options.searches, parcels) catch e {
+    return match e {
+      io.Error(reason) => io.report(2, "parcels: search log: {reason}")
+      BadInput(problem) => io.report(1, "parcels: search log: {problem}")
+    }
+  }
+
+  output = findings(parcels, log, options) catch e {
     return match e {
       :scan_after_now(at) => io.report(2, "parcels: --now is before the latest scan, at {at}")
       :unknown_parcel(id) => io.report(2, "parcels: there are no scans of parcel {id}")

@@ -611,3 +611,173 @@ test "--only sheets puts each listed parcel on the sheet of its first place" wit
       == sheets_report(three_quiet_counts, "None.")
   })
 }
+
+// Each search is written as "P 06T10:00 Derby missing".
+fn log_of(searches: [Str]) -> Text {
+  rows = searches.map(search => {
+    (id, some(rest)) = search.cut(' ') else panic("a search has four words")
+    alike(id, [rest])
+  })
+
+  "parcel,time,place,result\n{rows.join("")}"
+}
+
+fn run_with_log(options: Str, scans: Str, log: Str) -> CommandResult {
+  write_file("log.csv", log)
+  run_command("- --searches log.csv {options}", input: scans)
+}
+
+const sheets_on_the_6th = "--only sheets --now 2027-01-06T09:00:00Z"
+
+test "a search in vain sends a parcel to its next place, until none is left" with scenarios {
+  log = """
+    Who;Result;Place;Parcel;Time
+    day shift;Missing;DERBY;P;2027-01-06T10:00:00Z
+    day shift;Missing;Derby;Q;2027-01-06T10:00:00Z
+    day shift;Missing;Bristol;Q;2027-01-06T10:10:00Z
+    day shift;Missing;Exeter;R;2027-01-06T10:20:00Z
+    day shift;Missing;Leeds;R;2027-01-06T10:20:00Z
+    day shift;Found;Hull;Z;2027-01-06T10:20:00Z
+    """
+  groups = """
+    Look at Leeds: 1 parcel
+      Q: 1d 22h overdue, left behind; departed Leeds, 2027-01-04 08:10; not at Derby, Bristol
+
+    Look at Bristol: 1 parcel
+      P: 1d 15h overdue, left behind; arrived Derby, 2027-01-04 10:36; not at Derby
+
+    Nowhere left to look: 1 parcel
+      R: 3h 0m overdue, quiet; seen Exeter, 2027-01-05 06:00; not at Exeter
+    """
+  with_tool(() => {
+    expect run_with_log("--only sheets", three_quiet_parcels(), log)
+      == sheets_report(three_quiet_counts, groups)
+  })
+}
+
+test "a search before the parcel could have been there rules nothing out" with scenarios {
+  scans = "parcel,time,place,event\n"
+    + truck_to_derby("A B C", "04")
+    + alike("A B C", [
+      "04T14:00 Derby departed",
+      "04T17:15 Bristol arrived",
+      "05T11:00 Bristol delivered",
+    ])
+    + alike("D E", [
+      "04T08:02 Leeds departed",
+      "04T10:31 Derby arrived",
+      "05T11:00 Matlock delivered",
+    ])
+    + alike("P R", ["04T08:07 Leeds departed", "04T10:36 Derby arrived"])
+    + alike("Q S", ["04T08:10 Leeds departed"])
+  log = log_of([
+    "Q 04T10:29 Derby missing",
+    "S 04T10:30 Derby missing",
+    "P 04T10:36 Derby missing",
+    "R 04T10:37 Derby missing",
+    "R 04T17:14 Bristol missing",
+  ])
+  groups = """
+    Look at Derby: 2 parcels
+      Q: 1d 22h overdue, left behind; departed Leeds, 2027-01-04 08:10
+      P: 22h 0m overdue, left behind; arrived Derby, 2027-01-04 10:36
+
+    Look at Leeds: 1 parcel
+      S: 1d 22h overdue, left behind; departed Leeds, 2027-01-04 08:10; not at Derby
+
+    Look at Bristol: 1 parcel
+      R: 22h 0m overdue, left behind; arrived Derby, 2027-01-04 10:36; not at Derby
+    """
+  with_tool(() => {
+    expect run_with_log(sheets_on_the_6th, scans, log)
+      == sheets_report("9 parcels, 27 scans, 2 shared loads", groups)
+  })
+}
+
+test "a place that two loads lead to is ruled out only once both have arrived" with scenarios {
+  scans = "parcel,time,place,event\n"
+    + alike("A B", [
+      "04T01:00 Leeds departed",
+      "04T03:20 Derby arrived",
+      "04T08:20 York seen",
+      "04T13:20 York delivered",
+    ])
+    + alike("C D", ["04T07:50 Derby departed", "04T10:00 Stoke arrived"])
+    + alike("E F", ["04T08:10 Derby departed", "04T11:40 Stoke arrived"])
+    + alike("C D E F", ["04T15:00 Stoke delivered"])
+    + alike("P Q", ["04T01:02 Leeds departed", "04T03:24 Derby arrived", "04T08:00 Derby departed"])
+    + alike("V", ["04T08:02 Derby departed", "04T09:20 Derby delivered"])
+  log = log_of([
+    "P 04T10:20 Derby missing",
+    "P 04T10:50 Stoke missing",
+    "Q 04T10:20 Derby missing",
+    "Q 04T11:40 Stoke missing",
+  ])
+  groups = """
+    Look at Stoke: 1 parcel
+      P: 1d 1h overdue, quiet; departed Derby, 2027-01-04 08:00; not at Derby
+
+    Nowhere left to look: 1 parcel
+      Q: 1d 1h overdue, quiet; departed Derby, 2027-01-04 08:00; not at Derby, Stoke
+    """
+  with_tool(() => {
+    expect run_with_log(sheets_on_the_6th, scans, log)
+      == sheets_report("9 parcels, 28 scans, 3 shared loads", groups)
+  })
+}
+
+test "with a log, the sheets end the full report, and --parcel narrows them" with scenarios {
+  log = log_of(["P 06T10:00 Derby missing", "P 06T10:00 Bristol missing", "Q 06T10:00 Leeds found"])
+  sheet = """
+    SEARCH SHEETS as of 2027-01-06 09:00
+    Look at Stoke: 1 parcel
+      P: 1d 15h overdue, left behind; arrived Derby, 2027-01-04 10:36; not at Derby, Bristol
+    """
+  with_tool(() => {
+    scans = three_quiet_parcels()
+    expect run_with_log("--parcel P", scans, log)
+      == CommandResult { stdout: "{run_command("- --parcel P", input: scans).stdout}\n{sheet}\n" }
+    expect run_with_log("--parcel A --only sheets", scans, log_of(["A 06T10:00 Derby found"]))
+      == sheets_report(three_quiet_counts, "None.")
+    for part in ["loads", "journeys", "search"] {
+      expect run_with_log("--only {part}", scans, log)
+        == run_command("- --only {part}", input: scans)
+    }
+  })
+}
+
+test "a log may be just a header, and may come from standard input" with scenarios {
+  with_tool(() => {
+    write_file("scans.csv", three_quiet_parcels())
+    expect run_command("scans.csv --only sheets --searches -", input: log_of([]))
+      == sheets_report(three_quiet_counts, unsearched_sheets)
+    expect run_with_log("--only sheets", "parcel,time,place,event\n", log_of([]))
+      == CommandResult { stdout: "0 parcels, 0 scans, 0 shared loads. Times are in UTC.\n" }
+  })
+}
+
+test "a bad log exits with 1 and no report, whichever part was asked for" with scenarios {
+  log = log_of(["P 04T11:40 Derby missing", "P 04T13:20 Derby maybe"])
+  options = each("", "--only sheets", "--only loads")
+  scans = each(one_scan, "parcel,time,place,event\n")
+  with_tool(() => {
+    expect run_with_log(options, scans, log) == CommandResult {
+      exit_code: 1,
+      stderr: "parcels: search log: line 3: expected missing or found, but got \"maybe\"\n",
+    }
+  })
+}
+
+test "a log that can't be read, or standard input twice, exits with 2" with scenarios {
+  with_tool(() => {
+    expect run_command("one.csv --searches x") == CommandResult {
+      exit_code: 2,
+      stderr: "parcels: search log: \"x\": no such file or folder\n",
+    }
+
+    expect run_command("- --searches -", input: one_scan) == CommandResult {
+      exit_code: 2,
+      stderr: "parcels: the scans and the search log can't both be standard input\n",
+    }
+  })
+}

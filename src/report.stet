@@ -227,11 +227,17 @@ pub fn sheets_section(sheets: [Sheet], leads: [Lead], journeys: [Journey], now: 
 }
 
 fn sheet_text(sheet: Sheet, leads: [Lead], journeys: [Journey], now: Moment) -> Text {
-  var text = line("Look at {sheet.place}: {sheet.entries.size.with_noun("parcel", "parcels")}")
+  title: Text = match sheet.heading {
+    :look_at(place) => "Look at {place}"
+    :nowhere_left => "Nowhere left to look"
+  }
+
+  var text = line("{title}: {sheet.entries.size.with_noun("parcel", "parcels")}")
   for entry in sheet.entries {
     lead = leads[entry.lead]
     parcel = journeys[lead.journey].parcel
-    text += line("  {lead_heading(lead, parcel, now)}; {scan_name(parcel.last_scan())}")
+    not_at = if entry.ruled_out.is_empty() { "" } else { "; not at {entry.ruled_out.join(", ")}" }
+    text += line("  {lead_heading(lead, parcel, now)}; {scan_name(parcel.last_scan())}{not_at}")
   }
 
   text
