@@ -781,3 +781,77 @@ test "a log that can't be read, or standard input twice, exits with 2" with scen
     }
   })
 }
+
+test "a parcel is found by its latest find, unless it was scanned or missed since" with scenarios {
+  scans = "parcel,time,place,event\n"
+    + alike("P", ["04T10:00 Derby seen"])
+    + alike("Q", ["04T10:10 Derby seen", "04T16:40 Derby seen"])
+    + alike("R", ["04T10:20 Derby seen"])
+    + alike("S", ["04T10:30 Derby seen"])
+    + alike("T", ["04T10:40 Derby seen", "04T15:00 Derby delivered"])
+  log = log_of([
+    "P 04T11:40 derby found",
+    "P 05T09:20 Annex found",
+    "P 05T11:00 Derby missing",
+    "Q 04T11:40 Derby found",
+    "R 04T11:40 Derby found",
+    "R 04T13:20 Annex found",
+    "R 04T13:20 annex missing",
+    "S 04T11:40 Derby missing",
+    "S 05T12:40 derby found",
+    "T 05T12:40 Derby found",
+  ])
+  groups = """
+    Look at Derby: 2 parcels
+      R: 22h 40m overdue, quiet; seen Derby, 2027-01-04 10:20
+      Q: 16h 20m overdue, quiet; seen Derby, 2027-01-04 16:40
+
+    Found: 2 parcels
+      P: at Annex, 2027-01-05 09:20
+      S: at Derby, 2027-01-05 12:40
+    """
+  with_tool(() => {
+    expect run_with_log(sheets_on_the_6th, scans, log)
+      == sheets_report("5 parcels, 7 scans, 0 shared loads", groups)
+  })
+}
+
+test "places come before Nowhere left to look, and Found is last" with scenarios {
+  log = log_of([
+    "Q 06T10:00 EXETER found",
+    "P 06T10:00 Derby missing",
+    "P 06T10:00 Bristol missing",
+    "P 06T10:00 Stoke missing",
+  ])
+  groups = """
+    Look at Exeter: 1 parcel
+      R: 3h 0m overdue, quiet; seen Exeter, 2027-01-05 06:00
+
+    Nowhere left to look: 1 parcel
+      P: 1d 15h overdue, left behind; arrived Derby, 2027-01-04 10:36; not at Derby, Bristol, Stoke
+
+    Found: 1 parcel
+      Q: at Exeter, 2027-01-06 10:00
+    """
+  with_tool(() => {
+    expect run_with_log("--only sheets", three_quiet_parcels(), log)
+      == sheets_report(three_quiet_counts, groups)
+    expect run_with_log("--only sheets --parcel Q", three_quiet_parcels(), log).stdout
+      .ends_with("  Q: at Exeter, 2027-01-06 10:00\n")
+  })
+}
+
+test "no name from the log can break a line, in the sheets or in a message" with scenarios {
+  breaker = each("\n", "\r", "\u{1b}", "\u{85}", "\u{2028}", "\u{2029}")
+  name = "\"Back{breaker}room\""
+  start = "{log_of([])}R,2027-01-06T10:00:00Z"
+  with_tool(() => {
+    expect run_with_log("--only sheets --parcel R", three_quiet_parcels(), "{start},{name},found")
+      == sheets_report(
+        three_quiet_counts,
+        "Found: 1 parcel\n  R: at Back\u{fffd}room, 2027-01-06 10:00",
+      )
+    refused = run_with_log("", one_scan, "{start},York,{name}")
+    expect refused.exit_code == 1 and not refused.stderr.trim_end().contains(breaker)
+  })
+}

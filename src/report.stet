@@ -6,7 +6,7 @@ import ./journeys { Journey }
 import ./loads { Load, is_hop }
 import ./scans { Parcel, Scan, Watch }
 import ./search { LastLoad, Lead, Status }
-import ./sheets { Sheet }
+import ./sheets { Progress, Sheet }
 import ./timeline { Leg, Step }
 
 pub fn summary(parcels: [Parcel], loads: [Load]) -> Text {
@@ -230,20 +230,29 @@ fn sheet_text(sheet: Sheet, leads: [Lead], journeys: [Journey], now: Moment) -> 
   title: Text = match sheet.heading {
     :look_at(place) => "Look at {place}"
     :nowhere_left => "Nowhere left to look"
+    :found => "Found"
   }
 
   var text = line("{title}: {sheet.entries.size.with_noun("parcel", "parcels")}")
   for entry in sheet.entries {
     lead = leads[entry.lead]
-    parcel = journeys[lead.journey].parcel
-    not_at = if entry.ruled_out.is_empty() { "" } else { "; not at {entry.ruled_out.join(", ")}" }
-    text += line("  {lead_heading(lead, parcel, now)}; {scan_name(parcel.last_scan())}{not_at}")
+    text += entry_line(entry.progress, lead, journeys[lead.journey].parcel, now)
   }
 
   text
 }
 
-// Ids and places come from the carrier, and mustn't forge a line or drive the terminal.
+fn entry_line(progress: Progress, lead: Lead, parcel: Parcel, now: Moment) -> Text {
+  match progress {
+    :found_by(find) => line("  {parcel.id}: at {find.place}, {clock(find.time)}")
+    :not_at(places) => {
+      ending = if places.is_empty() { "" } else { "; not at {places.join(", ")}" }
+      line("  {lead_heading(lead, parcel, now)}; {scan_name(parcel.last_scan())}{ending}")
+    }
+  }
+}
+
+// Ids and places come from the carrier or the log, and mustn't forge a line or drive the terminal.
 fn line(text: Str) -> Text {
   claim is_one_line(result)
   claim keeps_plain_start(result, text)

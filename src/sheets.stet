@@ -1,15 +1,21 @@
 // Sorts the search list into a sheet for each place, given the searches that have been made.
+import unicode
 import ./journeys { Journey }
 import ./loads { Load }
 import ./scans { Parcel, Scan }
 import ./search { Lead }
 import ./search_log { Search, SearchLog }
 
-pub type Heading = look_at(Text) | nowhere_left
+pub type Heading = look_at(Text) | nowhere_left | found
+
+// What the search for one parcel has come to.
+pub type Progress =
+  | not_at(List<Text>)  // those of its places that are ruled out, in their order
+  | found_by(Search)
 
 pub data Entry {
   lead: Int,  // a position in the search list
-  ruled_out: List<Text>,
+  progress: Progress,
 }
 
 pub data Sheet { heading: Heading, entries: List<Entry> }
@@ -23,13 +29,8 @@ pub fn sheets_for(
 ) -> List<Sheet> {
   var by_heading = Map<Heading, List<Entry>>()
   for position, lead in leads {
-    parcel = journeys[lead.journey].parcel
-    places = places_to_look(lead, parcel.last_scan(), loads)
-    ruled_out = ruled_out_by(searches_since_last_scan(parcel, log), places)
-    next = places.keys().first_where(place => not ruled_out.has(place))
-    heading: Heading = if next is some(place) { :look_at(place) } else { :nowhere_left }
-    entry = Entry { lead: position, ruled_out: places.keys().filter(place => ruled_out.has(place)) }
-    by_heading.get_or_insert(heading, []).push(entry)
+    (heading, progress) = judge(lead, journeys[lead.journey].parcel, loads, log)
+    by_heading.get_or_insert(heading, []).push(Entry { lead: position, progress })
   }
 
   by_heading
@@ -40,12 +41,39 @@ pub fn sheets_for(
 table rank(heading: Heading) -> Int {
   :look_at(_)   => 0
   :nowhere_left => 1
+  :found        => 2
+}
+
+fn judge(lead: Lead, parcel: Parcel, loads: [Load], log: SearchLog) -> (Heading, Progress) {
+  searches = searches_since_last_scan(parcel, log)
+  if standing_find(searches) is some(find) { return (:found, :found_by(find)) }
+  places = places_to_look(lead, parcel.last_scan(), loads)
+  ruled_out = ruled_out_by(searches, places)
+  next = places.keys().first_where(place => not ruled_out.has(place))
+  heading: Heading = if next is some(place) { :look_at(place) } else { :nowhere_left }
+  (heading, :not_at(places.keys().filter(place => ruled_out.has(place))))
 }
 
 // A new scan starts the search afresh.
 fn searches_since_last_scan(parcel: Parcel, log: SearchLog) -> List<Search> {
   searches = log.get(parcel.id) else return []
   searches.filter(search => search.time > parcel.last_scan().time)
+}
+
+// The latest search that found the parcel, unless it has been missed there since.
+fn standing_find(searches: [Search]) -> Search? {
+  finds = searches.filter(search => search.outcome is :found)
+  latest = try finds.map(find => find.time).max()
+  tied = finds.filter(find => find.time == latest)
+  key = try tied.map(find => unicode.name_key(find.place)).min()
+  is_undone = searches.any(search => {
+    search.outcome is :missing and search.time >= latest and unicode.name_key(search.place) == key
+  })
+
+  if is_undone { return none }
+
+  // Of one place's spellings, this takes the one with the most lower case, as the scans do.
+  tied.filter(find => unicode.name_key(find.place) == key).max_by(find => find.place[..])
 }
 
 fn ruled_out_by(searches: [Search], places: Places) -> Set<Text> {

@@ -1,7 +1,9 @@
+import random
 import ./journeys
 import ./samples { minute, parcels_from }
 import ./scans { Watch }
 import ./search
+import ./search_log { Outcome }
 
 const ride = "departed X 0, arrived Y 100"
 
@@ -49,4 +51,23 @@ test "a place that comes up twice keeps its first position and its latest time" 
     p: departed X 5
     """
   expect places_of_p(text) == ["Y 180", "X 5", "Z {max(seen, 200)}", "W 400"]
+}
+
+fn search_at(place: Str, at: Int, outcome: Outcome) -> Search {
+  Search { time: minute(at), place, outcome }
+}
+
+test "of equally late finds, the first by name is taken, in any case and any order" (seed: u16) {
+  var finds = ["Derby", "ANNEX", "annex", "Annex"].map(place => search_at(place, 10, :found))
+  finds.push(search_at("Aisle", 9, :found))
+  var rng = random.new(seed)
+  rng.shuffle(edit finds)
+  expect standing_find(finds) == search_at("annex", 10, :found)
+}
+
+test "only a miss at the place that's taken, then or later, undoes a find" {
+  finds: List<Search> = [search_at("B", 10, :found), search_at("A", 10, :found)]
+  expect standing_find(finds + [search_at("a", each(10, 11), :missing)]) is none
+  expect standing_find(finds + [search_at("A", 9, :missing), search_at("B", 11, :missing)])
+    == search_at("A", 10, :found)
 }
