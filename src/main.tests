@@ -855,3 +855,20 @@ test "no name from the log can break a line, in the sheets or in a message" with
     expect refused.exit_code == 1 and not refused.stderr.trim_end().contains(breaker)
   })
 }
+
+test "a damaged log gets a message, or changes only the sheets" (position: u16, new_byte: u8?)
+    with scenarios {
+  var log = log_of(["P4 06T10:00 Derby missing", "P5 06T10:00 Leeds found"]).into_bytes()
+  index = Int(position) % log.size
+  if new_byte is some(byte) { log[index] = byte } else { log.truncate(index) }
+  with_tool(() => {
+    write_file("log.csv", log)
+    outcome = run_command("example.csv --searches log.csv")
+    if outcome.exit_code == 0 {
+      expect outcome.stdout.starts_with("{example_report}\nSEARCH SHEETS as of 2027-01-06 09:15\n")
+    } else {
+      expect outcome.exit_code == 1 and outcome.stdout.is_empty()
+      expect outcome.stderr.starts_with("parcels: search log: line ")
+    }
+  })
+}

@@ -1,6 +1,6 @@
 import random
 import ./journeys
-import ./samples { minute, parcels_from }
+import ./samples { Sketch, Trip, minute, parcels_from, parcels_of }
 import ./scans { Watch }
 import ./search
 import ./search_log { Outcome }
@@ -70,4 +70,121 @@ test "only a miss at the place that's taken, then or later, undoes a find" {
   expect standing_find(finds + [search_at("a", each(10, 11), :missing)]) is none
   expect standing_find(finds + [search_at("A", 9, :missing), search_at("B", 11, :missing)])
     == search_at("A", 10, :found)
+}
+
+// A slow model of the ticket. It says where one parcel goes, and what its line there says.
+fn model_entry(lead: Lead, journey: Journey, loads: [Load], rows: [Search]) -> (Text, Text) {
+  last = journey.parcel.last_scan()
+  counted = rows.filter(row => row.time > last.time)
+  misses = counted.filter(row => row.outcome == :missing)
+  finds = counted.filter(row => row.outcome == :found)
+  for find in finds {
+    is_taken = finds.all(other => {
+      other.time < find.time or (other.time == find.time and find.place <= other.place)
+    })
+
+    if is_taken and not misses.any(miss => miss.place == find.place and miss.time >= find.time) {
+      return ("found", "{find.place} {find.time}")
+    }
+  }
+
+  var mentions = List<(Text, Moment?)>()
+  if journey.timeline.steps.last() is some(:leg(leg)) {
+    mentions.push((loads[leg.load].to, loads[leg.load].arrival.first))
+  }
+
+  mentions.push((last.place, none))
+  for id in lead.rivals { mentions.push((loads[id].to, loads[id].arrival.first)) }
+  if lead.last_load is some(known) and known.position != :moved_on {
+    for seen in known.sightings.filter(each => not each.is_delivery) {
+      mentions.push((seen.place, seen.first))
+    }
+  }
+
+  var open = List<Text>(), closed = List<Text>()
+  for (place, _) in mentions {
+    is_out = misses.any(miss => {
+      miss.place == place
+        and not mentions.any(((name, from)) => name == place and miss.time < (from else miss.time))
+    })
+
+    if is_out { closed.push_unique(place) } else { open.push_unique(place) }
+  }
+
+  (open.first() else "nowhere", closed.join(" "))
+}
+
+fn model_sheets(leads: [Lead], all: [Journey], loads: [Load], log: SearchLog) -> List<Text> {
+  entries = leads.map(lead => {
+    journey = all[lead.journey]
+    model_entry(lead, journey, loads, log.get(journey.parcel.id) else [])
+  })
+
+  var titles = List<Text>(), lines = List<Text>()
+  for (title, _) in entries {
+    if title != "nowhere" and title != "found" { titles.push_unique(title) }
+  }
+
+  for wanted in titles + ["nowhere", "found"] {
+    for position, (title, detail) in entries {
+      if title == wanted { lines.push("{title}: {position} {detail}") }
+    }
+  }
+
+  lines
+}
+
+fn outline(sheet: Sheet) -> List<Text> {
+  title: Text = match sheet.heading {
+    :look_at(place) => place
+    :nowhere_left => "nowhere"
+    :found => "found"
+  }
+
+  sheet.entries.map(entry => match entry.progress {
+    :not_at(places) => "{title}: {entry.lead} {places.join(" ")}"
+    :found_by(find) => "{title}: {entry.lead} {find.place} {find.time}"
+  })
+}
+
+// The searches are at the same few places and times as the scans, so there are many ties.
+fn expect_as_modeled(parcels: [Parcel], edit rng: random.Rng) {
+  var log: SearchLog = Map()
+  for parcel in parcels {
+    log[parcel.id] = List.filled_by(rng.below(9), _ => {
+      outcome: Outcome = if rng.below(6) == 0 { :found } else { :missing }
+      search_at(["x", "y", "z", "w"][rng.below(4)], 20 * rng.below(15), outcome)
+    })
+  }
+
+  watch = Watch { now: minute(400), quiet_after: 100m }
+  network = journeys.build_network(parcels, 30m)
+  all = journeys.rebuild_all(parcels, network, watch)
+  leads = search.search_list(all, network, watch)
+  sheets = sheets_for(leads, all, network.loads, log)
+  expect sheets.all(sheet => not sheet.entries.is_empty())
+  expect sheets.flat_map(sheet => outline(sheet)) == model_sheets(leads, all, network.loads, log)
+}
+
+test "on any scans and log, the sheets agree with the model" (
+  trips: List<Trip>,
+  sketches: List<Sketch>,
+  seed: u32,
+) {
+  var rng = random.new(seed)
+  expect_as_modeled(parcels_of(trips, sketches), edit rng)
+}
+
+test "the sheets agree with the model where parcels have many places" (seed: u32) {
+  var rng = random.new(seed), text = "p q r s: departed x 0\n"
+  for n in 0..3 {
+    trip = "departed x {10 * n}, arrived {["y", "z"][rng.below(2)]} {40 + 40 * n}"
+    text += "stayed{n}: {trip}\n"
+    for twin in ["a", "b"] {
+      event = ["seen", "seen", "delivered"][rng.below(3)]
+      text += "{twin}{n}: {trip}, {event} {["y", "z", "w"][rng.below(3)]} {140 + 20 * rng.below(5)}\n"
+    }
+  }
+
+  expect_as_modeled(parcels_from(text), edit rng)
 }
