@@ -17,7 +17,7 @@ data Options {
   window: loads.Window = 30m,  // how far apart the scans at one end of a load may be
   quiet_after: Patience = 24h,  // how long a parcel may go unscanned before it's searched for
   now: time.Timestamp?,  // the present, such as 2027-01-06T09:00:00Z (the latest scan by default)
-  searches: cli.FileOrDash?,  // CSV with the columns parcel, time, place and result, or - for stdin
+  searches: cli.FileOrDash?,  // a search log: CSV with the columns parcel, time, place and result
   only: Section?,  // print just this part
   parcels: List<Text>,  // print just what concerns this parcel
 }
