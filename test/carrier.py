@@ -179,6 +179,34 @@ def check_van_losses(leads, parcels):
     return count
 
 
+def search_in_rounds(leads, parcels):
+    """A team follows the sheets and logs what it finds, until no sheet is left. Returns how many
+    lost parcels it found."""
+    listed = sorted(lines[0].split(":")[0] for lines in leads)
+    stamp = f"{(START + datetime.timedelta(minutes=END + DAY)).isoformat()}Z"
+    log, visited, found = ["parcel,time,place,result"], set(), set()
+    while True:
+        command = [os.environ["PROGRAM"], "scans.csv", "--only", "sheets", "--searches", "-"]
+        report = subprocess.check_output(command, input="\n".join(log), text=True)
+        groups = {
+            title.split(":")[0]: [line.split(":")[0].strip() for line in lines]
+            for title, *lines in map(str.splitlines, re.split(r"SEARCH SHEETS.*\n", report)[1].split("\n\n"))
+        }
+        assert sorted(name for names in groups.values() for name in names) == listed
+        assert set(groups.pop("Found", [])) == found
+        groups.pop("Nowhere left to look", None)
+        if not groups:
+            return len(found)
+        for title, names in groups.items():
+            place = title.removeprefix("Look at ")
+            for name in names:
+                assert (name, place) not in visited, (name, place)
+                visited.add((name, place))
+                if parcels[name][2] == place:
+                    found.add(name)
+                log.append(f"{name},{stamp},{place},{'found' if name in found else 'missing'}")
+
+
 trucks = timetable()
 parcels = {f"P{n}": ship(trucks) for n in range(PARCELS)}
 parcels |= {f"Undelivered{n}": fail_to_deliver(trucks) for n in range(PARCELS // 100)}
@@ -198,3 +226,8 @@ assert found["left behind"] >= 0.95 * found["lost with no rival"] > 0
 
 # About 2% of lost parcels missed both scans of their last truck, and so seem to be a stop back.
 assert found["lost and placed"] >= 0.95 * found["lost"]
+
+# The sheets lead to every lost parcel that the search list places, and perhaps to more.
+recovered = search_in_rounds(leads, parcels)
+print(f"{recovered} of {found['lost']} lost parcels were found by following the sheets")
+assert recovered >= found["lost and placed"]
