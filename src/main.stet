@@ -106,6 +106,20 @@ fn findings(parcels: [Parcel], log: SearchLog, options: Options) -> Text {
     }
   }
 
+  // The sheets have the search list's parcels, and are judged by the log that was given.
+  claim before report.sheets_section(sorted, leads, searched, _) {
+    any journeys.rebuild_all(_, network, watch) returned rebuilt {
+      searched == rebuilt
+        and (every i, parcel in parcels {
+          leads.count(lead => lead.journey == i)
+            == if parcel.is_quiet(watch) and options.concerns(parcel) { 1 } else { 0 }
+        })
+        and (every lead in leads { search.is_right(lead, rebuilt, network.loads, watch) })
+        and sheets.list_each_once(sorted, leads)
+        and sheets.are_right(sorted, leads, rebuilt, network.loads, log)
+    }
+  }
+
   claim if succeeds {
     every report.journeys_section(_) returned section { result.contains(section) }
   }
@@ -144,7 +158,10 @@ fn findings(parcels: [Parcel], log: SearchLog, options: Options) -> Text {
   var leads = search.search_list(rebuilt, network, watch)
   leads.retain(lead => options.concerns(rebuilt[lead.journey].parcel))
   if options.shows(:search) {
-    output += report.search_section(leads, rebuilt, network.loads, watch)
+    section = report.search_section(leads, rebuilt, network.loads, watch)
+    spec start = output.size
+    output += section
+    prove appears_at(output, section, start)
   }
 
   if options.shows(:sheets) {
@@ -153,6 +170,15 @@ fn findings(parcels: [Parcel], log: SearchLog, options: Options) -> Text {
   }
 
   output
+}
+
+// A log can only add to the end of the report, and adds nothing unless the sheets are printed.
+pub proof fn log_changes_only_sheets(parcels: [Parcel], log: SearchLog, options: Options) {
+  claim if options.only != :sheets
+      and findings(parcels, log, options) returns with_log
+      and findings(parcels, Map(), Options { ..options, searches: none }) returns without {
+    if options.shows(:sheets) { with_log.starts_with(without) } else { with_log == without }
+  }
 }
 
 fn read_searches(given: cli.FileOrDash?, parcels: [Parcel]) -> SearchLog {

@@ -243,6 +243,8 @@ fn sheet_text(sheet: Sheet, leads: [Lead], journeys: [Journey], now: Moment) -> 
 }
 
 fn entry_line(progress: Progress, lead: Lead, parcel: Parcel, now: Moment) -> Text {
+  claim is_one_line(result)
+
   match progress {
     :found_by(find) => line("  {parcel.id}: at {find.place}, {clock(find.time)}")
     :not_at(places) => {

@@ -20,6 +20,124 @@ pub data Entry {
 
 pub data Sheet { heading: Heading, entries: List<Entry> }
 
+spec fn is_place_of(place: Text, lead: Lead, last_scan: Scan, loads: [Load]) -> Bool {
+  place == last_scan.place
+    or (any rival in lead.rivals { loads.get(rival) is some(load) and load.to == place })
+    or (lead.last_load is some(known) and known.position is :aboard and known.leg.to == place)
+    or (lead.last_load is some(known)
+      and known.position is not :moved_on
+      and any seen in known.sightings { not seen.is_delivery and seen.place == place })
+}
+
+// A load that may have brought the parcel here hadn't arrived, or its companions hadn't appeared.
+spec fn is_too_early(time: Moment, place: Text, lead: Lead, loads: [Load]) -> Bool {
+  (any rival in lead.rivals {
+    loads.get(rival) is some(load) and load.to == place and time < load.arrival.first
+  })
+    or (lead.last_load is some(known)
+      and known.position is :aboard
+      and known.leg.to == place
+      and loads.get(known.leg.load) is some(load)
+      and time < load.arrival.first)
+    or (lead.last_load is some(known)
+      and known.position is not :moved_on
+      and any seen in known.sightings {
+        not seen.is_delivery and seen.place == place and time < seen.first
+      })
+}
+
+spec fn rows_of(parcel: Parcel, log: SearchLog) -> [Search] {
+  if log.get(parcel.id) is some(rows) { rows } else { [] }
+}
+
+spec fn counts(row: Search, parcel: Parcel) -> Bool {
+  every scan in parcel.scans { scan.time < row.time }
+}
+
+spec fn is_ruled_out(
+  place: Text,
+  lead: Lead,
+  parcel: Parcel,
+  loads: [Load],
+  log: SearchLog,
+) -> Bool {
+  any row in rows_of(parcel, log) {
+    row.outcome is :missing
+      and row.place == place
+      and counts(row, parcel)
+      and not is_too_early(row.time, place, lead, loads)
+  }
+}
+
+// It's the latest find, or the first by name of several, and there's no miss at its place since.
+spec fn stands(find: Search, rows: [Search]) -> Bool {
+  key = unicode.name_key(find.place)
+  rows.has(find) and find.outcome is :found and every row in rows {
+    if row.time >= find.time {
+      match row.outcome {
+        :found => row.time == find.time and key <= unicode.name_key(row.place)
+        :missing => key != unicode.name_key(row.place)
+      }
+    }
+  }
+}
+
+spec fn is_found(parcel: Parcel, log: SearchLog) -> Bool {
+  any row in rows_of(parcel, log) { counts(row, parcel) and stands(row, rows_of(parcel, log)) }
+}
+
+spec fn is_right(
+  heading: Heading,
+  progress: Progress,
+  lead: Lead,
+  parcel: Parcel,
+  loads: [Load],
+  log: SearchLog,
+) -> Bool {
+  opaque
+  match progress {
+    :found_by(find) =>
+      heading is :found and counts(find, parcel) and stands(find, rows_of(parcel, log))
+    :not_at(ruled_out) => not is_found(parcel, log)
+      and (every place: Text {
+        ruled_out.has(place)
+          == (is_place_of(place, lead, parcel.last_scan(), loads)
+            and is_ruled_out(place, lead, parcel, loads, log))
+      })
+      and match heading {
+        :look_at(place) =>
+          is_place_of(place, lead, parcel.last_scan(), loads) and not ruled_out.has(place)
+        :nowhere_left => every place: Text {
+          if is_place_of(place, lead, parcel.last_scan(), loads) { ruled_out.has(place) }
+        }
+        :found => false
+      }
+  }
+}
+
+pub spec fn are_right(
+  sheets: [Sheet],
+  leads: [Lead],
+  journeys: [Journey],
+  loads: [Load],
+  log: SearchLog,
+) -> Bool {
+  every sheet in sheets {
+    every entry in sheet.entries {
+      leads.get(entry.lead) is some(lead)
+        and journeys.get(lead.journey) is some(journey)
+        and is_right(sheet.heading, entry.progress, lead, journey.parcel, loads, log)
+    }
+  }
+}
+
+pub spec fn list_each_once(sheets: [Sheet], leads: [Lead]) -> Bool {
+  every i: Int {
+    sheets.sum(sheet => sheet.entries.count(entry => entry.lead == i))
+      == if 0 <= i < leads.size { 1 } else { 0 }
+  }
+}
+
 // The places come in the order of their first parcels. Each sheet keeps the search list's order.
 pub fn sheets_for(
   leads: [Lead],
@@ -27,8 +145,24 @@ pub fn sheets_for(
   loads: [Load],
   log: SearchLog,
 ) -> List<Sheet> {
+  claim list_each_once(result, leads)
+  claim are_right(result, leads, journeys, loads, log)
+
   var by_heading = Map<Heading, List<Entry>>()
   for position, lead in leads {
+    invariant every i: Int {
+      by_heading.values().sum(entries => entries.count(entry => entry.lead == i))
+        == if 0 <= i < position { 1 } else { 0 }
+    }
+
+    invariant every heading, entries in by_heading {
+      every entry in entries {
+        leads.get(entry.lead) is some(listed)
+          and journeys.get(listed.journey) is some(journey)
+          and is_right(heading, entry.progress, listed, journey.parcel, loads, log)
+      }
+    }
+
     (heading, progress) = judge(lead, journeys[lead.journey].parcel, loads, log)
     by_heading.get_or_insert(heading, []).push(Entry { lead: position, progress })
   }
@@ -45,6 +179,8 @@ table rank(heading: Heading) -> Int {
 }
 
 fn judge(lead: Lead, parcel: Parcel, loads: [Load], log: SearchLog) -> (Heading, Progress) {
+  claim is_right(result.0, result.1, lead, parcel, loads, log)
+
   searches = searches_since_last_scan(parcel, log)
   if standing_find(searches) is some(find) { return (:found, :found_by(find)) }
   places = places_to_look(lead, parcel.last_scan(), loads)
@@ -62,6 +198,11 @@ fn searches_since_last_scan(parcel: Parcel, log: SearchLog) -> List<Search> {
 
 // The latest search that found the parcel, unless it has been missed there since.
 fn standing_find(searches: [Search]) -> Search? {
+  claim if result is some(find) { stands(find, searches) }
+  claim if result is none {
+    every search in searches { not stands(search, searches) }
+  }
+
   finds = searches.filter(search => search.outcome is :found)
   latest = try finds.map(find => find.time).max()
   tied = finds.filter(find => find.time == latest)
@@ -77,6 +218,13 @@ fn standing_find(searches: [Search]) -> Search? {
 }
 
 fn ruled_out_by(searches: [Search], places: Places) -> Set<Text> {
+  claim every place: Text {
+    result.has(place)
+      == (places.get(place) is some(earliest) and any search in searches {
+        search.outcome is :missing and search.place == place and earliest <= search.time
+      })
+  }
+
   var ruled_out = Set<Text>()
   for search in searches {
     earliest = places.get(search.place) else continue
@@ -90,27 +238,54 @@ fn ruled_out_by(searches: [Search], places: Places) -> Set<Text> {
 type Places = Map<Text, Moment>
 
 fn places_to_look(lead: Lead, last_scan: Scan, loads: [Load]) -> Places {
-  var places: Places = Map()
-  if lead.last_load is some(known) and known.position is :aboard {
-    add_place(edit places, known.leg.to, loads[known.leg.load].arrived())
+  claim every place: Text {
+    result.has(place) == is_place_of(place, lead, last_scan, loads)
   }
 
-  add_place(edit places, last_scan.place, last_scan.time)
-  for rival in lead.rivals {
-    add_place(edit places, loads[rival].to, loads[rival].arrived())
-  }
-
-  if lead.last_load is some(known) and known.position is not :moved_on {
-    for sighting in known.sightings {
-      if not sighting.is_delivery { add_place(edit places, sighting.place, sighting.first) }
+  claim every place, earliest in result {
+    every time: Moment {
+      if time > last_scan.time { (time < earliest) == is_too_early(time, place, lead, loads) }
     }
   }
 
-  places
+  var mentions = List<Mention>()
+  if lead.last_load is some(known) and known.position is :aboard {
+    mentions.push(Mention { place: known.leg.to, from: loads[known.leg.load].arrived() })
+  }
+
+  mentions.push(Mention { place: last_scan.place, from: last_scan.time })
+  mentions += lead.rivals.map(id => Mention { place: loads[id].to, from: loads[id].arrived() })
+  if lead.last_load is some(known) and known.position is not :moved_on {
+    mentions += known.sightings
+      .filter(seen => not seen.is_delivery)
+      .map(seen => Mention { place: seen.place, from: seen.first })
+  }
+
+  merged(mentions)
+}
+
+data Mention { place: Text, from: Moment }
+
+spec fn has_latest_times(places: Places, mentions: [Mention]) -> Bool {
+  (every mention in mentions {
+    places.get(mention.place) is some(earliest) and mention.from <= earliest
+  })
+    and every place, earliest in places {
+      any mention in mentions { mention.place == place and mention.from == earliest }
+    }
 }
 
 // A place that comes up twice keeps its first position and its latest time.
-fn add_place(edit places: Places, place: Str, from: Moment) {
-  edit earliest = places.get_or_insert(place, from)
-  earliest = max(earliest, from)
+fn merged(mentions: [Mention]) -> Places {
+  claim has_latest_times(result, mentions)
+
+  var places: Places = Map()
+  for at, mention in mentions {
+    invariant has_latest_times(places, mentions[..at])
+
+    edit earliest = places.get_or_insert(mention.place, mention.from)
+    earliest = max(earliest, mention.from)
+  }
+
+  places
 }
