@@ -73,7 +73,7 @@ fn findings(parcels: [Parcel], log: SearchLog, options: Options) -> Text {
     }
   }
 
-  // The three parts of the report are about the same loads and journeys.
+  // The parts of the report are about the same loads and journeys.
   claim before report.loads_section(all_loads, _) {
     any journeys.rebuild_all(_, network, _) returned _ { all_loads == network.loads }
   }
@@ -110,6 +110,8 @@ fn findings(parcels: [Parcel], log: SearchLog, options: Options) -> Text {
   claim before report.sheets_section(sorted, leads, searched, _) {
     any journeys.rebuild_all(_, network, watch) returned rebuilt {
       searched == rebuilt
+        and rebuilt.map(journey => journey.parcel) == parcels
+        and watch.quiet_after == options.quiet_after
         and (every i, parcel in parcels {
           leads.count(lead => lead.journey == i)
             == if parcel.is_quiet(watch) and options.concerns(parcel) { 1 } else { 0 }

@@ -181,6 +181,11 @@ table rank(heading: Heading) -> Int {
 fn judge(lead: Lead, parcel: Parcel, loads: [Load], log: SearchLog) -> (Heading, Progress) {
   claim is_right(result.0, result.1, lead, parcel, loads, log)
 
+  // Nobody stops looking for a parcel that hasn't been looked for since it was last scanned.
+  claim if rows_of(parcel, log).all(row => row.time <= parcel.last_scan().time) {
+    result.0 is :look_at(_) and result.1 is :not_at(places) and places.is_empty()
+  }
+
   searches = searches_since_last_scan(parcel, log)
   if standing_find(searches) is some(find) { return (:found, :found_by(find)) }
   places = places_to_look(lead, parcel.last_scan(), loads)
