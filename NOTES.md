@@ -68,7 +68,7 @@
 - The search log is read by the same rules as the scans. A bad row stops the run even if its parcel
   is unknown, or the sheets aren't printed. A log that isn't UTF-8 has a bad row.
 - Times in the log are compared exactly, though the report shows only minutes.
-- Of equally late `found` rows, only the one that's taken is judged. If a `missing` row undoes it, the
-  parcel isn't found. A `missing` row does that even if it's too early to rule its place out.
+- Of equally late `found` rows, only the one that's taken is judged. If a `missing` row undoes it,
+  the parcel isn't found. A `missing` row does that even if it's too early to rule its place out.
 - If equally late `found` rows spell one place in several ways, and no scan names it, the spelling
   with the most lower case is printed.

@@ -33,10 +33,46 @@ These are parts of the first report, which is in [examples/report.txt](examples/
 | `--window TIME` | `30m` | How far apart the scans at one end of a load may be |
 | `--quiet-after TIME` | `24h` | How long an undelivered parcel may go unscanned before it's listed |
 | `--now WHEN` | the latest scan | The present time, which can't be before the latest scan |
-| `--only PART` | | Print just `loads`, `journeys` or `search` |
+| `--searches FILE` | | A log of searches, or `-` for standard input. The report then ends with the search sheets |
+| `--only PART` | | Print just `loads`, `journeys`, `search` or `sheets` |
 | `--parcel ID` | | Print just what concerns this parcel. It can be repeated |
 
-It exits with 1 for bad scans, 2 for a bad option or a file that it can't read, and 3 for lost output.
+It exits with 1 for bad scans or a bad log, 2 for a bad option, a file that it can't read or `-` for
+both files, and 3 for lost output.
+
+## A day's round
+Print the sheets, which sort the search list by where to look:
+
+    out/parcels examples/scans.csv --only sheets
+
+    SEARCH SHEETS as of 2027-01-06 09:15
+    Look at Derby: 2 parcels
+      P5: 1d 22h overdue, left behind; departed Leeds, 2027-01-04 08:10
+      P4: 1d 15h overdue, left behind; arrived Derby, 2027-01-04 10:36
+
+    Look at Exeter: 1 parcel
+      P6: 3h 15m overdue, quiet; seen Exeter, 2027-01-05 06:00
+
+Log each search, as in [examples/searches.csv](examples/searches.csv):
+
+    parcel,time,place,result
+    P5,2027-01-06T10:00:00Z,Derby,missing
+    P4,2027-01-06T10:05:00Z,Derby,found
+    P6,2027-01-06T11:30:00Z,Exeter,missing
+
+Then print the sheets again. Keep adding to the same log from day to day.
+
+    out/parcels examples/scans.csv --only sheets --searches examples/searches.csv
+
+    SEARCH SHEETS as of 2027-01-06 09:15
+    Look at Leeds: 1 parcel
+      P5: 1d 22h overdue, left behind; departed Leeds, 2027-01-04 08:10; not at Derby
+
+    Nowhere left to look: 1 parcel
+      P6: 3h 15m overdue, quiet; seen Exeter, 2027-01-05 06:00; not at Exeter
+
+    Found: 1 parcel
+      P4: at Derby, 2027-01-06 10:05
 
 ## The scans
 A CSV file, or `-` for standard input, with these columns and its rows in any order:
@@ -83,6 +119,33 @@ if a van left beside it, so follow its `Or` lines too. And if no other parcel on
 out and then delivered, that van goes unseen. A parcel that's lost on it can still be put on a
 truck, and called `left behind`.
 
+## The sheets and the search log
+Each parcel on the search list has these places, in this order:
+
+| Place | Earliest time |
+|-|-|
+| The destination of the load that its journey ends on, if any | That load's arrival |
+| The place of its last scan | |
+| The destination of each `Or` load | That load's arrival |
+| Unless it has moved on, the place on each `next appeared` line | That line's time |
+
+A place that comes up twice keeps its first position and its latest time. A found parcel goes under
+`Found`. Any other goes on the sheet of its first place that isn't ruled out, or else under
+`Nowhere left to look`. Each group keeps the search list's order, and the places come in the order
+of their first parcels.
+
+The log is read like the scans, with the columns `parcel`, `time`, `place` and `result`. A result is
+`missing` (looked for there in vain) or `found`, in any case.
+- A row counts only if it's later than its parcel's last scan, so a new scan starts the search
+  afresh. Rows for parcels that aren't listed are ignored. Rows after the present count, and don't
+  move it.
+- A `missing` row rules out its place, unless it's before that place's earliest time.
+- A parcel is found if its latest `found` row, at any place, has no `missing` row at that place at
+  the same time or later. Of equally late `found` rows, the place that's first by name is taken.
+  Otherwise `found` rows have no effect.
+- Places match in any case. They're printed as the scans spell them, or as the row does if no scan
+  names them.
+
 ## What's proved, and what's only tested
 These are proved for any scans that have been read, in any run that prints a report.
 
@@ -114,15 +177,27 @@ These are proved for any scans that have been read, in any run that prints a rep
 - An entry has its journey's last leg, and the right counts of all companions and of those that are
   farther along.
 
+**The sheets**, for any log that has been read
+- Each parcel on the search list is in the sheets exactly once, and no other is.
+- One of a parcel's places is ruled out just when it has a `missing` row there that's later than all
+  its scans, and isn't before any of that place's earliest times. The `Or` loads and `next appeared`
+  lines that give places and times are taken from its entry, and finding those is only tested.
+- A parcel is under `Found` just when the rule above says so, with the row that the rule takes. Any
+  other is on the sheet of one of its places that isn't ruled out, or under `Nowhere left to look`
+  if all are. One that has no row since its last scan has nothing ruled out.
+- The log changes no load, journey or search list entry: but for the sheets at its end, the report
+  is the same text with it as without.
+
 **What's printed**
 - Each leg of a printed journey has a line that starts with `INFERRED` if it's inferred, or with
   `rode` if it isn't, and then its load's number. On the search list, a last load that's inferred is
   labeled too. No name of a place can remove a label or break its line.
+- A parcel's line in the sheets has no line feed or other ASCII control character inside it.
 
 The proofs say that the loads and legs that were found are sound, and not that any are found. So
 these are only tested:
-- Reading the CSV and the options, taking the present from `--now` or the latest scan, and which
-  parts and parcels `--only` and `--parcel` choose.
+- Reading the scans, the log and the options, matching places in any case, taking the present from
+  `--now` or the latest scan, and which parts and parcels `--only` and `--parcel` choose.
 - That of two parcels that left and arrived together, at least one is in a load. The other may be
   left out, if it doesn't fit the rest of that load.
 - How a lane is split into loads, and which loads are dropped as missed scans at a hub. Each parcel
@@ -132,8 +207,11 @@ these are only tested:
 - That a quiet parcel's last departure is put on a load that fits it whenever no van left with it.
 - Where to look, the places where companions next appeared, and the other loads that a parcel may
   have left on.
-- The rest of the printing: the scans' lines, places, times, counts, the words for the statuses,
-  `(other loads fit too)`, and that lines and entries come out in the order that was proved.
+- That a parcel's sheet is the first of its places that's left, and the order of the sheets, of
+  their parcels and of the places that are ruled out. These are held against a slow model.
+- The rest of the printing: the scans' lines, the sheets, places, times, counts, the words for the
+  statuses, `(other loads fit too)`, and that lines and entries come out in the order that was
+  proved.
 
 That each load and leg arrives after it leaves is also checked at run time. It isn't proved that the
 program never panics. Tests give it damaged files, extreme times and very large inputs.
@@ -143,7 +221,9 @@ report against the real manifests. There, over 99.9% of the inferred legs with n
 truck, over 80% of those with rivals are, and the search list names the right place for over 95% of
 the lost parcels on it. Another 200 parcels there go out on the van three times and come back, and
 none is called left behind. A further 100 are lost on vans, and each is looked for on the way out of
-its depot if its van delivered any other parcel. That run takes under a second.
+its depot if its van delivered any other parcel. That run takes under a second. A team then follows
+the sheets and logs its searches until no sheet is left, and finds over 95% of the lost parcels that
+are listed. Another test checks that a log of 100,000 rows adds little time for 200,000 parcels.
 
 Real scans may be messier, and thinner traffic does worse. With 3,000 parcels on the same trucks,
 99% of the legs with no rival are right, and about two thirds of those with rivals. Set `--window` to
