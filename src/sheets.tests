@@ -182,7 +182,8 @@ test "the sheets agree with the model where parcels have many places" (seed: u32
     text += "stayed{n}: {trip}\n"
     for twin in ["a", "b"] {
       event = ["seen", "seen", "delivered"][rng.below(3)]
-      text += "{twin}{n}: {trip}, {event} {["y", "z", "w"][rng.below(3)]} {140 + 20 * rng.below(5)}\n"
+      place = ["y", "z", "w"][rng.below(3)]
+      text += "{twin}{n}: {trip}, {event} {place} {140 + 20 * rng.below(5)}\n"
     }
   }
 
