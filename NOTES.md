@@ -1,10 +1,11 @@
 # Notes
 
 ## Open questions about the spec
-1. Should a file with no scans print the `SEARCH SHEETS` heading and `None.`? It has no latest scan
-   to date the heading by, so for now it gets just the line of counts, as it does for every part.
-2. Of equally late `found` rows, does "first by name" ignore case? For now it does, so `annex` comes
-   before `Derby`.
+1. Should a sweep rule its place out for a parcel that couldn't have been there yet? The ticket on
+   sweeps says that it does for "every listed parcel whose last scan is earlier than the sweep", but
+   rule 12 forbids it, and the ticket doesn't name that rule. Say that a parcel leaves Leeds at
+   08:10 on a truck that reaches Derby at 10:30, and Derby is swept at 09:00. For now rule 12 wins,
+   so that parcel is still looked for at Derby. A sweep at 10:30 or later rules Derby out.
 
 ## Rules that must always hold
 1. A journey shows every real scan of its parcel, in order.
@@ -20,8 +21,11 @@
 10. A parcel that may have left on a van, or whose last leg fits other loads too, is never called
     left behind.
 11. Every parcel on the search list is in the sheets exactly once, and no other is.
-12. A search made before the parcel could have been there never rules a place out.
+12. A search made before the parcel could have been there never rules a place out. A sweep is a
+    search too.
 13. The search log changes no load, journey or search list entry.
+14. A sweep never takes a parcel out of `Found`.
+15. A log with no sweeps gives the report that its `missing` and `found` rows always gave.
 
 ## Other rules that a user would notice
 - Scans are read from CSV, with four events. A carrier's own codes have to be mapped to those first.
@@ -64,11 +68,16 @@
   list's heading shows the time that was used.
 - Journeys, and equally overdue parcels, are in order of their ids. Loads are numbered in the order
   that they left, so their numbers can change when the file does.
-- A file with a header and no scans gets just the line of counts.
+- A file with a header and no scans gets just the line of counts, whichever part is asked for.
 - The search log is read by the same rules as the scans. A bad row stops the run even if its parcel
   is unknown, or the sheets aren't printed. A log that isn't UTF-8 has a bad row.
 - Times in the log are compared exactly, though the report shows only minutes.
+- "First by name" ignores case, so of equally late `found` rows, `annex` comes before `Derby`.
 - Of equally late `found` rows, only the one that's taken is judged. If a `missing` row undoes it,
   the parcel isn't found. A `missing` row does that even if it's too early to rule its place out.
 - If equally late `found` rows spell one place in several ways, and no scan names it, the spelling
   with the most lower case is printed.
+- A `swept` row's parcel is blank if it's only spaces. The header still needs the `parcel` column.
+- A sweep of a place that no scan names does nothing, but its row has to be a good one.
+- Once a `missing` row has undone a find, sweeps count for that parcel as for any other, even those
+  made while it was found.
