@@ -1,4 +1,4 @@
-// Reads a CSV file that has rows about parcels, in any order, with its columns found by name.
+// Reads a CSV file a row at a time, with its columns found by name.
 import csv
 import system
 import time
@@ -12,23 +12,15 @@ pub BadInput is Shown {
 
 pub type Row { reader: csv.Reader, names: List<Text> }
 
-// Returns each parcel's rows, by its id. One of the columns has to be "parcel".
-pub fn by_parcel<T: Owned>(
-  text: Str,
-  columns: [Str],
-  parse: fn(Row) -> T fails BadInput,
-) -> Map<Text, List<T>> {
-  read_rows(text, columns, parse) catch csv.ParseError(e) {
+// Passes on each row below the header, which has to have these columns.
+pub fn for_each(text: Str, columns: [Str], handle: fn(Row) fails BadInput) {
+  read_rows(text, columns, handle) catch csv.ParseError(e) {
     fail BadInput { line: e.line, problem: "{e.kind.message()}" }
   }
 }
 
 // csv.named_reader would refuse a name that's repeated, even among the columns that are ignored.
-fn read_rows<T: Owned>(
-  text: Str,
-  columns: [Str],
-  parse: fn(Row) -> T fails BadInput,
-) -> Map<Text, List<T>> {
+fn read_rows(text: Str, columns: [Str], handle: fn(Row) fails BadInput) {
   var row = Row { reader: csv.reader(text, csv.guess_separator(text)), names: [] }
   if row.reader.next() {
     row.names = row.reader.row.map(name => unicode.name_key(name))
@@ -42,16 +34,13 @@ fn read_rows<T: Owned>(
     }
   }
 
-  var by_id = Map<Text, List<T>>()
   while row.reader.next() {
     if row.reader.row.size != row.names.size {
       fail csv.ParseError { line: row.reader.line, kind: :wrong_cell_count }
     }
 
-    by_id.get_or_insert(row.cell("parcel"), []).push(parse(row))
+    handle(row)
   }
-
-  by_id
 }
 
 pub fn Row.cell(self, column: Str) -> Text {

@@ -60,7 +60,11 @@ const columns = ["parcel", "time", "place", "event"]
 
 // Returns the parcels in order of their ids. The order of the rows makes no difference.
 pub fn read_parcels(text: Str) -> List<Parcel> {
-  var scans_by_id = rows.by_parcel(text, columns, read_scan)
+  var scans_by_id = Map<Text, List<Scan>>()
+  rows.for_each(text, columns, row => {
+    scans_by_id.get_or_insert(row.cell("parcel"), []).push(read_scan(row))
+  })
+
   unify_place_names(edit scans_by_id)
   var parcels = scans_by_id.map((id, scans) => Parcel(id, scans))
   parcels.sort_by(parcel => parcel.id[..])

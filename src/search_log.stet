@@ -20,7 +20,12 @@ pub fn read_log(input: [u8], parcels: [Parcel]) -> SearchLog {
     else fail BadInput { line: first_damaged_line(input), problem: "it isn't UTF-8 text" }
 
   spellings = spellings_by_key(parcels)
-  rows.by_parcel(text, columns, row => read_search(row, spellings))
+  var log: SearchLog = Map()
+  rows.for_each(text, columns, row => {
+    log.get_or_insert(row.cell("parcel"), []).push(read_search(row, spellings))
+  })
+
+  log
 }
 
 fn first_damaged_line(input: [u8]) -> Int {
