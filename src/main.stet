@@ -178,13 +178,13 @@ fn findings(parcels: [Parcel], log: SearchLog, options: Options) -> Text {
 pub proof fn log_changes_only_sheets(parcels: [Parcel], log: SearchLog, options: Options) {
   claim if options.only != :sheets
       and findings(parcels, log, options) returns with_log
-      and findings(parcels, Map(), Options { ..options, searches: none }) returns without {
+      and findings(parcels, SearchLog {}, Options { ..options, searches: none }) returns without {
     if options.shows(:sheets) { with_log.starts_with(without) } else { with_log == without }
   }
 }
 
 fn read_searches(given: cli.FileOrDash?, parcels: [Parcel]) -> SearchLog {
-  file = given else return Map()
+  file = given else return SearchLog {}
   search_log.read_log(io.reader_or_stdin(file.path()).read_all(), parcels)
 }
 

@@ -763,7 +763,24 @@ test "a bad log exits with 1 and no report, whichever part was asked for" with s
   with_tool(() => {
     expect run_with_log(options, scans, log) == CommandResult {
       exit_code: 1,
-      stderr: "parcels: search log: line 3: expected missing or found, but got \"maybe\"\n",
+      stderr: "parcels: search log: line 3: expected missing, found or swept, but got \"maybe\"\n",
+    }
+  })
+}
+
+test "a sweep that names a parcel is a bad row, and so is any other that doesn't" with scenarios {
+  start = "{log_of([])},2027-01-06T14:00:00Z,Derby,swept\n"
+  named = "{start}P5,2027-01-06T15:00:00Z,Leeds,swept\n"
+  blank = "{start}P4,2027-01-06T14:00:00Z,Derby,found\n,2027-01-06T15:00:00Z,Leeds,missing\n"
+  with_tool(() => {
+    expect run_with_log("--only loads", example, named) == CommandResult {
+      exit_code: 1,
+      stderr: "parcels: search log: line 3: a swept row can't name a parcel\n",
+    }
+
+    expect run_with_log("--only sheets", example, blank) == CommandResult {
+      exit_code: 1,
+      stderr: "parcels: search log: line 4: the parcel is blank\n",
     }
   })
 }

@@ -43,9 +43,15 @@ fn read_rows(text: Str, columns: [Str], handle: fn(Row) fails BadInput) {
   }
 }
 
-pub fn Row.cell(self, column: Str) -> Text {
+fn Row.trimmed(self, column: Str) -> Str {
   at = @names.find_where(name => name == column) else panic("the header has every column")
-  value = unicode.trim(@reader.row[at])
+  unicode.trim(@reader.row[at])
+}
+
+pub fn Row.is_blank(self, column: Str) -> Bool { @trimmed(column).is_empty() }
+
+pub fn Row.cell(self, column: Str) -> Text {
+  value = @trimmed(column)
   if value.is_empty() { fail @error("the {column} is blank") }
   value
 }

@@ -10,8 +10,16 @@ pub type Outcome =
 // The place is spelled as the scans spell it, or as the row does if no scan names it.
 pub data Search { time: Moment, place: Text, outcome: Outcome }
 
-// By parcel id, in no particular order of time.
-pub type SearchLog = Map<Text, List<Search>>
+pub data SearchLog {
+  searches: Map<Text, List<Search>> = Map(),  // by parcel id, in no particular order of time
+  sweeps: Map<Text, Moment> = Map(),          // when all of each place was last searched
+}
+
+// A place's latest sweep rules out all that its earlier ones do, so only that one is kept.
+pub fn SearchLog.add_sweep(edit self, place: Str, time: Moment) {
+  edit latest = @sweeps.get_or_insert(place, time)
+  latest = max(latest, time)
+}
 
 const columns = ["parcel", "time", "place", "result"]
 
@@ -20,11 +28,8 @@ pub fn read_log(input: [u8], parcels: [Parcel]) -> SearchLog {
     else fail BadInput { line: first_damaged_line(input), problem: "it isn't UTF-8 text" }
 
   spellings = spellings_by_key(parcels)
-  var log: SearchLog = Map()
-  rows.for_each(text, columns, row => {
-    log.get_or_insert(row.cell("parcel"), []).push(read_search(row, spellings))
-  })
-
+  var log = SearchLog {}
+  rows.for_each(text, columns, row => log.add_row(row, spellings))
   log
 }
 
@@ -42,12 +47,24 @@ fn spellings_by_key(parcels: [Parcel]) -> Map<Text, Text> {
   Map.of(places.keys(), place => (unicode.name_key(place), copy place))
 }
 
-fn read_search(row: Row, spellings: Map<Text, Text>) -> Search {
+fn SearchLog.add_row(edit self, row: Row, spellings: Map<Text, Text>) {
   time = row.moment("time")
   word = row.cell("result")
-  outcome = Outcome.from_name(word.lower_ascii())
-    else fail row.error("expected missing or found, but got \"{word}\"")
+  if word.lower_ascii() == "swept" {
+    if not row.is_blank("parcel") { fail row.error("a swept row can't name a parcel") }
+    @add_sweep(read_place(row, spellings), time)
+    return
+  }
 
+  outcome = Outcome.from_name(word.lower_ascii())
+    else fail row.error("expected missing, found or swept, but got \"{word}\"")
+
+  parcel = row.cell("parcel")
+  search = Search { time, place: read_place(row, spellings), outcome }
+  @searches.get_or_insert(parcel, []).push(search)
+}
+
+fn read_place(row: Row, spellings: Map<Text, Text>) -> Text {
   place = row.cell("place")
-  Search { time, place: spellings.get(unicode.name_key(place)) else place, outcome }
+  spellings.get(unicode.name_key(place)) else place
 }

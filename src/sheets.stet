@@ -47,7 +47,7 @@ spec fn is_too_early(time: Moment, place: Text, lead: Lead, loads: [Load]) -> Bo
 }
 
 spec fn rows_of(parcel: Parcel, log: SearchLog) -> [Search] {
-  if log.get(parcel.id) is some(rows) { rows } else { [] }
+  if log.searches.get(parcel.id) is some(rows) { rows } else { [] }
 }
 
 spec fn counts(row: Search, parcel: Parcel) -> Bool {
@@ -197,7 +197,7 @@ fn judge(lead: Lead, parcel: Parcel, loads: [Load], log: SearchLog) -> (Heading,
 
 // A new scan starts the search afresh.
 fn searches_since_last_scan(parcel: Parcel, log: SearchLog) -> List<Search> {
-  searches = log.get(parcel.id) else return []
+  searches = log.searches.get(parcel.id) else return []
   searches.filter(search => search.time > parcel.last_scan().time)
 }
 

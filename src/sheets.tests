@@ -117,7 +117,7 @@ fn model_entry(lead: Lead, journey: Journey, loads: [Load], rows: [Search]) -> (
 fn model_sheets(leads: [Lead], all: [Journey], loads: [Load], log: SearchLog) -> List<Text> {
   entries = leads.map(lead => {
     journey = all[lead.journey]
-    model_entry(lead, journey, loads, log.get(journey.parcel.id) else [])
+    model_entry(lead, journey, loads, log.searches.get(journey.parcel.id) else [])
   })
 
   var titles = List<Text>(), lines = List<Text>()
@@ -149,9 +149,9 @@ fn outline(sheet: Sheet) -> List<Text> {
 
 // The searches are at the same few places and times as the scans, so there are many ties.
 fn expect_as_modeled(parcels: [Parcel], edit rng: random.Rng) {
-  var log: SearchLog = Map()
+  var log = SearchLog {}
   for parcel in parcels {
-    log[parcel.id] = List.filled_by(rng.below(9), _ => {
+    log.searches[parcel.id] = List.filled_by(rng.below(9), _ => {
       outcome: Outcome = if rng.below(6) == 0 { :found } else { :missing }
       search_at(["x", "y", "z", "w"][rng.below(4)], 20 * rng.below(15), outcome)
     })
