@@ -612,9 +612,10 @@ test "--only sheets puts each listed parcel on the sheet of its first place" wit
   })
 }
 
-// Each search is written as "P 06T10:00 Derby missing".
+// Each search is written as "P 06T10:00 Derby missing", and a sweep as "06T10:00 Derby swept".
 fn log_of(searches: [Str]) -> Text {
   rows = searches.map(search => {
+    if search.ends_with(" swept") { return alike("-", [search]).trim_prefix("-") }
     (id, some(rest)) = search.cut(' ') else panic("a search has four words")
     alike(id, [rest])
   })
@@ -855,6 +856,130 @@ test "places come before Nowhere left to look, and Found is last" with scenarios
       == sheets_report(three_quiet_counts, groups)
     expect run_with_log("--only sheets --parcel Q", three_quiet_parcels(), log).stdout
       .ends_with("  Q: at Exeter, 2027-01-06 10:00\n")
+  })
+}
+
+fn example_sheets(groups: Str, counts: Str = "6 parcels, 17 scans") -> CommandResult {
+  heading = "SEARCH SHEETS as of 2027-01-06 09:15"
+  CommandResult { stdout: "{counts}, 2 shared loads. Times are in UTC.\n\n{heading}\n{groups}\n" }
+}
+
+test "a sweep sends each parcel on to its next place, and doesn't move the present" with scenarios {
+  log = log_of(["06T14:00 Derby swept"])
+  bristol = """
+    Look at Bristol: 1 parcel
+      P4: 1d 15h overdue, left behind; arrived Derby, 2027-01-04 10:36; not at Derby
+    """
+  groups = """
+    Look at Leeds: 1 parcel
+      P5: 1d 22h overdue, left behind; departed Leeds, 2027-01-04 08:10; not at Derby
+
+    {bristol}
+
+    Look at Exeter: 1 parcel
+      P6: 3h 15m overdue, quiet; seen Exeter, 2027-01-05 06:00
+    """
+  with_tool(() => {
+    expect run_with_log("--only sheets", example, log) == example_sheets(groups)
+    without = run_command("example.csv --parcel P4").stdout
+    expect run_with_log("--parcel P4", example, log)
+      == CommandResult { stdout: "{without}\nSEARCH SHEETS as of 2027-01-06 09:15\n{bristol}\n" }
+  })
+}
+
+test "a found parcel stays found, whenever its place is swept" with scenarios {
+  log = log_of([
+    "P4 06T10:00 Derby found",
+    "06T10:00 Derby swept",
+    "07T10:00 Derby swept",
+    "P6 06T11:00 Exeter found",
+    "P6 06T11:00 annex found",
+    "06T12:00 Annex swept",
+  ])
+  groups = """
+    Look at Leeds: 1 parcel
+      P5: 1d 22h overdue, left behind; departed Leeds, 2027-01-04 08:10; not at Derby
+
+    Found: 2 parcels
+      P4: at Derby, 2027-01-06 10:00
+      P6: at annex, 2027-01-06 11:00
+    """
+  with_tool(() => {
+    expect run_with_log("--only sheets", example, log) == example_sheets(groups)
+  })
+}
+
+test "a sweep shows only on the lines of parcels that have its place" with scenarios {
+  log = """
+    Result,place,time,parcel
+    swept,Exeter,2027-01-05T06:00:00Z,
+    SWEPT,bristol,2027-01-05T10:00:00+01:00,{" "}
+    Swept,York,2027-01-05T09:00:00Z,
+    """
+  groups = """
+    Look at Derby: 2 parcels
+      P5: 1d 22h overdue, left behind; departed Leeds, 2027-01-04 08:10; not at Bristol
+      P4: 1d 15h overdue, left behind; arrived Derby, 2027-01-04 10:36; not at Bristol
+
+    Look at Exeter: 1 parcel
+      P6: 3h 15m overdue, quiet; seen Exeter, 2027-01-05 06:00
+    """
+  with_tool(() => {
+    expect run_with_log("--only sheets", example, log) == example_sheets(groups)
+  })
+}
+
+test "sweeps and missing rows add up, in any order" with scenarios {
+  log = log_of([
+    "06T08:00 Bristol swept",
+    "P5 06T08:30 Derby missing",
+    "05T07:00 Leeds swept",
+    "05T06:01 Exeter swept",
+    "03T12:00 Exeter swept",
+  ])
+  groups = """
+    Look at Derby: 1 parcel
+      P4: 1d 15h overdue, left behind; arrived Derby, 2027-01-04 10:36; not at Bristol
+
+    Nowhere left to look: 2 parcels
+      P5: 1d 22h overdue, left behind; departed Leeds, 2027-01-04 08:10; not at Derby, Leeds, Bristol
+      P6: 3h 15m overdue, quiet; seen Exeter, 2027-01-05 06:00; not at Exeter
+    """
+  with_tool(() => {
+    expect run_with_log("--only sheets", example, log) == example_sheets(groups)
+  })
+}
+
+test "a sweep doesn't count for a parcel that has been scanned since" with scenarios {
+  scans = example + alike("P7 P8", ["04T09:00 Exeter seen"]) + alike("P8", ["05T08:00 Exeter seen"])
+  groups = """
+    Look at Derby: 2 parcels
+      P5: 1d 22h overdue, left behind; departed Leeds, 2027-01-04 08:10
+      P4: 1d 15h overdue, left behind; arrived Derby, 2027-01-04 10:36
+
+    Look at Exeter: 2 parcels
+      P6: 3h 15m overdue, quiet; seen Exeter, 2027-01-05 06:00
+      P8: 1h 15m overdue, quiet; seen Exeter, 2027-01-05 08:00
+
+    Nowhere left to look: 1 parcel
+      P7: 1d 0h overdue, quiet; seen Exeter, 2027-01-04 09:00; not at Exeter
+    """
+  with_tool(() => {
+    expect run_with_log("--only sheets", scans, log_of(["04T20:00 Exeter swept"]))
+      == example_sheets(groups, counts: "8 parcels, 20 scans")
+  })
+}
+
+// P5 left Leeds at 08:10. Its truck reached Derby at 10:30, and its companions Bristol at 17:15.
+test "a sweep before the parcel could have been there rules nothing out" with scenarios {
+  early = log_of(["04T10:29 Derby swept", "04T17:14 Bristol swept"])
+  in_time = log_of(["04T10:30 Derby swept", "04T17:15 Bristol swept"])
+  lead = "P5: 1d 22h overdue, left behind; departed Leeds, 2027-01-04 08:10"
+  with_tool(() => {
+    expect run_with_log("--only sheets --parcel P5", example, early)
+      == example_sheets("Look at Derby: 1 parcel\n  {lead}")
+    expect run_with_log("--only sheets --parcel P5", example, in_time)
+      == example_sheets("Look at Leeds: 1 parcel\n  {lead}; not at Derby, Bristol")
   })
 }
 

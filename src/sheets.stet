@@ -189,7 +189,10 @@ fn judge(lead: Lead, parcel: Parcel, loads: [Load], log: SearchLog) -> (Heading,
   searches = searches_since_last_scan(parcel, log)
   if standing_find(searches) is some(find) { return (:found, :found_by(find)) }
   places = places_to_look(lead, parcel.last_scan(), loads)
-  ruled_out = ruled_out_by(searches, places)
+
+  // Sweeps come in only here, where they can't undo a find.
+  misses = missed_by_sweeps(places, parcel.last_scan(), log)
+  ruled_out = ruled_out_by(searches + misses, places)
   next = places.keys().first_where(place => not ruled_out.has(place))
   heading: Heading = if next is some(place) { :look_at(place) } else { :nowhere_left }
   (heading, :not_at(places.keys().filter(place => ruled_out.has(place))))
@@ -220,6 +223,14 @@ fn standing_find(searches: [Search]) -> Search? {
 
   // Of one place's spellings, this takes the one with the most lower case, as the scans do.
   tied.filter(find => unicode.name_key(find.place) == key).max_by(find => find.place[..])
+}
+
+// A sweep since the parcel's last scan is a search for it in vain, at each of its places.
+fn missed_by_sweeps(places: Places, last_scan: Scan, log: SearchLog) -> List<Search> {
+  places.keys().filter_map(place => {
+    time = try log.sweeps.get(place)
+    if time > last_scan.time { Search { time, place, outcome: :missing } } else { none }
+  })
 }
 
 fn ruled_out_by(searches: [Search], places: Places) -> Set<Text> {
