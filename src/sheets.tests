@@ -72,8 +72,16 @@ test "only a miss at the place that's taken, then or later, undoes a find" {
     == search_at("A", 10, :found)
 }
 
-// A slow model of the ticket. It says where one parcel goes, and what its line there says.
-fn model_entry(lead: Lead, journey: Journey, loads: [Load], rows: [Search]) -> (Text, Text) {
+data Sweep { place: Text, time: Moment }
+
+// A slow model of the tickets. It says where one parcel goes, and what its line there says.
+fn model_entry(
+  lead: Lead,
+  journey: Journey,
+  loads: [Load],
+  rows: [Search],
+  sweeps: [Sweep],
+) -> (Text, Text) {
   last = journey.parcel.last_scan()
   counted = rows.filter(row => row.time > last.time)
   misses = counted.filter(row => row.outcome == :missing)
@@ -103,9 +111,10 @@ fn model_entry(lead: Lead, journey: Journey, loads: [Load], rows: [Search]) -> (
 
   var open = List<Text>(), closed = List<Text>()
   for (place, _) in mentions {
-    is_out = misses.any(miss => {
-      miss.place == place
-        and not mentions.any(((name, from)) => name == place and miss.time < (from else miss.time))
+    missed = misses.filter(miss => miss.place == place).map(miss => miss.time)
+    swept = sweeps.filter(sweep => sweep.place == place and last.time < sweep.time)
+    is_out = (missed + swept.map(sweep => sweep.time)).any(time => {
+      not mentions.any(((name, from)) => name == place and time < (from else time))
     })
 
     if is_out { closed.push_unique(place) } else { open.push_unique(place) }
@@ -114,10 +123,16 @@ fn model_entry(lead: Lead, journey: Journey, loads: [Load], rows: [Search]) -> (
   (open.first() else "nowhere", closed.join(" "))
 }
 
-fn model_sheets(leads: [Lead], all: [Journey], loads: [Load], log: SearchLog) -> List<Text> {
+fn model_sheets(
+  leads: [Lead],
+  all: [Journey],
+  loads: [Load],
+  searches: Map<Text, List<Search>>,
+  sweeps: [Sweep],
+) -> List<Text> {
   entries = leads.map(lead => {
     journey = all[lead.journey]
-    model_entry(lead, journey, loads, log.searches.get(journey.parcel.id) else [])
+    model_entry(lead, journey, loads, searches.get(journey.parcel.id) else [], sweeps)
   })
 
   var titles = List<Text>(), lines = List<Text>()
@@ -148,6 +163,7 @@ fn outline(sheet: Sheet) -> List<Text> {
 }
 
 // The searches are at the same few places and times as the scans, so there are many ties.
+// The log is judged with no sweeps, and again after each one that's added.
 fn expect_as_modeled(parcels: [Parcel], edit rng: random.Rng) {
   var log = SearchLog {}
   for parcel in parcels {
@@ -161,9 +177,17 @@ fn expect_as_modeled(parcels: [Parcel], edit rng: random.Rng) {
   network = journeys.build_network(parcels, 30m)
   all = journeys.rebuild_all(parcels, network, watch)
   leads = search.search_list(all, network, watch)
-  sheets = sheets_for(leads, all, network.loads, log)
-  expect sheets.all(sheet => not sheet.entries.is_empty())
-  expect sheets.flat_map(sheet => outline(sheet)) == model_sheets(leads, all, network.loads, log)
+  var sweeps = List<Sweep>()
+  for _ in 0..6 {
+    sheets = sheets_for(leads, all, network.loads, log)
+    expect sheets.all(sheet => not sheet.entries.is_empty())
+    expect sheets.flat_map(sheet => outline(sheet))
+      == model_sheets(leads, all, network.loads, log.searches, sweeps)
+
+    sweep = Sweep { place: ["x", "y", "z", "w"][rng.below(4)], time: minute(20 * rng.below(15)) }
+    log.add_sweep(sweep.place, sweep.time)
+    sweeps.push(sweep)
+  }
 }
 
 test "on any scans and log, the sheets agree with the model" (

@@ -1,5 +1,6 @@
 #!/usr/bin/env python3
-"""Runs the built program on 200,000 quiet parcels, with logs of 100,000 rows in awkward shapes."""
+"""Runs the built program on 200,000 quiet parcels, with logs of 100,000 rows in awkward shapes,
+and with 10,000 sweeps."""
 import os
 import re
 import resource
@@ -49,3 +50,12 @@ check("one parcel missed everywhere", rows, {"Nowhere left to look": 1, "Found":
 
 rows = [f"lost,{LATER},Shelf{n},{'missing' if n % 2 else 'found'}" for n in range(100_000)]
 check("one parcel found in many places at once", rows, {"Nowhere left to look": None, "Found": 1})
+
+# Only the depots with even numbers are swept after their parcels' scans.
+rows = [f",{'2027-01-03T08:00:00Z' if n % 2 else LATER},depot{n % 50},swept" for n in range(10_000)]
+expected = {"Nowhere left to look": 100_000, "Look at Depot0": None, "Look at Depot1": 4_000}
+check("each depot swept many times", rows, expected)
+
+# The shops are searched in order of their names, so Shop10000 is the first that's left.
+rows = [f",{LATER},{place},swept" for place in ["b", *(f"shop{n}" for n in range(9_999))]]
+check("many places swept once", rows, {"Look at B": None, "Look at Shop10000": 1})
