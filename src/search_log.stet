@@ -17,6 +17,13 @@ pub data SearchLog {
 
 // A place's latest sweep rules out all that its earlier ones do, so only that one is kept.
 pub fn SearchLog.add_sweep(edit self, place: Str, time: Moment) {
+  claim @sweeps.get(place) == max(time, (old @sweeps).get(place) else time)
+  claim every other: Text {
+    if other != place { @sweeps.get(other) == (old @sweeps).get(other) }
+  }
+
+  claim identical(@searches, old @searches)
+
   edit latest = @sweeps.get_or_insert(place, time)
   latest = max(latest, time)
 }

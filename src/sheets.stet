@@ -54,6 +54,21 @@ spec fn counts(row: Search, parcel: Parcel) -> Bool {
   every scan in parcel.scans { scan.time < row.time }
 }
 
+spec fn was_missed(place: Text, lead: Lead, parcel: Parcel, loads: [Load], log: SearchLog) -> Bool {
+  any row in rows_of(parcel, log) {
+    row.outcome is :missing
+      and row.place == place
+      and counts(row, parcel)
+      and not is_too_early(row.time, place, lead, loads)
+  }
+}
+
+spec fn was_swept(place: Text, lead: Lead, parcel: Parcel, loads: [Load], log: SearchLog) -> Bool {
+  log.sweeps.get(place) is some(time)
+    and (every scan in parcel.scans { scan.time < time })
+    and not is_too_early(time, place, lead, loads)
+}
+
 spec fn is_ruled_out(
   place: Text,
   lead: Lead,
@@ -61,12 +76,7 @@ spec fn is_ruled_out(
   loads: [Load],
   log: SearchLog,
 ) -> Bool {
-  any row in rows_of(parcel, log) {
-    row.outcome is :missing
-      and row.place == place
-      and counts(row, parcel)
-      and not is_too_early(row.time, place, lead, loads)
-  }
+  was_missed(place, lead, parcel, loads, log) or was_swept(place, lead, parcel, loads, log)
 }
 
 // It's the latest find, or the first by name of several, and there's no miss at its place since.
@@ -180,22 +190,53 @@ table rank(heading: Heading) -> Int {
 
 fn judge(lead: Lead, parcel: Parcel, loads: [Load], log: SearchLog) -> (Heading, Progress) {
   claim is_right(result.0, result.1, lead, parcel, loads, log)
+  claim (result.0 is :found) == is_found(parcel, log)
 
   // Nobody stops looking for a parcel that hasn't been looked for since it was last scanned.
-  claim if rows_of(parcel, log).all(row => row.time <= parcel.last_scan().time) {
+  claim if rows_of(parcel, log).all(row => row.time <= parcel.last_scan().time)
+      and (every place, swept in log.sweeps {
+        if is_place_of(place, lead, parcel.last_scan(), loads) { swept <= parcel.last_scan().time }
+      }) {
     result.0 is :look_at(_) and result.1 is :not_at(places) and places.is_empty()
+  }
+
+  // Nobody is told that a parcel isn't at a depot that was only searched while it was on the road.
+  claim if lead.last_load is some(known)
+      and known.position is :aboard
+      and loads.get(known.leg.load) is some(load)
+      and result.1 is :not_at(places)
+      and places.has(known.leg.to) {
+    rows_of(parcel, log).any(row => row.place == known.leg.to and row.time >= load.arrival.first)
+      or (log.sweeps.get(known.leg.to) is some(swept) and swept >= load.arrival.first)
   }
 
   searches = searches_since_last_scan(parcel, log)
   if standing_find(searches) is some(find) { return (:found, :found_by(find)) }
   places = places_to_look(lead, parcel.last_scan(), loads)
+  missed = ruled_out_by(searches, places)
+  swept = swept_since(parcel.last_scan(), places, log)
 
-  // Sweeps come in only here, where they can't undo a find.
-  misses = missed_by_sweeps(places, parcel.last_scan(), log)
-  ruled_out = ruled_out_by(searches + misses, places)
+  // Each kind of row rules out just the places that its own rule says.
+  prove every place: Text {
+    missed.has(place) == (places.has(place) and was_missed(place, lead, parcel, loads, log))
+  }
+
+  prove every place: Text {
+    swept.has(place) == (places.has(place) and was_swept(place, lead, parcel, loads, log))
+  }
+
+  ruled_out = missed.union(swept)
   next = places.keys().first_where(place => not ruled_out.has(place))
   heading: Heading = if next is some(place) { :look_at(place) } else { :nowhere_left }
   (heading, :not_at(places.keys().filter(place => ruled_out.has(place))))
+}
+
+// Sweeps take no parcel out of Found, and put none in.
+pub proof fn sweeps_leave_finds_alone(lead: Lead, parcel: Parcel, loads: [Load], log: SearchLog) {
+  claim if judge(lead, parcel, loads, log) returns swept
+      and judge(lead, parcel, loads, SearchLog { searches: log.searches }) returns unswept {
+    (swept.0 is :found) == (unswept.0 is :found)
+  }
 }
 
 // A new scan starts the search afresh.
@@ -225,14 +266,6 @@ fn standing_find(searches: [Search]) -> Search? {
   tied.filter(find => unicode.name_key(find.place) == key).max_by(find => find.place[..])
 }
 
-// A sweep since the parcel's last scan is a search for it in vain, at each of its places.
-fn missed_by_sweeps(places: Places, last_scan: Scan, log: SearchLog) -> List<Search> {
-  places.keys().filter_map(place => {
-    time = try log.sweeps.get(place)
-    if time > last_scan.time { Search { time, place, outcome: :missing } } else { none }
-  })
-}
-
 fn ruled_out_by(searches: [Search], places: Places) -> Set<Text> {
   claim every place: Text {
     result.has(place)
@@ -248,6 +281,25 @@ fn ruled_out_by(searches: [Search], places: Places) -> Set<Text> {
   }
 
   ruled_out
+}
+
+// Like any search, a sweep tells nothing if it's before the parcel could have been there.
+fn swept_since(last_scan: Scan, places: Places, log: SearchLog) -> Set<Text> {
+  claim every place: Text {
+    result.has(place)
+      == (places.get(place) is some(earliest)
+        and log.sweeps.get(place) is some(time)
+        and last_scan.time < time
+        and earliest <= time)
+  }
+
+  var swept = Set<Text>()
+  for place, earliest in places {
+    time = log.sweeps.get(place) else continue
+    if time > last_scan.time and time >= earliest { swept.add(place) }
+  }
+
+  swept
 }
 
 // In the order to search them, each with the earliest time at which a search there tells anything.
