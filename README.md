@@ -74,6 +74,28 @@ Then print the sheets again. Keep adding to the same log from day to day.
     Found: 1 parcel
       P4: at Derby, 2027-01-06 10:05
 
+If a depot searches its whole building, log one `swept` row with no parcel, and a `found` row for
+whatever turned up, as in [examples/sweep.csv](examples/sweep.csv):
+
+    parcel,time,place,result
+    ,2027-01-06T14:00:00Z,Derby,swept
+    P4,2027-01-06T14:00:00Z,Derby,found
+
+The sweep also counts for parcels that join the search list later, if they were last scanned before
+it.
+
+    out/parcels examples/scans.csv --only sheets --searches examples/sweep.csv
+
+    SEARCH SHEETS as of 2027-01-06 09:15
+    Look at Leeds: 1 parcel
+      P5: 1d 22h overdue, left behind; departed Leeds, 2027-01-04 08:10; not at Derby
+
+    Look at Exeter: 1 parcel
+      P6: 3h 15m overdue, quiet; seen Exeter, 2027-01-05 06:00
+
+    Found: 1 parcel
+      P4: at Derby, 2027-01-06 14:00
+
 ## The scans
 A CSV file, or `-` for standard input, with these columns and its rows in any order:
 
@@ -135,11 +157,15 @@ A place that comes up twice keeps its first position and its latest time. A foun
 of their first parcels.
 
 The log is read like the scans, with the columns `parcel`, `time`, `place` and `result`. A result is
-`missing` (looked for there in vain) or `found`, in any case.
+`missing` (looked for there in vain), `found` or `swept` (all of the place was searched), in any
+case. A `swept` row's parcel has to be blank, and no other row's may be.
 - A row counts only if it's later than its parcel's last scan, so a new scan starts the search
   afresh. Rows for parcels that aren't listed are ignored. Rows after the present count, and don't
   move it.
 - A `missing` row rules out its place, unless it's before that place's earliest time.
+- A `swept` row rules out its place for each parcel that has that place and was last scanned before
+  the sweep. It too doesn't count if it's before the place's earliest time, as when the parcel's
+  truck was still on its way there. It adds no place, and takes no parcel out of `Found`.
 - A parcel is found if its latest `found` row, at any place, has no `missing` row at that place at
   the same time or later. Of equally late `found` rows, the place that's first by name is taken.
   Otherwise `found` rows have no effect.
@@ -179,12 +205,15 @@ These are proved for any scans that have been read, in any run that prints a rep
 
 **The sheets**, for any log that has been read
 - Each parcel on the search list is in the sheets exactly once, and no other is.
-- One of a parcel's places is ruled out just when it has a `missing` row there that's later than all
-  its scans, and isn't before any of that place's earliest times. The `Or` loads and `next appeared`
-  lines that give places and times are taken from its entry, and finding those is only tested.
+- One of a parcel's places is ruled out just when its `missing` row there, or the place's latest
+  sweep, is later than all its scans, and isn't before any of that place's earliest times. No other
+  place is ruled out. The `Or` loads and `next appeared` lines that give places and times are taken
+  from its entry, and finding those is only tested.
 - A parcel is under `Found` just when the rule above says so, with the row that the rule takes. Any
   other is on the sheet of one of its places that isn't ruled out, or under `Nowhere left to look`
-  if all are. One that has no row since its last scan has nothing ruled out.
+  if all are. One that has no row since its last scan, and no sweep of its places since, has nothing
+  ruled out.
+- Sweeps take no parcel out of `Found`, and put none in.
 - The log changes no load, journey or search list entry: but for the sheets at its end, the report
   is the same text with it as without.
 
@@ -223,7 +252,8 @@ the lost parcels on it. Another 200 parcels there go out on the van three times 
 none is called left behind. A further 100 are lost on vans, and each is looked for on the way out of
 its depot if its van delivered any other parcel. That run takes under a second. A team then follows
 the sheets and logs its searches until no sheet is left, and finds over 95% of the lost parcels that
-are listed. Another test checks that a log of 100,000 rows adds little time for 200,000 parcels.
+are listed. Another test checks that a log of 100,000 rows, or of 10,000 sweeps, adds little time for
+200,000 parcels.
 
 Real scans may be messier, and thinner traffic does worse. With 3,000 parcels on the same trucks,
 99% of the legs with no rival are right, and about two thirds of those with rivals. Set `--window` to

@@ -1017,16 +1017,18 @@ test "a damaged log gets a message, or changes only the sheets" (position: u16, 
 
 const readme: Str = embed "../README.md"
 const example_log: Str = embed "../examples/searches.csv"
+const example_sweep: Str = embed "../examples/sweep.csv"
 
 fn indented(text: Str) -> Text {
   text.lines().map(line => if line.is_empty() { "" } else { "    {line}" }).join("\n")
 }
 
 test "the README's round shows what's really printed" with scenarios {
-  options = each("", "--searches -")
+  (options, log) =
+    each(("", example_log), ("--searches -", example_log), ("--searches -", example_sweep))
   with_tool(() => {
-    output = run_command("example.csv --only sheets {options}", input: example_log).stdout
+    output = run_command("example.csv --only sheets {options}", input: log).stdout
     (_, some(section)) = output.cut_text("\n\n") else panic("the sheets follow the counts")
-    expect readme.contains(indented(section)) and readme.contains(indented(example_log))
+    expect readme.contains(indented(section)) and readme.contains(indented(log))
   })
 }
