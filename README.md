@@ -252,8 +252,8 @@ the lost parcels on it. Another 200 parcels there go out on the van three times 
 none is called left behind. A further 100 are lost on vans, and each is looked for on the way out of
 its depot if its van delivered any other parcel. That run takes under a second. A team then follows
 the sheets and logs its searches until no sheet is left, and finds over 95% of the lost parcels that
-are listed. Another test checks that a log of 100,000 rows, or of 10,000 sweeps, adds little time for
-200,000 parcels.
+are listed. Another test checks that a log of 100,000 rows, or of 10,000 sweeps, adds little time
+for 200,000 parcels.
 
 Real scans may be messier, and thinner traffic does worse. With 3,000 parcels on the same trucks,
 99% of the legs with no rival are right, and about two thirds of those with rivals. Set `--window` to
