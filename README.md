@@ -129,6 +129,9 @@ A parcel's companions are the others on its last load, scanned or inferred, apar
 own leg in that load says `(other loads fit too)`. Those count in neither number on the `Companions`
 line, nor in where companions next appeared, nor toward a due time.
 
+A companion is farther along once it has come off that load, and is delivered anywhere or scanned
+anywhere but the load's two ends. So one that's sent back and delivered where it started counts too.
+
 ### Vans
 A van left with a departure scan if some other parcel departed from that place within `--window` of
 it, before or after, inclusive, and that parcel's next scan is a delivery, anywhere, with no leg
@@ -173,7 +176,9 @@ case. A `swept` row's parcel has to be blank, and no other row's may be.
   names them.
 
 ## What's proved, and what's only tested
-These are proved for any scans that have been read, in any run that prints a report.
+These are proved for any scans that have been read, in any run that prints a report. They say that
+the loads and legs that were found fit the scans. They don't say that any are found, or that an
+inferred leg is the truck that the parcel was really on.
 
 **Loads**
 - A load has two or more different parcels that were scanned out of one place and next into the
@@ -192,30 +197,31 @@ These are proved for any scans that have been read, in any run that prints a rep
 - A journey ends at its last scan if a van left with that scan.
 
 **The search list**
-- A parcel is quiet just when all its scans are older than `--quiet-after`, and there's no delivery
-  among the latest. Each quiet parcel is listed once, no other is, and the earliest due comes first.
-  That holds too of the parcels that `--parcel` keeps.
+- A parcel is listed just when its last scan is older than `--quiet-after`, and isn't a delivery.
+  Each is listed once, with the most overdue first. That holds too of those that `--parcel` keeps.
 - A listed parcel is left behind just when it hasn't moved on, its last leg isn't marked as fitting
-  other loads too, and more than half of its companions have a real scan from farther along, after
-  their own ride in its last load.
+  other loads too, and more than half of its companions have a real scan from farther along. That
+  the right legs get that mark is only tested.
 - A listed parcel whose last scan a van left with is always called `quiet`.
-- The other two statuses, and every due time, are as in the table above. None is in the future.
-- An entry has its journey's last leg, and the right counts of all companions and of those that are
-  farther along.
+- Each parcel's status, and the time that it's overdue since, are as in the table above. That time
+  is never in the future.
+- A listed parcel's last load is that of its journey's last leg. The counts of its companions, and
+  of those that are farther along, are right.
 
 **The sheets**, for any log that has been read
 - Each parcel on the search list is in the sheets exactly once, and no other is.
-- One of a parcel's places is ruled out just when its `missing` row there, or the place's latest
-  sweep, is later than all its scans, and isn't before any of that place's earliest times. No other
-  place is ruled out. The `Or` loads and `next appeared` lines that give places and times are taken
-  from its entry, and finding those is only tested.
 - A parcel is under `Found` just when the rule above says so, with the row that the rule takes. Any
   other is on the sheet of one of its places that isn't ruled out, or under `Nowhere left to look`
-  if all are. One that has no row since its last scan, and no sweep of its places since, has nothing
-  ruled out.
+  if all are.
+- For a parcel that isn't found, one of its places is ruled out just when it was searched after
+  the parcel's last scan, and not before that place's earliest time. A search is a sweep, or a
+  `missing` row for that parcel. No other place is ruled out.
 - Sweeps take no parcel out of `Found`, and put none in.
-- The log changes no load, journey or search list entry: but for the sheets at its end, the report
-  is the same text with it as without.
+- The log changes no load, journey or search list entry. It only adds to the end of the report.
+
+These take a parcel's places and earliest times from what the search list found for it: its `Or`
+loads, its `next appeared` lines, and whether it has moved on. That the sheets are given the right
+ones is only tested.
 
 **What's printed**
 - Each leg of a printed journey has a line that starts with `INFERRED` if it's inferred, or with
@@ -223,8 +229,7 @@ These are proved for any scans that have been read, in any run that prints a rep
   labeled too. No name of a place can remove a label or break its line.
 - A parcel's line in the sheets has no line feed or other ASCII control character inside it.
 
-The proofs say that the loads and legs that were found are sound, and not that any are found. So
-these are only tested:
+**Only tested**
 - Reading the scans, the log and the options, matching places in any case, taking the present from
   `--now` or the latest scan, and which parts and parcels `--only` and `--parcel` choose.
 - That of two parcels that left and arrived together, at least one is in a load. The other may be
@@ -238,9 +243,9 @@ these are only tested:
   have left on.
 - That a parcel's sheet is the first of its places that's left, and the order of the sheets, of
   their parcels and of the places that are ruled out. These are held against a slow model.
-- The rest of the printing: the scans' lines, the sheets, places, times, counts, the words for the
-  statuses, `(other loads fit too)`, and that lines and entries come out in the order that was
-  proved.
+- The rest of the printing: the table of loads, the scans' lines, the sheets, places, times, counts,
+  the words for the statuses, `(other loads fit too)`, and that lines and entries come out in the
+  order that was proved.
 
 That each load and leg arrives after it leaves is also checked at run time. It isn't proved that the
 program never panics. Tests give it damaged files, extreme times and very large inputs.
