@@ -1032,3 +1032,26 @@ test "the README's round shows what's really printed" with scenarios {
     expect readme.contains(indented(section)) and readme.contains(indented(log))
   })
 }
+
+test "scans with semicolons are read, though an address has more commas" with scenarios {
+  input = """
+    parcel;time;place;event;to (name, street, town, county, postcode, country)
+    a;2027-01-04T08:00:00Z;York;seen;J Smith, 1 High St, York, Yorks, YO1 1AA, UK
+    """
+  with_tool(() => {
+    expect run_command("-", input: input) == run_command("one.csv")
+  })
+}
+
+test "a log with commas is read, though a note has lines with semicolons" with scenarios {
+  log = """
+    parcel,time,place,result,notes
+    P4,2027-01-06T10:00:00Z,Derby,found,"cage 1; no
+    cage 2; no
+    cage 3; yes"
+    """
+  with_tool(() => {
+    expect run_with_log("--only sheets --parcel P4", example, log)
+      == example_sheets("Found: 1 parcel\n  P4: at Derby, 2027-01-06 10:00")
+  })
+}
