@@ -60,6 +60,60 @@ test "other columns make no difference, wherever they are" (others: List<Other>,
   expect read_parcels(text) == read_parcels("{header}a,2027-01-04T08:00:00Z,York,seen")
 }
 
+const separators = [",", ";", "\t", "|"]
+
+// Any cell at all, thick with the characters that could mislead a reader.
+fn awkward_cell(edit rng: random.Rng) -> Text {
+  pieces = [",", ";", "\t", "|", "\n", "\r\n", "\"", " ", "1", "x"]
+  favorite = pieces[rng.below(4)]
+  List
+    .filled_by(rng.below(20), _ => if rng.below(3) == 0 { pieces[rng.below(10)] } else { favorite })
+    .join("")
+}
+
+fn csv_line(cells: [Text], separator: Str, edit rng: random.Rng) -> Text {
+  written = cells.map(cell => {
+    needs_quotes = [separator, "\"", "\n"].any(part => cell.contains(part))
+    if needs_quotes or rng.below(8) == 0 { "\"{cell.replace("\"", "\"\"")}\"" } else { copy cell }
+  })
+
+  "{written.join(separator)}\n"
+}
+
+test "what an ignored column holds makes no difference, with any separator" (seed: u32) {
+  var rng = random.new(seed), plain = "", text = ""
+  separator = separators[rng.below(4)]
+  at = rng.below(5)
+  for n in 0..1 + rng.below(5) {
+    line: Text = if n == 0 { header.trim() } else { "p{n},2027-01-04T08:00:00Z,York,seen" }
+    plain += "{line}\n"
+    var cells = line.split(',').map(cell => Text(cell))
+    cells.insert(at, awkward_cell(edit rng))
+    text += csv_line(cells, separator, edit rng)
+  }
+
+  expect read_parcels(text) == read_parcels(plain)
+}
+
+test "of several separators that give the four columns, the first is taken" {
+  (first, later) = each((0, 1), (0, 2), (0, 3), (1, 2), (1, 3), (2, 3))
+  (taken, other) = (separators[first], separators[later])
+  note = "{header.trim()},note".replace(",", other)
+  text = "{note},{header}x,a,2027-01-04T08:00:00Z,York,seen".replace(",", taken)
+  expect outline(text) == ["a: seen York"]
+}
+
+test "a bad header is refused for what's really wrong with it" {
+  separator = separators[each(0..4)]
+  (names, problem) = each(
+    ("parcel time place", "no column called event"),
+    ("parcel time place event Time", "more than one column called time"),
+  )
+  note = "\"a,b;c|d\te\""
+  expect read_parcels("{names} {note}\n".replace(" ", separator)) fails BadInput(e)
+    and e == BadInput { line: 1, problem: "the header has {problem}" }
+}
+
 test "a column that's needed can't be given twice" {
   name = each("parcel", "Time", "PLACE", " event")
   expect read_parcels("parcel,time,place,event,{name}\n") fails BadInput { line: 1, .. }
