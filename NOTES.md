@@ -26,13 +26,15 @@
 13. The search log changes no load, journey or search list entry.
 14. A sweep never takes a parcel out of `Found`.
 15. A log with no sweeps gives the report that its `missing` and `found` rows always gave.
+16. What an ignored column holds never changes the report, so long as the file is valid CSV.
 
 ## Other rules that a user would notice
 - Scans are read from CSV, with four events. A carrier's own codes have to be mapped to those first.
 - By default, "together" is within 30 minutes, and "quiet" is after 24 hours.
-- Columns are found by name in any case, others are ignored, and the separator may be a comma, a
-  semicolon, a tab or a bar. One bad row stops the run, and its line is named. So does a header that
-  has one of the four columns twice.
+- Columns are found by name in any case, and others are ignored. One bad row stops the run, and its
+  line is named. So does a header that has one of the four columns twice.
+- The separator is the first of comma, semicolon, tab and bar that gives the header each of its four
+  columns once. If none does, the refusal is worded by the one that gives it the most.
 - Places that differ only in case are one place. Parcel ids are compared exactly, after trimming.
 - An exact repeat of a scan counts once. A parcel's scans at one instant are taken in the order
   arrived, seen, departed, delivered. If they name different places, all are shown, and a leg agrees

@@ -21,11 +21,7 @@ pub fn for_each(text: Str, columns: [Str], handle: fn(Row) fails BadInput) {
 
 // csv.named_reader would refuse a name that's repeated, even among the columns that are ignored.
 fn read_rows(text: Str, columns: [Str], handle: fn(Row) fails BadInput) {
-  var row = Row { reader: csv.reader(text, csv.guess_separator(text)), names: [] }
-  if row.reader.next() {
-    row.names = row.reader.row.map(name => unicode.name_key(name))
-  }
-
+  var row = read_header(text, separator_for(text, columns))
   for column in columns {
     count = row.names.count(name => name == column)
     if count != 1 {
@@ -41,6 +37,24 @@ fn read_rows(text: Str, columns: [Str], handle: fn(Row) fails BadInput) {
 
     handle(row)
   }
+}
+
+fn read_header(text: Str, separator: csv.Separator) -> Row {
+  var reader = csv.reader(text, separator)
+  names = if reader.next() { reader.row.map(name => unicode.name_key(name)) } else { [] }
+  Row { reader, names }
+}
+
+const separators: List<csv.Separator> = [',', ';', '\t', '|']
+
+// The first separator that gives the header each of its columns once. If none does, it's the one
+// that comes nearest, so that the header is refused for what's really wrong with it.
+fn separator_for(text: Str, columns: [Str]) -> csv.Separator {
+  separators.max_by(separator => {
+    header = read_header(text, separator) catch _ { return (0, 0) }
+    counts = columns.map(column => header.names.count(name => name == column))
+    (counts.count(count => count > 0), counts.count(count => count == 1))
+  }) else panic("there are separators")
 }
 
 fn Row.trimmed(self, column: Str) -> Str {
