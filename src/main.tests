@@ -1055,3 +1055,17 @@ test "a log with commas is read, though a note has lines with semicolons" with s
       == example_sheets("Found: 1 parcel\n  P4: at Derby, 2027-01-06 10:00")
   })
 }
+
+const only_once = CommandResult {
+  exit_code: 2,
+  stderr: "parcels: --searches may be given only once\n",
+}
+
+test "a second --searches is refused" with scenarios {
+  with_tool(() => {
+    write_file("derby.csv", log_of(["P4 06T10:05 Derby found"]))
+    write_file("exeter.csv", log_of(["06T11:30 Exeter swept"]))
+    expect run_command("example.csv --only sheets --searches derby.csv --searches exeter.csv")
+      == only_once
+  })
+}
