@@ -1069,3 +1069,27 @@ test "a second --searches is refused" with scenarios {
       == only_once
   })
 }
+
+table LogOption | words: Str {
+  apart         | "--searches log.csv"
+  joined        | "--searches=log.csv"
+  piped         | "--searches -"
+  unreadable    | "--searches x"
+}
+
+test "no log is ever dropped, wherever it's named and however" (given: List<LogOption>, seed: u16)
+    with scenarios {
+  var words = given.map(option => option.words), rng = random.new(seed)
+  words.extend(["example.csv", "--only sheets", "--parcel P4", "--window 1m --window 30m"])
+  rng.shuffle(edit words)
+  log = log_of(["P4 06T10:05 Derby found"])
+  with_tool(() => {
+    write_file("log.csv", log)
+    outcome = run_command(words.join(" "), input: log)
+    if given.size > 1 {
+      expect outcome == only_once
+    } else if given is [:apart | :joined | :piped] {
+      expect outcome == example_sheets("Found: 1 parcel\n  P4: at Derby, 2027-01-06 10:05")
+    }
+  })
+}
