@@ -73,6 +73,7 @@
 - A file with a header and no scans gets just the line of counts, whichever part is asked for.
 - The search log is read by the same rules as the scans. A bad row stops the run even if its parcel
   is unknown, or the sheets aren't printed. A log that isn't UTF-8 has a bad row.
+- If an option other than `--searches` or `--parcel` is repeated, its last value is used.
 - Times in the log are compared exactly, though the report shows only minutes.
 - "First by name" ignores case, so of equally late `found` rows, `annex` comes before `Derby`.
 - Of equally late `found` rows, only the one that's taken is judged. If a `missing` row undoes it,

@@ -33,7 +33,7 @@ These are parts of the first report, which is in [examples/report.txt](examples/
 | `--window TIME` | `30m` | How far apart the scans at one end of a load may be |
 | `--quiet-after TIME` | `24h` | How long an undelivered parcel may go unscanned before it's listed |
 | `--now WHEN` | the latest scan | The present time, which can't be before the latest scan |
-| `--searches FILE` | | A log of searches, or `-` for standard input. The report then ends with the search sheets |
+| `--searches FILE` | | A log of searches, or `-` for standard input. The report then ends with the search sheets. It may be given only once |
 | `--only PART` | | Print just `loads`, `journeys`, `search` or `sheets` |
 | `--parcel ID` | | Print just what concerns this parcel. It can be repeated |
 

@@ -188,12 +188,24 @@ fn read_searches(given: cli.FileOrDash?, parcels: [Parcel]) -> SearchLog {
   search_log.read_log(io.reader_or_stdin(file.path()).read_all(), parcels)
 }
 
+// cli keeps only the last use of an option. A List would keep them all, but then --help would say
+// that it can be repeated.
+fn count_logs_named() -> Int {
+  args = Env.args()
+  end = args.find_where(arg => arg == "--") else args.size
+  args[..end].count(arg => arg == "--searches" or arg.starts_with("--searches="))
+}
+
 fn main() -> u8 {
   claim before io.write_stdout(bytes) {
     any findings(_, _, _) returned text { bytes == text.bytes }
   }
 
   options = cli.read<Options>("parcels") catch e { return cli.report(e) }
+  if count_logs_named() > 1 {
+    return io.report(2, "parcels: --searches may be given only once")
+  }
+
   if options.file.path() is none and options.searches is some(file) and file.path() is none {
     return io.report(2, "parcels: the scans and the search log can't both be standard input")
   }

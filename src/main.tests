@@ -1093,3 +1093,11 @@ test "no log is ever dropped, wherever it's named and however" (given: List<LogO
     }
   })
 }
+
+test "a file's name isn't taken for a second --searches" with scenarios {
+  with_tool(() => {
+    write_file("--searches", one_scan)
+    expect run_command("--searches - -- --searches", input: log_of([]))
+      == run_command("one.csv --searches -", input: log_of([]))
+  })
+}
