@@ -1,6 +1,8 @@
 // These tests run the real main on a simulated machine.
 import random
 import server/scenarios { CommandResult, run_command, write_file }
+import ./samples { minute }
+import ./scans { Event }
 
 const one_scan = "parcel,time,place,event\na,2027-01-04T08:00:00Z,York,seen\n"
 const example: Str = embed "../examples/scans.csv"
@@ -1343,5 +1345,89 @@ test "a parcel that's seen more than a window after departing is still there" wi
     """
   with_tool(() => {
     expect run_on("--only search", rows) == CommandResult { stdout: "{printed}\n" }
+  })
+}
+
+data Logged { at: Int, place: Text, event: Event }
+
+// A parcel goes some way along X, Y, Z and W, and is often seen near a dock's door. It has no two
+// scans in one minute, so its scans keep their order whatever their events are.
+fn draw_scans(edit rng: random.Rng) -> List<Logged> {
+  places = ["X", "Y", "Z", "W"]
+  var drawn = List<Logged>()
+  for stop in rng.below(2)..2 + rng.below(3) {
+    for (event, start) in [(Event.arrived, 400 * stop), (Event.departed, 400 * stop + 200)] {
+      at = start + rng.below(10)
+      if rng.below(6) > 0 { drawn.push(Logged { at, place: places[stop], event }) }
+      for _ in 0..rng.below(3) {
+        drawn.push(Logged {
+          at: at + 5 * (rng.below(15) - 7),
+          place: places[if rng.below(8) == 0 { rng.below(4) } else { stop }],
+          event: if rng.below(8) == 0 { Event.all[rng.below(4)] } else { :seen },
+        })
+      }
+    }
+  }
+
+  drawn.sort_by(scan => scan.at)
+  drawn.dedup_by(scan => scan.at)
+  drawn.truncate(drawn.size - rng.below(1 + drawn.size / 2))
+  drawn
+}
+
+// The scans with each gate scan given its event, by the ticket's words and a window of 30 minutes.
+fn as_if(logged: [Logged]) -> List<Logged> {
+  var changed = copy logged
+  for last in 0..logged.size {
+    for first in 0..last {
+      run = logged[first..last + 1]
+      is_near = run.all(scan => scan.place == run[0].place and scan.at - run[0].at <= 30)
+      if not is_near or run.count(scan => scan.event != :seen) != 1 { continue }
+      if logged[first].event == :departed { changed[last].event = :departed }
+      if logged[last].event == :arrived { changed[first].event = :arrived }
+    }
+  }
+
+  changed
+}
+
+fn rows_from(parcels: [List<Logged>]) -> Text {
+  var text = ""
+  for id, logged in parcels {
+    for scan in logged {
+      text += "p{id},{minute(scan.at)},{scan.place},{scan.event.name}\n"
+    }
+  }
+
+  text
+}
+
+fn without_events(printed: Str) -> List<List<Text>> {
+  printed.lines()
+    .map(line => line.words().filter(word => Event.from_name(word) is none).map(word => Text(word)))
+}
+
+test "the report is as if each gate scan had its event, but shows it as seen" (seed: u32)
+    with scenarios {
+  var rng = random.new(seed)
+
+  // A gate scan that's rewritten in the file would be real, and could make a gate scan of another.
+  parcels = List
+    .filled_by(10, _ => draw_scans(edit rng))
+    .filter(logged => as_if(as_if(logged)) == as_if(logged))
+  options = "--searches log.csv --now {minute(4000)}"
+  with_tool(() => {
+    write_file("log.csv", "{log_of([])},{minute(rng.below(1600))},Y,swept\n")
+    printed = run_on(options, rows_from(parcels)).stdout
+    rewritten = run_on(options, rows_from(parcels.map(logged => as_if(logged)))).stdout
+    expect without_events(printed) == without_events(rewritten)
+
+    // A parcel's last scan is shown again on the search list and on its sheet.
+    shown = parcels.join([])
+      + parcels
+        .filter_map(logged => logged.last())
+        .filter(last => last.event != :delivered)
+        .flat_map(last => List.filled(2, last))
+    expect printed.count(" seen ") == shown.count(scan => scan.event == :seen)
   })
 }
