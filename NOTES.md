@@ -1,11 +1,7 @@
 # Notes
 
 ## Open questions about the spec
-1. Should a sweep rule its place out for a parcel that couldn't have been there yet? The ticket on
-   sweeps says that it does for "every listed parcel whose last scan is earlier than the sweep", but
-   rule 12 forbids it, and the ticket doesn't name that rule. Say that a parcel leaves Leeds at
-   08:10 on a truck that reaches Derby at 10:30, and Derby is swept at 09:00. For now rule 12 wins,
-   so that parcel is still looked for at Derby. A sweep at 10:30 or later rules Derby out.
+None.
 
 ## Rules that must always hold
 1. A journey shows every real scan of its parcel, in order.
@@ -22,11 +18,14 @@
     left behind.
 11. Every parcel on the search list is in the sheets exactly once, and no other is.
 12. A search made before the parcel could have been there never rules a place out. A sweep is a
-    search too.
+    search too. "Could have been there" means the earliest times that README.md gives.
 13. The search log changes no load, journey or search list entry.
 14. A sweep never takes a parcel out of `Found`.
 15. A log with no sweeps gives the report that its `missing` and `found` rows always gave.
 16. What an ignored column holds never changes the report, so long as the file is valid CSV.
+17. No scan falls in the middle of a leg, and every scan is shown as it was recorded.
+18. Scans with no gate scan among them give the report that they always gave, down to ties and
+    "other loads fit too".
 
 ## Other rules that a user would notice
 - Scans are read from CSV, with four events. A carrier's own codes have to be mapped to those first.
@@ -38,7 +37,8 @@
 - Places that differ only in case are one place. Parcel ids are compared exactly, after trimming.
 - An exact repeat of a scan counts once. A parcel's scans at one instant are taken in the order
   arrived, seen, departed, delivered. If they name different places, all are shown, and a leg agrees
-  with the one beside it.
+  with the one beside it. So a `seen` scan at the very instant of a departure comes before it, and
+  isn't its gate scan. Nor is one at the instant of an arrival.
 - A load takes two parcels that were scanned at both ends, and the last of them left before the
   first arrived. It left at its last departure scan, and arrived at its first arrival scan.
 - Trips on one lane that don't all fit in the window are split at their longest pause. Those that

@@ -30,7 +30,7 @@ These are parts of the first report, which is in [examples/report.txt](examples/
 
 | Option | Default | Meaning |
 |-|-|-|
-| `--window TIME` | `30m` | How far apart the scans at one end of a load may be |
+| `--window TIME` | `30m` | How far apart the scans at one end of a load may be, and a gate scan from its departure or arrival |
 | `--quiet-after TIME` | `24h` | How long an undelivered parcel may go unscanned before it's listed |
 | `--now WHEN` | the latest scan | The present time, which can't be before the latest scan |
 | `--searches FILE` | | A log of searches, or `-` for standard input. The report then ends with the search sheets. It may be given only once |
@@ -104,6 +104,21 @@ A CSV file, or `-` for standard input, with these columns and its rows in any or
 
 A time is in RFC 3339, with its zone. An event is `departed` (onto a vehicle), `arrived` (off one),
 `delivered`, or `seen` for any other scan, such as a drop-off or a sort.
+
+### Gate scans
+A `seen` scan counts as a departure if it follows a `departed` scan at the same place by at most
+`--window`, inclusive. It counts as an arrival if it precedes an `arrived` scan at the same place by
+at most that. Only that parcel's `seen` scans at that place may lie between the two, and the time is
+measured from the real `departed` or `arrived` scan.
+
+Loads, legs, vans, the search list and the sheets are as if such a gate scan had that event, and
+"departure" and "arrival" include it in the rest of this page. So a leg runs from the last such
+departure to the first such arrival. A gate scan keeps its position in the journey, and is printed
+as `seen` everywhere.
+
+The scans can't always tell a gate from a parcel left on the dock. One that's scanned out, stays
+behind and is seen there within `--window` is taken to have left. If it goes quiet, it can be put on
+a truck, and looked for first where that truck went.
 
 ## Reading the report
 | Between two scans | Meaning |

@@ -215,7 +215,7 @@ fn main() -> u8 {
   }
 
   text = input.utf8() else return io.report(1, "parcels: the scans aren't UTF-8 text")
-  parcels = scans.read_parcels(text) catch e { return io.report(1, "parcels: {e}") }
+  parcels = scans.read_parcels(text, options.window) catch e { return io.report(1, "parcels: {e}") }
   log = read_searches(options.searches, parcels) catch e {
     return match e {
       io.Error(reason) => io.report(2, "parcels: search log: {reason}")

@@ -1,6 +1,6 @@
 // The discovered loads, indexed like a timetable. A load's id is its position in `loads`.
 import ./loads { Load, Span, Window, is_hop }
-import ./scans { Scan }
+import ./scans { Event, Scan }
 import ./timeline { Leg }
 
 pub type Network {
@@ -31,11 +31,17 @@ pub spec fn Network.runs(self, leg: Leg, scans: [Scan]) -> Bool {
     and leg.left < load.arrival.first
     and load.departure.last < leg.arrived
     and (leg.left == load.departure.last
-      or (scans.has(Scan { time: leg.left, place: load.from, event: :departed })
+      or (has_scan(scans, :departed, load.from, leg.left)
         and is_near(leg.left, load.departure, @window)))
     and (leg.arrived == load.arrival.first
-      or (scans.has(Scan { time: leg.arrived, place: load.to, event: :arrived })
+      or (has_scan(scans, :arrived, load.to, leg.arrived)
         and is_near(leg.arrived, load.arrival, @window)))
+}
+
+spec fn has_scan(scans: [Scan], event: Event, place: Text, time: Moment) -> Bool {
+  any scan in scans {
+    scan.event == event and scan.place == place and scan.time == time
+  }
 }
 
 spec fn is_near(time: Moment, span: Span, window: Window) -> Bool {

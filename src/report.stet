@@ -67,7 +67,7 @@ fn journey_text(journey: Journey) -> Text {
           text += gap_line(previous, scan)
         }
 
-        text += step_line(clock(scan.time), scan.event.name, scan.place)
+        text += step_line(clock(scan.time), scan.recorded_event().name, scan.place)
       }
     }
   }
@@ -176,7 +176,9 @@ fn lead_heading(lead: Lead, parcel: Parcel, now: Moment) -> Text {
   "{parcel.id}: {length(now - lead.due)} overdue, {status_label(lead.status)}"
 }
 
-fn scan_name(scan: Scan) -> Text { "{scan.event.name} {scan.place}, {clock(scan.time)}" }
+fn scan_name(scan: Scan) -> Text {
+  "{scan.recorded_event().name} {scan.place}, {clock(scan.time)}"
+}
 
 fn companion_lines(last_load: LastLoad) -> Text {
   farther = last_load.sightings.sum(sighting => sighting.count)

@@ -5,13 +5,13 @@ import ./scans { Event, Parcel, Scan }
 pub fn minute(n: Int) -> Moment { Moment.epoch() + 1m * n }
 
 // Reads a line such as "a b: departed X 0, arrived Y 60", which gives each of the parcels a and b
-// those two scans. Times are in minutes.
+// those two scans. Times are in minutes, and the window is 30 of them.
 pub fn parcels_from(text: Str) -> List<Parcel> {
   var parcels = List<Parcel>()
   for line in text.lines() {
     (ids, some(rest)) = line.cut(':') else panic("a line has a colon")
     parsed = rest.split(',').map(scan => scan_from(scan))
-    for id in ids.words() { parcels.push(Parcel(id, parsed)) }
+    for id in ids.words() { parcels.push(Parcel(id, parsed, 30m)) }
   }
 
   parcels
@@ -49,7 +49,7 @@ pub fn parcels_of(trips: [Trip], sketches: [Sketch]) -> List<Parcel> {
       if ends is not :departure { all.push(tick_scan(trip.to, trip.arrived + delay, :arrived)) }
     }
 
-    if all.size > 0 { parcels.push(Parcel("p{parcels.size}", all)) }
+    if all.size > 0 { parcels.push(Parcel("p{parcels.size}", all, 30m)) }
   }
 
   parcels

@@ -9,7 +9,17 @@ pub type Event =
   | departed  // went onto a vehicle
   | delivered
 
-pub data Scan { time: Moment, place: Text, event: Event }
+// A gate scan was recorded as `seen`, just after a departure or just before an arrival. Its `event`
+// is the one that it counts as, so only the order of scans and the printing need to tell it apart.
+pub data Scan { time: Moment, place: Text, event: Event, is_gate: Bool = false }
+
+pub fn Scan.recorded_event(self) -> Event {
+  if @is_gate { :seen } else { @event }
+}
+
+spec fn Scan.as_recorded(self) -> Scan {
+  Scan { time: @time, place: @place, event: @recorded_event() }
+}
 
 pub type Parcel { pub readonly id: Text, pub readonly scans: List<Scan> }
   claim @scans.size > 0
@@ -20,18 +30,45 @@ pub type Parcel { pub readonly id: Text, pub readonly scans: List<Scan> }
 
 spec fn is_in_order(earlier: Scan, later: Scan) -> Bool {
   earlier.time < later.time
-    or (earlier.time == later.time and Int(earlier.event) <= Int(later.event))
+    or (earlier.time == later.time and Int(earlier.recorded_event()) <= Int(later.recorded_event()))
 }
 
-// Puts the scans in order, and drops exact repeats.
-pub fn Parcel.new(id: Str, take scans: List<Scan>) -> Parcel {
-  require scans.size > 0
-  claim every scan in old scans { result.scans.has(scan) }
-  claim every scan in result.scans { (old scans).has(scan) }
+// Puts the scans in order, drops exact repeats, and gives each gate scan the event that it counts
+// as.
+pub fn Parcel.new(id: Str, take scans: List<Scan>, window: Duration) -> Parcel {
+  require scans.size > 0, not scans.any(scan => scan.is_gate)
+  claim every scan in old scans {
+    any kept in result.scans { kept.as_recorded() == scan }
+  }
+
+  claim every kept in result.scans { (old scans).has(kept.as_recorded()) }
 
   scans.sort_by(scan => (scan.time, Int(scan.event), scan.place[..]))
   scans.dedup()
+  departures = gate_scans(scans, :departed, window)
+  arrivals = gate_scans(scans.reversed(), :arrived, window).reversed()
+  for at, edit scan in scans {
+    // One that's both is between two scans at its own place, so it's at the end of no leg.
+    scan.is_gate = departures[at] or arrivals[at]
+    if scan.is_gate {
+      scan.event = if departures[at] { :departed } else { :arrived }
+    }
+  }
+
   Parcel { id, scans }
+}
+
+// Whether each scan is in a run of `seen` scans that follows one of this event, at the same place,
+// and is within the window of that one.
+fn gate_scans(scans: [Scan], event: Event, window: Duration) -> List<Bool> {
+  var are_gates = List<Bool>(), start = 0
+  for at, scan in scans {
+    if scan.event is not :seen or scan.place != scans[start].place { start = at }
+    door = scans[start]
+    are_gates.push(start < at and door.event == event and (scan.time - door.time).abs() <= window)
+  }
+
+  are_gates
 }
 
 pub fn Parcel.last_scan(self) -> read Scan {
@@ -59,14 +96,14 @@ pub fn Parcel.is_quiet(self, watch: Watch) -> Bool {
 const columns = ["parcel", "time", "place", "event"]
 
 // Returns the parcels in order of their ids. The order of the rows makes no difference.
-pub fn read_parcels(text: Str) -> List<Parcel> {
+pub fn read_parcels(text: Str, window: Duration) -> List<Parcel> {
   var scans_by_id = Map<Text, List<Scan>>()
   rows.for_each(text, columns, row => {
     scans_by_id.get_or_insert(row.cell("parcel"), []).push(read_scan(row))
   })
 
   unify_place_names(edit scans_by_id)
-  var parcels = scans_by_id.map((id, scans) => Parcel(id, scans))
+  var parcels = scans_by_id.map((id, scans) => Parcel(id, scans, window))
   parcels.sort_by(parcel => parcel.id[..])
   parcels
 }

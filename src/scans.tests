@@ -1,11 +1,14 @@
 import random
 import time
 import ./rows { BadInput }
+import ./samples { parcels_from }
 
 const header = "parcel,time,place,event\n"
 
+fn parcels_in(text: Str) -> List<Parcel> { read_parcels(text, 30m) }
+
 fn outline(text: Str) -> List<Text> {
-  read_parcels(text).map(parcel => {
+  parcels_in(text).map(parcel => {
     stops = parcel.scans.map(scan => "{scan.event.name} {scan.place}").join(", ")
     "{parcel.id}: {stops}"
   })
@@ -24,6 +27,30 @@ test "scans are grouped by parcel, sorted across time zones, and kept once" {
 test "at one instant, a parcel arrives before it departs" {
   rows = "a,2027-01-04T09:00:00Z,York,departed\na,2027-01-04T09:00:00Z,York,arrived"
   expect outline(header + rows) == ["a: arrived York, departed York"]
+}
+
+// A gate scan is shown with a star, after the event that it counts as.
+fn events(text: Str) -> Text {
+  parcels_from("p: {text}")[0].scans
+    .map(scan => "{scan.event.name}{if scan.is_gate { "*" } else { "" }}")
+    .join(" ")
+}
+
+test "a gate scan is measured from the real scan, with only seen scans at its place between" {
+  expect events("departed X 0, seen X 20, seen X 30, seen X 31")
+    == "departed departed* departed* seen"
+  expect events("seen X 0, seen X 1, seen X 20, arrived X 31") == "seen arrived* arrived* arrived"
+  expect events("departed X 0, seen Y 1, seen X 2") == "departed seen seen"
+  expect events("departed X 0, delivered X 1, seen X 2") == "departed delivered seen"
+  expect events("seen X 0, departed X 1, arrived X 2") == "seen departed arrived"
+  expect events("arrived X 0, seen X 1, departed X 2") == "arrived seen departed"
+}
+
+test "a gate scan keeps its position among the scans at one instant" {
+  expect events("departed X 0, seen X 0") == "seen departed"
+  expect events("seen X 0, arrived X 0") == "arrived seen"
+  expect events("departed X 0, seen X 5, seen Y 5, arrived Y 9")
+    == "departed departed* arrived* arrived"
 }
 
 test "columns are found by name, and case and padding don't make another place" {
@@ -57,7 +84,7 @@ test "other columns make no difference, wherever they are" (others: List<Other>,
   var rng = random.new(seed)
   rng.shuffle(edit cells)
   text = "{cells.map(pair => pair.0).join(",")}\n{cells.map(pair => pair.1).join(",")}"
-  expect read_parcels(text) == read_parcels("{header}a,2027-01-04T08:00:00Z,York,seen")
+  expect parcels_in(text) == parcels_in("{header}a,2027-01-04T08:00:00Z,York,seen")
 }
 
 const separators = [",", ";", "\t", "|"]
@@ -92,7 +119,7 @@ test "what an ignored column holds makes no difference, with any separator" (see
     text += csv_line(cells, separator, edit rng)
   }
 
-  expect read_parcels(text) == read_parcels(plain)
+  expect parcels_in(text) == parcels_in(plain)
 }
 
 test "of several separators that give the four columns, the first is taken" {
@@ -110,13 +137,13 @@ test "a bad header is refused for what's really wrong with it" {
     ("parcel time place event Time", "more than one column called time"),
   )
   note = "\"a,b;c|d\te\""
-  expect read_parcels("{names} {note}\n".replace(" ", separator)) fails BadInput(e)
+  expect parcels_in("{names} {note}\n".replace(" ", separator)) fails BadInput(e)
     and e == BadInput { line: 1, problem: "the header has {problem}" }
 }
 
 test "a column that's needed can't be given twice" {
   name = each("parcel", "Time", "PLACE", " event")
-  expect read_parcels("parcel,time,place,event,{name}\n") fails BadInput { line: 1, .. }
+  expect parcels_in("parcel,time,place,event,{name}\n") fails BadInput { line: 1, .. }
 }
 
 test "a bad row is refused with its line" {
@@ -130,15 +157,15 @@ test "a bad row is refused with its line" {
     "a,2027-01-04T08:00:00Z,York,seen,wet",
     "a,2027-01-04T08:00:00Z,\"York,seen",
   )
-  expect read_parcels("{header}a,2027-01-04T07:00:00Z,York,seen\n{row}\n") fails BadInput {
+  expect parcels_in("{header}a,2027-01-04T07:00:00Z,York,seen\n{row}\n") fails BadInput {
     line: 3,
     ..,
   }
 }
 
 test "a file needs a header, but no rows" {
-  expect read_parcels(header).is_empty()
-  expect read_parcels(each("", "parcel,time,place\n")) fails BadInput { line: 1, .. }
+  expect parcels_in(header).is_empty()
+  expect parcels_in(each("", "parcel,time,place\n")) fails BadInput { line: 1, .. }
 }
 
 test "a parcel is quiet once its last scan is too old, unless it was delivered then" {
@@ -151,6 +178,6 @@ test "a parcel is quiet once its last scan is too old, unless it was delivered t
     was_returned,2027-01-03T09:00:00Z,York,delivered
     was_returned,2027-01-03T09:00:01Z,York,seen
     """
-  quiet = read_parcels(header + rows).filter(parcel => parcel.is_quiet(watch))
+  quiet = parcels_in(header + rows).filter(parcel => parcel.is_quiet(watch))
   expect quiet.map(parcel => parcel.id) == ["late", "was_returned"]
 }
