@@ -1,0 +1,60 @@
+#!/usr/bin/env python3
+"""Times whole reports for big loads, against one for 200,000 parcels that have nothing to explain."""
+import datetime
+import functools
+import os
+import resource
+import subprocess
+
+HOUR = 3600  # All times here are in seconds.
+DAY = 24 * HOUR
+START = datetime.datetime(2027, 1, 4)
+
+
+@functools.cache
+def stamp(at):
+    return f"{(START + datetime.timedelta(seconds=at)).isoformat()}Z"
+
+
+def run(parcels, *options, timeout):
+    """Each parcel is a list of scans, and each scan is a time, a place and an event. Returns the
+    report, and the processor time, which other scripts don't affect."""
+    with open("scans.csv", "w") as file:
+        file.write("parcel,time,place,event\n")
+        for n, scans in enumerate(parcels):
+            file.writelines(f"P{n},{stamp(at)},{place},{event}\n" for at, place, event in scans)
+    before = sum(resource.getrusage(resource.RUSAGE_CHILDREN)[:2])
+    command = [os.environ["PROGRAM"], "scans.csv", *options]
+    report = subprocess.check_output(command, text=True, timeout=timeout)
+    return report, sum(resource.getrusage(resource.RUSAGE_CHILDREN)[:2]) - before
+
+
+def check(title, parcels, *expected, options=()):
+    report, took = run(parcels, *options, timeout=120)
+    print(f"{title}: {took:.1f}s, against {plain:.1f}s", flush=True)
+    for text, count in expected:
+        assert report.count(text) == count, (title, text, report.count(text))
+    assert took < 4 * plain + 1, title
+
+
+def trip(origin, left, destination, arrived):
+    return [(left, origin, "departed"), (arrived, destination, "arrived")]
+
+
+ROAD = trip("Shenzhen", 2 * HOUR, "Hong Kong", 5 * HOUR)
+FLIGHT = trip("Hong Kong", 8 * HOUR, "Stansted", 20 * HOUR)
+_, plain = run([ROAD + FLIGHT] * 200_000, timeout=120)
+
+check(
+    "a big load that has gone quiet",
+    [FLIGHT] * 50_000,
+    ("0h 1m overdue, quiet", 50_000),
+    ("0 of 49999 scanned farther along", 50_000),
+    options=["--now", stamp(DAY + 20 * HOUR + 60)],
+)
+
+check(
+    "every fifth parcel on a big load misses a scan",
+    [ROAD + (FLIGHT if n % 5 else FLIGHT[1:]) for n in range(200_000)],
+    ("INFERRED   L2 Hong Kong -> Stansted, 2027-01-04 08:00 to 20:00\n", 40_000),
+)
