@@ -1,3 +1,4 @@
+import random
 import ./journeys
 import ./samples { Sketch, Trip, minute, parcels_from, parcels_of }
 import ./scans { Event }
@@ -220,4 +221,79 @@ test "on any scans, a parcel that's left behind has a companion farther along" (
         })
     })
   }
+}
+
+// A slow model, which looks through every other journey for each parcel that's listed.
+fn model_next_scans(parcel: Int, last: Leg, all: [Journey]) -> List<Scan?> {
+  var next = List<Scan?>()
+  for other, journey in all {
+    legs = journey.timeline.legs()
+    own = legs.first_where(leg => leg.load == last.load and not leg.has_rivals()) else continue
+    if other == parcel { continue }
+    farther = journey.parcel.scans.filter(scan => {
+      scan.time >= own.arrived
+        and (scan.event == :delivered or not [last.from, last.to].has(scan.place))
+    })
+
+    next.push(farther.first())
+  }
+
+  next
+}
+
+fn expect_as_modeled(parcels: [Parcel]) {
+  watch = Watch { now: minute(400), quiet_after: 100m }
+  network = journeys.build_network(parcels, 30m)
+  all = journeys.rebuild_all(parcels, network, watch)
+  for lead in search_list(all, network, watch) {
+    known = lead.last_load else continue
+    next = model_next_scans(lead.journey, known.leg, all)
+    farther = next.filter_map(scan => scan).sorted_by(scan => scan.time)
+    sightings = farther
+      .group_by(scan => (copy scan.place, scan.event == :delivered))
+      .map((key, scans) => Sighting {
+        place: key.0,
+        is_delivery: key.1,
+        count: scans.size,
+        first: scans[0].time,
+      })
+
+    expect known.companions == next.size
+    expect known.sightings.size == sightings.size
+      and sightings.all(each => known.sightings.has(each))
+    expect known.sightings.map(each => (-each.count, each.first, each.place[..])).is_sorted()
+    if lead.status == :left_behind and known.position == :unloaded {
+      expect lead.due == farther[next.size / 2].time
+    }
+  }
+}
+
+test "on any scans, what's said of a parcel's companions agrees with the model" (
+  trips: List<Trip>,
+  sketches: List<Sketch>,
+) {
+  expect_as_modeled(parcels_of(trips, sketches))
+}
+
+test "a parcel isn't its own companion, even if it's farther along itself" (seed: u32) {
+  var rng = random.new(seed), text = ""
+  for n in 0..2 + rng.below(8) {
+    text += "p{n}: {["departed X 0", "seen X -10"][rng.below(2)]}, arrived Y 100"
+    for _ in 0..rng.below(3) {
+      text += ", {["seen", "delivered"][rng.below(2)]} {["Y", "Z", "W"][rng.below(3)]} {200 + rng.below(4)}"
+    }
+
+    text += "\n"
+  }
+
+  expect_as_modeled(parcels_from(text))
+}
+
+test "a parcel that rode a load twice isn't made due by its own scan between the rides" {
+  text = """
+    a: departed X 20, arrived Y 25, delivered Z 200
+    b: departed X 20, arrived Y 25, delivered Z 300
+    p: seen X 0, arrived Y 22, seen W 22, departed X 23, seen Y 26
+    """
+  expect outline(text) == ["p left_behind 300"]
 }

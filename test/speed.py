@@ -3,12 +3,14 @@
 import datetime
 import functools
 import os
+import random
 import resource
 import subprocess
 
 HOUR = 3600  # All times here are in seconds.
 DAY = 24 * HOUR
 START = datetime.datetime(2027, 1, 4)
+rng = random.Random(1)
 
 
 @functools.cache
@@ -41,6 +43,12 @@ def trip(origin, left, destination, arrived):
     return [(left, origin, "departed"), (arrived, destination, "arrived")]
 
 
+def patchy(scans, missed, spread):
+    """Some of the scans are missed, and the others are up to `spread` late."""
+    kept = [scan for scan in scans if rng.random() >= missed] or scans[:1]
+    return [(at + int(spread * rng.random()), place, event) for at, place, event in kept]
+
+
 ROAD = trip("Shenzhen", 2 * HOUR, "Hong Kong", 5 * HOUR)
 FLIGHT = trip("Hong Kong", 8 * HOUR, "Stansted", 20 * HOUR)
 _, plain = run([ROAD + FLIGHT] * 200_000, timeout=120)
@@ -58,3 +66,19 @@ check(
     [ROAD + (FLIGHT if n % 5 else FLIGHT[1:]) for n in range(200_000)],
     ("INFERRED   L2 Hong Kong -> Stansted, 2027-01-04 08:00 to 20:00\n", 40_000),
 )
+
+# Whatever becomes of a big load's parcels, most of them are quiet by the next week.
+ENDINGS = [
+    [],
+    [(21 * HOUR, "Stansted", "departed")],
+    [(22 * HOUR, "Customs", "seen")],
+    trip("Stansted", 23 * HOUR, "Leeds", 28 * HOUR),
+    [(40 * HOUR, "York", "delivered")],
+]
+for title, spread in [("in one window", 1500), ("over several windows", 5400)]:
+    check(
+        f"big loads with missed scans, filled {title}",
+        [patchy(ROAD + FLIGHT + rng.choice(ENDINGS), 0.15, spread) for _ in range(150_000)],
+        ("150,000 parcels", 1),
+        options=["--now", stamp(7 * DAY)],
+    )
