@@ -35,6 +35,11 @@ pub data Lead {
   rivals: List<Int>,  // the loads that it may have left on, but wasn't put on
 }
 
+// What the legs of all the parcels in one load have in common.
+data Ride { load: Int, from: Text, to: Text }
+
+fn ride_of(leg: Leg) -> Ride { Ride { load: leg.load, from: leg.from, to: leg.to } }
+
 spec fn is_guess(leg: Leg) -> Bool { leg.basis == :inferred(has_rivals: true) }
 
 spec fn rode_in(journey: Journey, load: Int) -> Bool {
@@ -42,7 +47,7 @@ spec fn rode_in(journey: Journey, load: Int) -> Bool {
 }
 
 // This is worded apart from `is_farther_along`, so that a slip there can't change the rule too.
-spec fn is_beyond(scan: Scan, ride: Leg) -> Bool {
+spec fn is_beyond(scan: Scan, ride: Ride) -> Bool {
   not (scan.event is not :delivered and (scan.place == ride.from or scan.place == ride.to))
 }
 
@@ -55,7 +60,7 @@ spec fn was_off(journey: Journey, load: Int, time: Moment) -> Bool {
 
 // Whether a companion on this ride has a scan from farther along. With no deadline, a scan at any
 // later time counts.
-spec fn got_beyond(journey: Journey, ride: Leg, deadline: Moment?) -> Bool {
+spec fn got_beyond(journey: Journey, ride: Ride, deadline: Moment?) -> Bool {
   any scan in journey.parcel.scans {
     was_off(journey, ride.load, scan.time)
       and is_beyond(scan, ride)
@@ -73,7 +78,7 @@ spec fn companions_of(parcel: Int, load: Int, journeys: [Journey]) -> [Int] {
   riders_of(load, journeys, journeys.size).filter(rider => rider != parcel)
 }
 
-spec fn count_beyond(companions: [Int], journeys: [Journey], ride: Leg, deadline: Moment?) -> Int {
+spec fn count_beyond(companions: [Int], journeys: [Journey], ride: Ride, deadline: Moment?) -> Int {
   companions.count(
     other => journeys.get(other) is some(journey) and got_beyond(journey, ride, deadline)
   )
@@ -84,7 +89,7 @@ spec fn was_passed(parcel: Int, journeys: [Journey], deadline: Moment?) -> Bool 
   journey = journeys.get(parcel) else return false
   leg = journey.timeline.legs().last() else return false
   companions = companions_of(parcel, leg.load, journeys)
-  2 * count_beyond(companions, journeys, leg, deadline) > companions.size
+  2 * count_beyond(companions, journeys, ride_of(leg), deadline) > companions.size
 }
 
 // The journey shows a departure, a delivery or another place, at any point after its last leg.
@@ -143,7 +148,7 @@ spec fn has_right_load(lead: Lead, journeys: [Journey], loads: [Load]) -> Bool {
     and (known.position is :aboard) == is_aboard(journey.timeline.steps)
     and known.companions == companions.size
     and known.sightings.sum(sighting => sighting.count)
-      == count_beyond(companions, journeys, known.leg, deadline: none)
+      == count_beyond(companions, journeys, ride_of(known.leg), deadline: none)
 }
 
 pub spec fn is_right(lead: Lead, journeys: [Journey], loads: [Load], watch: Watch) -> Bool {
@@ -200,7 +205,7 @@ pub fn search_list(journeys: [Journey], network: Network, watch: Watch) -> List<
   }
 
   riders = riders_by_load(journeys)
-  var leads = List<Lead>()
+  var leads = List<Lead>(), headways: Headways = Map()
   for position, journey in journeys {
     invariant every i, each in journeys {
       leads.count(lead => lead.journey == i)
@@ -208,7 +213,7 @@ pub fn search_list(journeys: [Journey], network: Network, watch: Watch) -> List<
     }
 
     if journey.parcel.is_quiet(watch) {
-      leads.push(lead_for(position, journeys, riders, network, watch))
+      leads.push(lead_for(position, journeys, riders, edit headways, network, watch))
     }
   }
 
@@ -252,6 +257,7 @@ fn lead_for(
   parcel: Int,
   journeys: [Journey],
   riders: Map<Int, Set<Int>>,
+  edit headways: Headways,
   network: Network,
   watch: Watch,
 ) -> Lead {
@@ -281,17 +287,22 @@ fn lead_for(
 
   load = network.loads[leg.load]
   aboard = riders.get(leg.load) else panic("a load's witnesses rode in it")
-  companions = aboard.keys().filter(rider => rider != parcel)
-  farther = next_appearances(companions, journeys, leg)
+  ride = ride_of(leg)
+  headway = headways.get_or_insert_by(ride, () => headway_of(aboard.keys(), journeys, ride))
+
+  // The headway is that of the whole load, and a parcel isn't its own companion.
+  companions = aboard.size - Int(aboard.has(parcel))
+  own = next_appearance(journey, ride)
+  farther = headway.times.size - Int(own is not none)
   position = position_after(leg, journey.timeline)
-  status = status_of(leg, position, farther.size, companions.size)
+  status = status_of(leg, position, farther, companions)
   due = match (status, position) {
     (:quiet, _) => quiet_since
     (_, :aboard) => load.arrived()
-    _ => time_of_majority(farther, companions.size)
+    _ => nth_without(headway.times, companions / 2, own?.time)  // the scan that made a majority
   }
 
-  last_load = LastLoad { leg, position, companions: companions.size, sightings: tally(farther) }
+  last_load = LastLoad { leg, position, companions, sightings: headway.tally_without(own) }
   Lead { journey: parcel, status, due, last_load, rivals }
 }
 
@@ -307,22 +318,9 @@ fn rivals_of(journey: Journey, network: Network) -> List<Int> {
   }
 }
 
-// The time of the scan that made those farther along more than half of the companions.
-fn time_of_majority(farther: [read Scan], companions: Size) -> Moment {
-  require farther.size > companions / 2
-  claim any scan in farther { scan.time == result }
-  claim every time: Moment {
-    (2 * farther.count(scan => scan.time <= time) > companions) == (result <= time)
-  }
-
-  times = farther.map(scan => scan.time).sorted()
-  prove every time: Moment {
-    (times.count(each => each <= time) > companions / 2) == (times[companions / 2] <= time)
-  } by {
-    rank_in_sorted(times, companions / 2, time)
-  }
-
-  times[companions / 2]
+// The time at this rank, counting from 0, once a parcel's own time is taken out of a sorted list.
+fn nth_without(times: [Moment], rank: Size, own: Moment?) -> Moment {
+  if own is some(time) and time <= times[rank] { times[rank + 1] } else { times[rank] }
 }
 
 proof fn rank_in_sorted(times: [Moment], rank: Int, time: Moment) {
@@ -366,22 +364,30 @@ fn position_after(last_leg: Leg, timeline: Timeline) -> Position {
   position
 }
 
-// Each companion's first scan that's farther along, for those that have one.
-fn next_appearances(companions: [Int], journeys: [Journey], ride: Leg) -> List<read Scan> {
-  claim every scan in result {
-    any journey in journeys { journey.parcel.scans.has(scan) }
+// When the parcels in one load were first scanned farther along, in order of time.
+data Headway {
+  times: List<Moment>,
+  by_place: Map<(Text, Bool), List<Moment>>,  // The Bool is true for deliveries.
+}
+
+// Each is worked out only once, since all of a big load's parcels can go quiet together.
+type Headways = Map<Ride, Headway>
+
+fn headway_of(riders: [Int], journeys: [Journey], ride: Ride) -> Headway {
+  farther =
+    riders.filter_map(rider => next_appearance(journeys[rider], ride)).sorted_by(scan => scan.time)
+  var by_place = Map<(Text, Bool), List<Moment>>()
+  for scan in farther {
+    by_place.get_or_insert((scan.place, scan.event is :delivered), []).push(scan.time)
   }
 
-  claim result.size == count_beyond(companions, journeys, ride, deadline: none)
-  claim every time: Moment {
-    result.count(scan => scan.time <= time) == count_beyond(companions, journeys, ride, time)
-  }
+  Headway { times: farther.map(scan => scan.time), by_place }
+}
 
-  companions.filter_map(companion => {
-    journey = journeys[companion]
-    off = time_off(journey, ride.load) else panic("a companion rode in the load")
-    journey.parcel.scans.first_where(scan => scan.time >= off and is_farther_along(scan, ride))
-  })
+// A parcel's first scan that's farther along, if it rode in the load and has one.
+fn next_appearance(journey: Journey, ride: Ride) -> read Scan? {
+  off = try time_off(journey, ride.load)
+  journey.parcel.scans.first_where(scan => scan.time >= off and is_farther_along(scan, ride))
 }
 
 // When a parcel came off a load, if it rode in it. That may be before any of its witnesses did.
@@ -398,25 +404,26 @@ fn time_off(journey: Journey, load: Int) -> Moment? {
 }
 
 // Being scanned out of the load's destination isn't farther along yet, and nor is being sent back.
-fn is_farther_along(scan: Scan, ride: Leg) -> Bool {
+fn is_farther_along(scan: Scan, ride: Ride) -> Bool {
   scan.event is :delivered or (scan.place != ride.to and scan.place != ride.from)
 }
 
-fn tally(scans: [read Scan]) -> List<Sighting> {
-  claim result.sum(sighting => sighting.count) == scans.size
+fn Headway.tally_without(self, own: read Scan?) -> List<Sighting> {
+  var sightings = List<Sighting>()
+  for (place, is_delivery), times in @by_place {
+    own_time = if own is some(scan)
+        and scan.place == place
+        and (scan.event is :delivered) == is_delivery {
+      scan.time
+    } else {
+      none
+    }
 
-  var by_place = Map<(Str, Bool), Sighting>()
-  for at, scan in scans {
-    invariant by_place.values().sum(sighting => sighting.count) == at
-
-    is_delivery = scan.event is :delivered
-    edit sighting = by_place.get_or_insert_by((scan.place[..], is_delivery), () => {
-      Sighting { place: scan.place, is_delivery, count: 0, first: scan.time }
-    })
-
-    sighting.count += 1
-    sighting.first = min(sighting.first, scan.time)
+    count = times.size - Int(own_time is not none)
+    if count > 0 {
+      sightings.push(Sighting { place, is_delivery, count, first: nth_without(times, 0, own_time) })
+    }
   }
 
-  by_place.values().sorted_by(sighting => (-sighting.count, sighting.first, sighting.place[..]))
+  sightings.sorted_by(sighting => (-sighting.count, sighting.first, sighting.place[..]))
 }
