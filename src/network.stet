@@ -8,6 +8,7 @@ pub type Network {
   pub readonly window: Window,
   departures: Map<Text, List<Int>>,  // by place, in the order that they left
   arrivals: Map<Text, List<Int>>,    // by place, in the order that they arrived
+  overlaps: List<Overlaps?>,         // by load
 }
   claim every load in @loads {
     load.departure.last - load.departure.first <= @window
@@ -57,7 +58,35 @@ pub fn Network.new(take loads: List<Load>, window: Window) -> Network {
   ids = List.filled_by(loads.size, id => id)
   departures = ids.sorted_by(id => loads[id].left()).group_by(id => copy loads[id].from)
   arrivals = ids.sorted_by(id => loads[id].arrived()).group_by(id => copy loads[id].to)
-  Network { loads, window, departures, arrivals }
+  overlaps = overlaps_of(loads)
+  Network { loads, window, departures, arrivals, overlaps }
+}
+
+// How many of one load's witnesses are in each load that has any of them.
+type Overlaps = Map<Int, Int>
+
+// Counting a big load's witnesses again for each gap would take minutes. A load is left out if its
+// witnesses average more loads than there are of them, as with two totes that shuttle for years.
+// Those are quicker to count when they're asked for.
+fn overlaps_of(loads: [Load]) -> List<Overlaps?> {
+  var loads_by_parcel = Map<Int, List<Int>>()
+  for id, load in loads {
+    for parcel in load.witnesses { loads_by_parcel.get_or_insert(parcel, []).push(id) }
+  }
+
+  loads.map(load => {
+    size = load.witnesses.size
+    if load.witnesses.keys().sum(parcel => loads_by_parcel[parcel].size) > size * size {
+      return none
+    }
+
+    var overlaps: Overlaps = Map()
+    for parcel in load.witnesses {
+      for id in loads_by_parcel[parcel] { overlaps.increment(id) }
+    }
+
+    overlaps
+  })
 }
 
 // The loads that left a place between two times, inclusive.
@@ -98,6 +127,7 @@ pub fn Network.leg(self, id: Int) -> Leg {
 }
 
 pub fn Network.shared_witnesses(self, a: Int, b: Int) -> Int {
+  if @overlaps[a] is some(overlaps) { return overlaps.get(b) else 0 }
   (fewer, more) = if @loads[a].witnesses.size < @loads[b].witnesses.size { (a, b) } else { (b, a) }
   @loads[fewer].witnesses.count(parcel => @loads[more].witnesses.has(parcel))
 }
