@@ -1,5 +1,6 @@
 #!/usr/bin/env python3
-"""Times whole reports for big loads, against one for 200,000 parcels that have nothing to explain."""
+"""Times whole reports for big loads and for many depots, against one for 200,000 parcels that have
+nothing to explain."""
 import datetime
 import functools
 import os
@@ -82,3 +83,15 @@ for title, spread in [("in one window", 1500), ("over several windows", 5400)]:
         ("150,000 parcels", 1),
         options=["--now", stamp(7 * DAY)],
     )
+
+through_hub = [
+    trip(f"D{n}", day + 8 * HOUR, "Hub", day + 11 * HOUR)
+    + trip("Hub", day + 14 * HOUR, f"D{(n + 1) % 1000}", day + 17 * HOUR)
+    for n in range(1000)
+    for day in range(0, 3 * DAY, DAY)
+]
+ends_only = [
+    [(7 * HOUR, f"D{n % 1000}", "seen"), (2 * DAY + 19 * HOUR, f"D{(n + 7) % 1000}", "delivered")]
+    for n in range(194_000)
+]
+check("1,000 depots and a hub", 2 * through_hub + ends_only, ("(other loads fit too)", 2 * 194_000))
