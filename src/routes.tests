@@ -116,6 +116,95 @@ test "a gap is explained by the likeliest of the shortest chains that fit" (seed
   }
 }
 
+// Many places, a coarse clock and few companions, so that long chains tie in every way. Some loads
+// lead nowhere useful, or back, or arrive too late.
+fn tangled_loads(edit rng: Rng) -> List<Load> {
+  var loads = List<Load>()
+  for _ in 0..20 + rng.below(50) {
+    from = rng.below(11)
+    to = if rng.below(6) == 0 {
+      (from + 10 - rng.below(10)) % 11
+    } else {
+      min(from + 1 + rng.below(3), 11)
+    }
+
+    left = 10 * (from + rng.below(4))
+    arrived = left + 10 * if rng.below(4) == 0 { 1 + rng.below(12) } else { 1 }
+    loads.push(Load {
+      from: "{from}",
+      to: "{to}",
+      departure: Span { first: minute(left - 10 * rng.below(2)), last: minute(left) },
+      arrival: Span { first: minute(arrived), last: minute(arrived + 10 * rng.below(2)) },
+      witnesses: Set.of([0, 1].filter(_ => rng.below(4) == 0)),
+    })
+  }
+
+  loads.sorted_by(load => load.departure.last)
+}
+
+// The order in which a search of every load comes to them. It goes out a leg at a time, and takes
+// the places in the order that the last round's loads name them.
+fn search_order(loads: [Load], start: Scan, end: Scan, ignored: Int) -> List<Int> {
+  var order = List<Int>(), round = ids_where(loads, load => could_board(load, start))
+  while not round.is_empty() {
+    round.retain(id => id != ignored)
+    order.extend(round)
+    var next = List<Int>()
+    for place, arrivals in round.group_by(id => copy loads[id].to) {
+      next += ids_where(loads, load => {
+        load.from == place
+          and arrivals.any(id => loads[id].arrival.first <= load.departure.last <= end.time)
+      })
+    }
+
+    round = next.filter(id => not order.has(id))
+  }
+
+  order
+}
+
+test "of chains that are equally likely, it's the one that a search of every load finds" (
+  seed: u32,
+) {
+  var rng = random.new(seed)
+  loads = tangled_loads(edit rng)
+  network = Network(loads, window)
+  for _ in 0..20 {
+    from = rng.below(4)
+    to = rng.below(12)
+    start = Scan {
+      time: minute(10 * (from + rng.below(3))),
+      place: "{from}",
+      event: Event.all[rng.below(4)],
+    }
+
+    end = Scan {
+      time: minute(10 * (to + rng.below(8))),
+      place: "{to}",
+      event: Event.all[rng.below(4)],
+    }
+
+    company = random_company(edit rng, loads.size)
+    ignored = rng.below(2 * loads.size)
+    legs = between(network, start, end, company, id => id == ignored)
+    chains = shortest_chains(loads, start, end, ignored)
+    expect_likeliest(legs, chains, loads, company)
+
+    order = search_order(loads, start, end, ignored)
+    first = chains.min_by(chain => {
+      (companions, last, _) = rank(chain, loads, company)
+      (
+        companions,
+        last,
+        chain.reversed()
+          .map(id => (loads[id].arrival.first, order.find(id) else panic("it's reached"))),
+      )
+    })
+
+    expect legs.map(leg => leg.load) == (first else [])
+  }
+}
+
 test "a first arrival or a last departure is put on the likeliest load that fits" (seed: u32) {
   var rng = random.new(seed)
   loads = random_loads(edit rng)

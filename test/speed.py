@@ -1,6 +1,7 @@
 #!/usr/bin/env python3
 """Times whole reports for big loads and for many depots, against one for 200,000 parcels that have
 nothing to explain."""
+import bisect
 import datetime
 import functools
 import os
@@ -95,3 +96,43 @@ ends_only = [
     for n in range(194_000)
 ]
 check("1,000 depots and a hub", 2 * through_hub + ends_only, ("(other loads fit too)", 2 * 194_000))
+
+
+def carrier(tiers, scanned):
+    """Each of 1,000 depots is under a hub in each tier, and the top hubs are all joined. Each lane
+    has a truck a day, at its own hour, with two fully scanned parcels. The other parcels get this
+    share of their scans on the way, and one in five goes faster than any truck could take it."""
+
+    def stops(origin, destination):
+        up = [f"D{origin}"] + [f"H{size}-{origin % size}" for size in tiers]
+        down = [f"D{destination}"] + [f"H{size}-{destination % size}" for size in tiers]
+        top = next((at for at in range(len(up)) if up[at] == down[at]), len(up))
+        return up[: top + 1] + down[:top][::-1]
+
+    @functools.cache
+    def trucks(lane):
+        hour, length = rng.randrange(DAY), rng.randrange(HOUR, 4 * HOUR)
+        starts = [day * DAY + hour + rng.randrange(HOUR) for day in range(8)]
+        trips = [trip(lane[0], at, lane[1], at + length) for at in starts]
+        parcels.extend(2 * trips)
+        return starts, trips
+
+    parcels = []
+    while len(parcels) < 150_000:
+        route = stops(*rng.sample(range(1000), 2))
+        dropped = now = rng.randrange(2 * DAY)
+        doors = []
+        for lane in zip(route, route[1:]):
+            starts, trips = trucks(lane)
+            doors += trips[bisect.bisect(starts, now)]
+            now = doors[-1][0]
+        if rng.random() < 0.2:
+            doors, now = [], rng.randrange(dropped, now)
+        ends = [(dropped, route[0], "seen"), (now + rng.randrange(HOUR, DAY), route[-1], "delivered")]
+        parcels.append(ends + [scan for scan in doors if rng.random() < scanned])
+    return parcels
+
+
+for tiers, scanned in [([1], 0.4), ([2], 0), ([20], 0.3), ([50, 1], 0.1)]:
+    title = f"1,000 depots under {tiers} hubs, with {scanned:.0%} of the scans on the way"
+    check(title, carrier(tiers, scanned))
