@@ -2,25 +2,19 @@
 import ./loads { Load, Span, Window, is_hop }
 import ./scans { Event, Scan }
 import ./timeline { Leg }
+import ./timetable { Link, Timetable, mirror }
 
 pub type Network {
   pub readonly loads: List<Load>,
   pub readonly window: Window,
-  departures: Map<Text, List<Int>>,  // by place, in the order that they left
-  arrivals: Map<Text, List<Int>>,    // by place, in the order that they arrived
+  pub readonly places: Map<Text, Int>,  // their numbers in the timetables
+  pub readonly onward: Timetable,
+  pub readonly backward: Timetable,  // the same links, mirrored
   overlaps: List<Overlaps?>,         // by load
 }
   claim every load in @loads {
     load.departure.last - load.departure.first <= @window
       and load.arrival.last - load.arrival.first <= @window
-  }
-
-  claim every place, ids in @departures {
-    every id in ids { 0 <= id < @loads.size and @loads[id].from == place }
-  }
-
-  claim every place, ids in @arrivals {
-    every id in ids { 0 <= id < @loads.size and @loads[id].to == place }
   }
 
 // The leg runs between its load's two places. At each end it has the load's time, or else the time
@@ -55,11 +49,23 @@ pub fn Network.new(take loads: List<Load>, window: Window) -> Network {
       and load.arrival.last - load.arrival.first <= window
   }
 
-  ids = List.filled_by(loads.size, id => id)
-  departures = ids.sorted_by(id => loads[id].left()).group_by(id => copy loads[id].from)
-  arrivals = ids.sorted_by(id => loads[id].arrived()).group_by(id => copy loads[id].to)
+  names = Set.of(loads.flat_map(load => [copy load.from, copy load.to])).keys()
+  places = Map.of_pairs(List.filled_by(names.size, number => (copy names[number], number)))
+  links = List.filled_by(loads.size, id => {
+    load = loads[id]
+    Link {
+      load: id,
+      from: places[load.from],
+      to: places[load.to],
+      left: load.left(),
+      arrived: load.arrived(),
+    }
+  })
+
+  onward = Timetable(links)
+  backward = Timetable(links.map(link => link.mirrored()))
   overlaps = overlaps_of(loads)
-  Network { loads, window, departures, arrivals, overlaps }
+  Network { loads, window, places, onward, backward, overlaps }
 }
 
 // How many of one load's witnesses are in each load that has any of them.
@@ -91,26 +97,15 @@ fn overlaps_of(loads: [Load]) -> List<Overlaps?> {
 
 // The loads that left a place between two times, inclusive.
 pub fn Network.leaving(self, place: Str, earliest: Moment, latest: Moment) -> List<Int> {
-  claim every id in result { 0 <= id < @loads.size and @loads[id].from == place }
-
-  ids = @departures.get(place) else return []
-  in_period(ids, earliest, latest, id => @loads[id].left())
+  from = @places.get(place) else return []
+  @onward.leaving(from, Span { first: earliest, last: latest }).map(link => link.load)
 }
 
 // The loads that arrived at a place between two times, inclusive.
 pub fn Network.arriving(self, place: Str, earliest: Moment, latest: Moment) -> List<Int> {
-  ids = @arrivals.get(place) else return []
-  in_period(ids, earliest, latest, id => @loads[id].arrived())
-}
-
-fn in_period(
-  ids: [Int],
-  earliest: Moment,
-  latest: Moment,
-  time_of: fn(Int) -> Moment,
-) -> List<Int> {
-  later = ids[ids.partition_point(id => time_of(id) < earliest)..]
-  copy later[..later.partition_point(id => time_of(id) <= latest)]
+  to = @places.get(place) else return []
+  @backward.leaving(to, Span { first: mirror(latest), last: mirror(earliest) })
+    .map(link => link.load)
 }
 
 // A ride in a load, at the load's own times.
@@ -145,11 +140,12 @@ pub fn Network.witnessed(self, parcel: Int, start: Scan, end: Scan) -> Int? {
   }
 
   if not is_hop(start, end) { return none }
-  for id in @leaving(start.place, start.time, start.time + @window) {
-    load = @loads[id]
-    at_both_ends =
-      load.departure.has(start.time) and load.to == end.place and load.arrival.has(end.time)
-    if at_both_ends and load.witnesses.has(parcel) { return id }
+  period = Span { first: start.time, last: start.time + @window }
+  for link in @onward.on_lane(try @places.get(start.place), try @places.get(end.place), period) {
+    load = @loads[link.load]
+    left_with = load.from == start.place and load.departure.has(start.time)
+    arrived_with = load.to == end.place and load.arrival.has(end.time)
+    if left_with and arrived_with and load.witnesses.has(parcel) { return link.load }
   }
 
   none
