@@ -108,6 +108,29 @@ pub fn Network.arriving(self, place: Str, earliest: Moment, latest: Moment) -> L
     .map(link => link.load)
 }
 
+// Whether a load could be a parcel's next after this scan. One that was scanned onto a vehicle left
+// right then, and any other may have waited.
+pub fn Network.can_follow(self, id: Int, start: Scan) -> Bool {
+  load = @loads[id]
+  load.from == start.place
+    and if start.event is :departed {
+      load.departure.admits(start.time, @window) and start.time < load.arrived()
+    } else {
+      start.time <= load.left()
+    }
+}
+
+// Whether a load could be a parcel's last before this scan, likewise.
+pub fn Network.can_precede(self, id: Int, end: Scan) -> Bool {
+  load = @loads[id]
+  load.to == end.place
+    and if end.event is :arrived {
+      load.arrival.admits(end.time, @window) and load.left() < end.time
+    } else {
+      load.arrived() <= end.time
+    }
+}
+
 // A ride in a load, at the load's own times.
 pub fn Network.leg(self, id: Int) -> Leg {
   load = @loads[id]

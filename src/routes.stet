@@ -1,4 +1,5 @@
 // Finds the loads that could have carried a parcel while nobody scanned it.
+import ./chains
 import ./network { Network }
 import ./scans { Scan }
 import ./timeline { Leg }
@@ -14,6 +15,10 @@ fn Company.aboard(self, network: Network, load: Int) -> Int {
   }
 
   count
+}
+
+fn Company.likeliest(self, network: Network, loads: [Int]) -> Int? {
+  loads.max_by(load => (@aboard(network, load), -load))
 }
 
 pub spec fn is_chain(legs: [Leg]) -> Bool {
@@ -48,34 +53,25 @@ pub fn between(
   claim every leg in result { network.runs(leg, [start, end]) }
 
   if start.place == end.place { return [] }
+  stages = chains.stages_between(network, start, end, ignored)
+  firsts = stages.first() else return []
+  var routes = firsts
+    .filter_map(id => starting_at(network, id, start))
+    .map(leg => Route { legs: [leg], companions: company.aboard(network, leg.load) })
 
-  // Without this, a gap that ends off the network would search every load that ran during it.
-  if last_legs(network, end, start.time).is_empty() { return [] }
-
-  var routes = first_legs(network, start, end.time)
-    .filter(leg => not ignored(leg.load))
-    .map(leg => {
-      Route { legs: [leg], companions: company.aboard(network, leg.load) }
-    })
-
-  var tried = Set<Int>()
-  while not routes.is_empty() {
+  for stage in stages[1..] {
     invariant every route in routes { route.leads_from(start, network) }
 
-    finished = routes.filter_map(route => finish(network, route, end))
-    prove every route in finished {
-      every leg in route.legs { network.runs(leg, [start, end]) }
-    }
-
-    if finished.max_by(route => (route.companions, -route.last().load)) is some(best) {
-      return labeled(best.legs, best.has_rivals or finished.size > 1)
-    }
-
-    for route in routes { tried.add(route.last().load) }
-    routes = extend(network, routes, start, end.time, company, id => tried.has(id) or ignored(id))
+    routes = extend(network, routes, stage, start, company)
   }
 
-  []
+  finished = routes.filter_map(route => finish(network, route, end))
+  prove every route in finished {
+    every leg in route.legs { network.runs(leg, [start, end]) }
+  }
+
+  best = finished.max_by(route => (route.companions, -route.last().load)) else return []
+  labeled(best.legs, best.has_rivals or finished.size > 1)
 }
 
 // Returns the leg that brought a parcel to its first scan, if that's an arrival with some load.
@@ -84,7 +80,9 @@ pub fn leading_to(network: Network, end: Scan, company: Company) -> Leg? {
   claim if result is some(leg) { network.runs(leg, [end]) }
 
   if end.event is not :arrived { return none }
-  likeliest(network, last_legs(network, end, end.time), company)
+  ids = loads_arriving_with(network, end)
+  leg = try ending_at(network, network.leg(try company.likeliest(network, ids)), end)
+  Leg { ..leg, basis: :inferred(has_rivals: ids.size > 1) }
 }
 
 // Returns the leg that a parcel set out on from its last scan, if that's a departure with some
@@ -94,71 +92,39 @@ pub fn leading_from(network: Network, start: Scan, company: Company) -> Leg? {
   claim if result is some(leg) { network.runs(leg, [start]) }
 
   if start.event is not :departed { return none }
-  likeliest(network, first_legs(network, start, start.time), company)
+  ids = loads_leaving_with(network, start)
+  leg = try starting_at(network, try company.likeliest(network, ids), start)
+  Leg { ..leg, basis: :inferred(has_rivals: ids.size > 1) }
 }
 
 pub fn loads_leaving_with(network: Network, departure: Scan) -> List<Int> {
-  first_legs(network, departure, departure.time).map(leg => leg.load)
+  network.leaving(departure.place, departure.time - network.window, departure.time + network.window)
+    .filter(id => network.can_follow(id, departure))
 }
 
-fn likeliest(network: Network, legs: [Leg], company: Company) -> Leg? {
-  best = try legs.max_by(leg => (company.aboard(network, leg.load), -leg.load))
-  Leg { ..best, basis: :inferred(has_rivals: legs.size > 1) }
+fn loads_arriving_with(network: Network, arrival: Scan) -> List<Int> {
+  network.arriving(arrival.place, arrival.time - network.window, arrival.time + network.window)
+    .filter(id => network.can_precede(id, arrival))
 }
 
 fn labeled(legs: [Leg], has_rivals: Bool) -> List<Leg> {
   legs.map(leg => Leg { ..leg, basis: :inferred(has_rivals: has_rivals) })
 }
 
-// The legs that could come right after a scan, for a parcel that left by the deadline.
-fn first_legs(network: Network, start: Scan, deadline: Moment) -> List<Leg> {
-  claim every leg in result { leg.follows(start) and network.runs(leg, [start]) }
+// A ride in a load, fitted to the scan before it.
+fn starting_at(network: Network, id: Int, start: Scan) -> Leg? {
+  claim if result is some(leg) { leg.follows(start) and network.runs(leg, [start]) }
 
-  ids = if start.event is :departed {
-    network.leaving(start.place, start.time - network.window, start.time + network.window)
-  } else {
-    network.leaving(start.place, start.time, deadline)
-  }
-
-  ids.filter_map(id => starting_at(network, network.leg(id), start))
+  if not network.can_follow(id, start) { return none }
+  leg = network.leg(id)
+  if start.event is :departed { Leg { ..leg, left: start.time } } else { leg }
 }
 
-// The legs that could come right before a scan, for a parcel that arrived no sooner than
-// `earliest`.
-fn last_legs(network: Network, end: Scan, earliest: Moment) -> List<Leg> {
-  claim every leg in result { leg.precedes(end) and network.runs(leg, [end]) }
-
-  ids = if end.event is :arrived {
-    network.arriving(end.place, end.time - network.window, end.time + network.window)
-  } else {
-    network.arriving(end.place, earliest, end.time)
-  }
-
-  ids.filter_map(id => ending_at(network, network.leg(id), end))
-}
-
-// Fits a leg to the scan before it. A parcel that was scanned onto a vehicle left right then, and
-// any other may have waited.
-fn starting_at(network: Network, leg: Leg, start: Scan) -> Leg? {
-  if leg.from != start.place { return none }
-  if start.event is not :departed {
-    return if start.time <= leg.left { leg } else { none }
-  }
-
-  together = network.loads[leg.load].departure.admits(start.time, network.window)
-  if together and start.time < leg.arrived { Leg { ..leg, left: start.time } } else { none }
-}
-
-// Fits a leg to the scan after it, likewise.
+// Fits a leg to the scan after it.
 fn ending_at(network: Network, leg: Leg, end: Scan) -> Leg? {
-  if leg.to != end.place { return none }
-  if end.event is not :arrived {
-    return if leg.arrived <= end.time { leg } else { none }
-  }
-
-  load = network.loads[leg.load]
-  together = load.arrival.admits(end.time, network.window) and load.left() < end.time
-  if together and leg.left < end.time { Leg { ..leg, arrived: end.time } } else { none }
+  if not network.can_precede(leg.load, end) { return none }
+  if end.event is not :arrived { return leg }
+  if leg.left < end.time { Leg { ..leg, arrived: end.time } } else { none }
 }
 
 fn finish(network: Network, route: Route, end: Scan) -> Route? {
@@ -168,30 +134,30 @@ fn finish(network: Network, route: Route, end: Scan) -> Route? {
   finished
 }
 
-// Adds one more leg, giving the best route onto each load that isn't skipped.
+// Adds one more leg, giving the best route onto each load of the next stage.
 fn extend(
   network: Network,
   routes: [Route],
+  stage: [Int],
   start: Scan,
-  deadline: Moment,
   company: Company,
-  skipped: fn(Int) -> Bool,
 ) -> List<Route> {
   proved require every route in routes { route.leads_from(start, network) }
   claim every route in result { route.leads_from(start, network) }
 
   var longer = List<Route>()
-  for place, arrivals in routes.group_by(route => copy route.last().to) {
+  by_place = routes.group_by(route => copy route.last().to)
+  for place, ids in stage.group_by(id => copy network.loads[id].from) {
     invariant every route in longer { route.leads_from(start, network) }
 
+    arrivals = by_place[place]
     prove every route in arrivals { route.leads_from(start, network) }
     waiting = contenders(arrivals)
     prove every route in waiting { route.leads_from(start, network) }
-    for id in network.leaving(place, waiting[0].last().arrived, deadline) {
-      if skipped(id) { continue }
+    for id in ids {
       leg = network.leg(id)
       feeders = waiting.filter(route => route.last().connects_to(leg))
-      best = feeders.max_by(route => route.companions) else panic("the first to arrive connects")
+      best = feeders.max_by(route => route.companions) else panic("each stage connects to the last")
       prove best.leads_from(start, network)
       longer.push(Route {
         legs: best.legs + [leg],

@@ -1,0 +1,181 @@
+// Finds the loads that are on the shortest chains between two scans.
+//
+// It searches from both ends of the gap, a leg at a time, on whichever side has fewer loads to try.
+// So a chain through a hub is found without trying the trucks to all of the hub's other depots.
+import ./loads { Span }
+import ./network { Network }
+import ./scans { Scan }
+import ./timetable { Link, Timetable, mirror }
+
+type Direction = onward | backward
+
+// The search from one end of a gap. Going backward, its times and links are mirrored.
+type Side {
+  network: read Network,
+  scan: read Scan,
+  direction: Direction,
+  stages: List<List<Link>> = [],  // the links that it takes one leg to reach, two legs, and so on
+  frontier: Map<Int, Span>,  // by place, when the links of the next stage leave
+  soonest: Map<Int, Moment> = Map(),  // by place, the earliest arrival in any stage
+}
+
+// Returns the loads that are first on some shortest chain, then those that are second, and so on.
+// It's empty if there's no chain of loads that aren't `ignored`.
+pub fn stages_between(
+  network: Network,
+  start: Scan,
+  end: Scan,
+  ignored: fn(Int) -> Bool,
+) -> List<List<Int>> {
+  var onward = side_at(network, start, end, :onward) else return []
+  var backward = side_at(network, end, start, :backward) else return []
+  while backward.deadline() is some(latest) and onward.deadline() is some(earliest) {
+    middle = bridges(onward, backward, latest).filter(link => not ignored(link.load))
+    if not middle.is_empty() {
+      before = onward.stages_leading_to(middle)
+      after = backward.stages_leading_to(middle.map(link => link.mirrored()))
+      var stages =
+        before.reversed() + [middle] + after.map(stage => stage.map(link => link.mirrored()))
+      settle_ties(
+        edit stages,
+        side_at(network, start, end, :onward) else panic("it was found above"),
+        end.time,
+        ignored,
+      )
+      return stages.map(stage => stage.map(link => link.load))
+    }
+
+    if onward.choices(latest) <= backward.choices(earliest) {
+      onward.advance(latest, ignored)
+    } else {
+      backward.advance(earliest, ignored)
+    }
+  }
+
+  []
+}
+
+// This is none if no load has been to the scan's place.
+fn side_at(network: Network, scan: Scan, other: Scan, direction: Direction) -> Side? {
+  (time, deadline, is_at_door) = match direction {
+    :onward => (scan.time, other.time, scan.event is :departed)
+    :backward => (mirror(scan.time), mirror(other.time), scan.event is :arrived)
+  }
+
+  period = if is_at_door {
+    Span { first: time - network.window, last: time + network.window }
+  } else {
+    Span { first: time, last: deadline }
+  }
+
+  Side {
+    network,
+    scan,
+    direction,
+    frontier: Map.of_pairs([(try network.places.get(scan.place), period)]),
+  }
+}
+
+fn Side.timetable(self) -> read Timetable {
+  if @direction is :onward { @network.onward } else { @network.backward }
+}
+
+// The latest that a link of the other side can leave and still meet this one, if it has any left.
+fn Side.deadline(self) -> Moment? { @frontier.map((_, period) => mirror(period.first)).max() }
+
+fn Side.leaving(self, place: Int, period: Span, deadline: Moment) -> [Link] {
+  @timetable().leaving(place, Span { first: period.first, last: min(period.last, deadline) })
+}
+
+fn Side.choices(self, deadline: Moment) -> Int {
+  @frontier.map((place, period) => @leaving(place, period, deadline).size).sum()
+}
+
+// Whether a link belongs in the next stage. Those that fit the scan itself are in the first alone.
+fn Side.reaches(self, link: Link) -> Bool {
+  period = @frontier.get(link.from) else return false
+  fits = match @direction {
+    :onward => @network.can_follow(link.load, @scan)
+    :backward => @network.can_precede(link.load, @scan)
+  }
+
+  period.has(link.left) and fits == @stages.is_empty()
+}
+
+// Adds the next stage, leaving out any link that leaves after the deadline.
+fn Side.advance(edit self, deadline: Moment, ignored: fn(Int) -> Bool) {
+  var stage = List<Link>(), frontier = Map<Int, Span>()
+  for place, period in @frontier {
+    for link in @leaving(place, period, deadline) {
+      if ignored(link.load) or not @reaches(link) { continue }
+      stage.push(link)
+      edit next = frontier.get_or_insert(link.to, Span { first: link.arrived, last: deadline })
+      next.first = min(next.first, link.arrived)
+    }
+  }
+
+  // Whatever left a place after an earlier stage got there has been reached already.
+  for place, edit period in frontier {
+    if @soonest.get(place) is some(time) { period.last = min(period.last, time - 1us) }
+  }
+
+  frontier.retain((_, period) => period.first <= period.last)
+  for place, period in frontier { @soonest[place] = period.first }
+  @frontier = frontier
+  @stages.push(stage)
+}
+
+// The links that both sides would reach next. Each makes a whole chain.
+fn bridges(onward: Side, backward: Side, deadline: Moment) -> List<Link> {
+  var found = List<Link>()
+  for from, period in onward.frontier {
+    leaving = onward.leaving(from, period, deadline)
+    if leaving.size <= backward.frontier.size {
+      found.extend(leaving)
+    } else {
+      for to, _ in backward.frontier { found.extend(onward.timetable().on_lane(from, to, period)) }
+    }
+  }
+
+  found.retain(link => backward.reaches(link.mirrored()) and onward.reaches(link))
+  found
+}
+
+// What's left of each stage if it has to lead on to one of these links. The last stage comes first.
+fn Side.stages_leading_to(self, goals: [Link]) -> List<List<Link>> {
+  var kept = List<List<Link>>()
+  for stage in reverse @stages {
+    var last_call = Map<Int, Moment>()
+    for link in if kept.last() is some(next) { next[..] } else { goals } {
+      edit latest = last_call.get_or_insert(link.from, link.left)
+      latest = max(latest, link.left)
+    }
+
+    kept.push(
+      stage.filter(link => last_call.get(link.to) is some(latest) and link.arrived <= latest)
+    )
+  }
+
+  kept
+}
+
+// Of two loads that reach a place at once, and are as likely, the one that's first in its stage is
+// taken. That mustn't depend on where the two sides met. So it's the order of a search from the
+// start alone, which is only run as far as there are such ties.
+fn settle_ties(
+  edit stages: List<List<Link>>,
+  take search: Side,
+  deadline: Moment,
+  ignored: fn(Int) -> Bool,
+) {
+  for edit stage in stages { stage.sort_by(link => link.load) }
+
+  for at in 1..stages.size - 1 {
+    edit stage = stages[at]
+    arrivals = stage.group_by(link => (link.to, link.arrived))
+    if arrivals.all((_, tied) => tied.all(link => link.from == tied[0].from)) { continue }
+    while search.stages.size < at { search.advance(deadline, ignored) }
+    by_place = stage.group_by(link => link.from)
+    stage = search.frontier.keys().flat_map(place => by_place.get(place) else [])
+  }
+}
