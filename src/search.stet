@@ -302,7 +302,7 @@ fn lead_for(
     _ => nth_without(headway.times, companions / 2, own?.time)  // the scan that made a majority
   }
 
-  last_load = LastLoad { leg, position, companions, sightings: headway.tally_without(own) }
+  last_load = LastLoad { leg, position, companions, sightings: headway.tally_without(parcel, own) }
   Lead { journey: parcel, status, due, last_load, rivals }
 }
 
@@ -364,24 +364,37 @@ fn position_after(last_leg: Leg, timeline: Timeline) -> Position {
   position
 }
 
-// When the parcels in one load were first scanned farther along, in order of time.
+// When and where the parcels in one load were first scanned farther along.
 data Headway {
-  times: List<Moment>,
-  by_place: Map<(Text, Bool), List<Moment>>,  // The Bool is true for deliveries.
+  times: List<Moment>,  // in order
+  groups: Map<Stop, Group>,
 }
+
+data Stop { place: Text, is_delivery: Bool }
+
+fn stop_of(scan: Scan) -> Stop {
+  Stop { place: scan.place, is_delivery: scan.event is :delivered }
+}
+
+// Some of a load's parcels, and the times of their scans. Each list is in its own order.
+data Group { riders: List<Int> = [], times: List<Moment> = [] }
 
 // Each is worked out only once, since all of a big load's parcels can go quiet together.
 type Headways = Map<Ride, Headway>
 
 fn headway_of(riders: [Int], journeys: [Journey], ride: Ride) -> Headway {
-  farther =
-    riders.filter_map(rider => next_appearance(journeys[rider], ride)).sorted_by(scan => scan.time)
-  var by_place = Map<(Text, Bool), List<Moment>>()
-  for scan in farther {
-    by_place.get_or_insert((scan.place, scan.event is :delivered), []).push(scan.time)
+  var times = List<Moment>(), groups = Map<Stop, Group>()
+  for rider in riders {
+    scan = next_appearance(journeys[rider], ride) else continue
+    edit group = groups.get_or_insert(stop_of(scan), Group {})
+    group.riders.push(rider)
+    group.times.push(scan.time)
+    times.push(scan.time)
   }
 
-  Headway { times: farther.map(scan => scan.time), by_place }
+  times.sort()
+  for _, edit group in groups { group.times.sort() }
+  Headway { times, groups }
 }
 
 // A parcel's first scan that's farther along, if it rode in the load and has one.
@@ -408,22 +421,20 @@ fn is_farther_along(scan: Scan, ride: Ride) -> Bool {
   scan.event is :delivered or (scan.place != ride.to and scan.place != ride.from)
 }
 
-fn Headway.tally_without(self, own: read Scan?) -> List<Sighting> {
-  var sightings = List<Sighting>()
-  for (place, is_delivery), times in @by_place {
-    own_time = if own is some(scan)
-        and scan.place == place
-        and (scan.event is :delivered) == is_delivery {
-      scan.time
-    } else {
-      none
-    }
-
-    count = times.size - Int(own_time is not none)
-    if count > 0 {
-      sightings.push(Sighting { place, is_delivery, count, first: nth_without(times, 0, own_time) })
-    }
+// Where the others were next scanned, given this parcel's own first scan that's farther along.
+fn Headway.tally_without(self, parcel: Int, own: read Scan?) -> List<Sighting> {
+  own_stop = own.map(scan => stop_of(scan))
+  var found = List<(Sighting, Int)>()
+  for stop, group in @groups {
+    count = group.times.size - Int(own_stop == stop)
+    if count == 0 { continue }
+    first = nth_without(group.times, 0, if own_stop == stop { own?.time } else { none })
+    first_rider = group.riders.first_where(rider => rider != parcel) else panic("one was counted")
+    found.push(
+      (Sighting { place: stop.place, is_delivery: stop.is_delivery, count, first }, first_rider)
+    )
   }
 
-  sightings.sorted_by(sighting => (-sighting.count, sighting.first, sighting.place[..]))
+  found.sort_by(((seen, first_rider)) => (-seen.count, seen.first, seen.place[..], first_rider))
+  found.map(((seen, _)) => copy seen)
 }

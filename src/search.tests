@@ -124,6 +124,16 @@ test "places where as many companions appeared are in order of time" {
   expect last_load_of_p(text).sightings.map(sighting => sighting.place) == ["Z", "W"]
 }
 
+test "a delivery and another scan that tie at one place are in order of their first companions" {
+  text = """
+    p: {ride}, seen Z 200
+    a: {ride}, delivered Z 400
+    b c: {ride}, seen Z 300
+    d: {ride}, delivered Z 300
+    """
+  expect last_load_of_p(text).sightings.map(sighting => sighting.is_delivery) == [true, false]
+}
+
 test "a parcel that has moved on by itself isn't left behind" {
   later = each("departed Y 200", "seen W 200")
   expect outline("a b: {ride}, delivered Z 500\np: {ride}, {later}") == ["p quiet 1200"]
@@ -248,22 +258,18 @@ fn expect_as_modeled(parcels: [Parcel]) {
   for lead in search_list(all, network, watch) {
     known = lead.last_load else continue
     next = model_next_scans(lead.journey, known.leg, all)
-    farther = next.filter_map(scan => scan).sorted_by(scan => scan.time)
+    farther = next.filter_map(scan => scan)
     sightings = farther
       .group_by(scan => (copy scan.place, scan.event == :delivered))
-      .map((key, scans) => Sighting {
-        place: key.0,
-        is_delivery: key.1,
-        count: scans.size,
-        first: scans[0].time,
+      .map((key, scans) => {
+        first = scans.map(scan => scan.time).sorted()[0]
+        Sighting { place: key.0, is_delivery: key.1, count: scans.size, first }
       })
 
     expect known.companions == next.size
-    expect known.sightings.size == sightings.size
-      and sightings.all(each => known.sightings.has(each))
-    expect known.sightings.map(each => (-each.count, each.first, each.place[..])).is_sorted()
+    expect known.sightings == sightings.sorted_by(each => (-each.count, each.first, each.place[..]))
     if lead.status == :left_behind and known.position == :unloaded {
-      expect lead.due == farther[next.size / 2].time
+      expect lead.due == farther.map(scan => scan.time).sorted()[next.size / 2]
     }
   }
 }
