@@ -19,15 +19,16 @@ type Side {
   soonest: Map<Int, Moment> = Map(),  // by place, the earliest arrival in any stage
 }
 
-// Returns the loads that are first on some shortest chain, then those that are second, and so on.
+// Returns the links that are first on some shortest chain, then those that are second, and so on.
 // It's empty if there's no chain of loads that aren't `ignored`.
 pub fn stages_between(
   network: Network,
   start: Scan,
   end: Scan,
   ignored: fn(Int) -> Bool,
-) -> List<List<Int>> {
-  var onward = side_at(network, start, end, :onward) else return []
+) -> List<List<Link>> {
+  from_start = side_at(network, start, end, :onward) else return []
+  var onward = copy from_start
   var backward = side_at(network, end, start, :backward) else return []
   while backward.deadline() is some(latest) and onward.deadline() is some(earliest) {
     middle = bridges(onward, backward, latest).filter(link => not ignored(link.load))
@@ -36,13 +37,8 @@ pub fn stages_between(
       after = backward.stages_leading_to(middle.map(link => link.mirrored()))
       var stages =
         before.reversed() + [middle] + after.map(stage => stage.map(link => link.mirrored()))
-      settle_ties(
-        edit stages,
-        side_at(network, start, end, :onward) else panic("it was found above"),
-        end.time,
-        ignored,
-      )
-      return stages.map(stage => stage.map(link => link.load))
+      settle_ties(edit stages, from_start, end.time, ignored)
+      return stages
     }
 
     if onward.choices(latest) <= backward.choices(earliest) {

@@ -3,6 +3,7 @@ import ./chains
 import ./network { Network }
 import ./scans { Scan }
 import ./timeline { Leg }
+import ./timetable { Link }
 
 // The loads that a parcel is known to have been in just before and after a gap. Their witnesses
 // are its companions, and a load that carried more of them is likelier to have carried it too.
@@ -25,15 +26,13 @@ pub spec fn is_chain(legs: [Leg]) -> Bool {
   legs.size > 0 and every i in 1..legs.size { legs[i - 1].connects_to(legs[i]) }
 }
 
-// A chain of loads from the scan at the start of a gap.
-type Route { legs: List<Leg>, companions: Int, has_rivals: Bool = false }
-  claim is_chain(@legs)
-
-spec fn Route.leads_from(self, start: Scan, network: Network) -> Bool {
-  @legs[0].follows(start) and every leg in @legs { network.runs(leg, [start]) }
+// The likeliest chain from the start of a gap that ends with one link.
+data Route {
+  last: Link,
+  previous: Int? = none,  // a position among the routes that are one leg shorter
+  companions: Int,
+  has_rivals: Bool = false,  // whether any other of those connects to it
 }
-
-fn Route.last(self) -> read Leg { @legs[@legs.size - 1] }
 
 // Returns the legs that lead from one scan to the next, or nothing if no chain of loads fits. The
 // chain with the fewest legs wins, since it takes the fewest missed scans, then the one with the
@@ -54,24 +53,19 @@ pub fn between(
 
   if start.place == end.place { return [] }
   stages = chains.stages_between(network, start, end, ignored)
-  firsts = stages.first() else return []
-  var routes = firsts
-    .filter_map(id => starting_at(network, id, start))
-    .map(leg => Route { legs: [leg], companions: company.aboard(network, leg.load) })
-
-  for stage in stages[1..] {
-    invariant every route in routes { route.leads_from(start, network) }
-
-    routes = extend(network, routes, stage, start, company)
+  if stages.is_empty() { return [] }
+  (ids, has_rivals) = likeliest_chain(network, stages, company)
+  var legs: List<Leg> = [starting_at(network, ids[0], start) else panic("the first stage fits")]
+  for id in ids[1..] {
+    leg = network.leg(id)
+    if not legs[legs.size - 1].connects_to(leg) { panic("each stage connects to the last") }
+    legs.push(leg)
   }
 
-  finished = routes.filter_map(route => finish(network, route, end))
-  prove every route in finished {
-    every leg in route.legs { network.runs(leg, [start, end]) }
-  }
-
-  best = finished.max_by(route => (route.companions, -route.last().load)) else return []
-  labeled(best.legs, best.has_rivals or finished.size > 1)
+  // One load can fit each of two scans at the same instant, but it can't run between them.
+  last = ending_at(network, legs[legs.size - 1], end) else return []
+  legs[legs.size - 1] = last
+  labeled(legs, has_rivals)
 }
 
 // Returns the leg that brought a parcel to its first scan, if that's an arrival with some load.
@@ -127,59 +121,56 @@ fn ending_at(network: Network, leg: Leg, end: Scan) -> Leg? {
   if leg.left < end.time { Leg { ..leg, arrived: end.time } } else { none }
 }
 
-fn finish(network: Network, route: Route, end: Scan) -> Route? {
-  last = try ending_at(network, route.last(), end)
-  var finished = route
-  finished.legs[route.legs.size - 1] = last
-  finished
+// Returns a load from each stage, and whether any other chain runs through them all.
+fn likeliest_chain(network: Network, stages: [List<Link>], company: Company) -> (List<Int>, Bool) {
+  firsts =
+    stages[0].map(link => Route { last: link, companions: company.aboard(network, link.load) })
+  var by_length: List<List<Route>> = [firsts]
+  for stage in stages[1..] {
+    by_length.push(extend(network, by_length[by_length.size - 1], stage, company))
+  }
+
+  whole = by_length[by_length.size - 1]
+  var position = whole.find_max_by(route => (route.companions, -route.last.load))
+  var ids = List<Int>(), has_rivals = whole.size > 1
+  for routes in reverse by_length {
+    route = routes[position else panic("a route goes back to the first stage")]
+    ids.push(route.last.load)
+    has_rivals = has_rivals or route.has_rivals
+    position = route.previous
+  }
+
+  (ids.reversed(), has_rivals)
 }
 
-// Adds one more leg, giving the best route onto each load of the next stage.
-fn extend(
-  network: Network,
-  routes: [Route],
-  stage: [Int],
-  start: Scan,
-  company: Company,
-) -> List<Route> {
-  proved require every route in routes { route.leads_from(start, network) }
-  claim every route in result { route.leads_from(start, network) }
+// Adds one more leg, giving the best route onto each link of the next stage.
+fn extend(network: Network, routes: [Route], stage: [Link], company: Company) -> List<Route> {
+  waiting = contenders(routes)
+  stage.map(link => {
+    here = waiting[link.from]
+    feeders = here[..here.partition_point(at => routes[at].last.arrived <= link.left)]
+    best = feeders.max_by(at => routes[at].companions) else panic("the first to arrive connects")
+    Route {
+      last: link,
+      previous: best,
+      companions: routes[best].companions + company.aboard(network, link.load),
+      has_rivals: feeders.size > 1,
+    }
+  })
+}
 
-  var longer = List<Route>()
-  by_place = routes.group_by(route => copy route.last().to)
-  for place, ids in stage.group_by(id => copy network.loads[id].from) {
-    invariant every route in longer { route.leads_from(start, network) }
-
-    arrivals = by_place[place]
-    prove every route in arrivals { route.leads_from(start, network) }
-    waiting = contenders(arrivals)
-    prove every route in waiting { route.leads_from(start, network) }
-    for id in ids {
-      leg = network.leg(id)
-      feeders = waiting.filter(route => route.last().connects_to(leg))
-      best = feeders.max_by(route => route.companions) else panic("each stage connects to the last")
-      prove best.leads_from(start, network)
-      longer.push(Route {
-        legs: best.legs + [leg],
-        companions: best.companions + company.aboard(network, id),
-        has_rivals: best.has_rivals or feeders.size > 1,
-      })
+// The positions of the routes to each place, in the order that they arrive. A later one matters
+// only if it has more companions than all before it. The second is kept anyway, to show that the
+// first has a rival.
+fn contenders(routes: [Route]) -> Map<Int, List<Int>> {
+  var by_place = Map<Int, List<Int>>()
+  for at in List.filled_by(routes.size, at => at).sorted_by(at => routes[at].last.arrived) {
+    edit kept = by_place.get_or_insert(routes[at].last.to, [])
+    if kept.size < 2
+        or kept.last_items(2).all(other => routes[other].companions < routes[at].companions) {
+      kept.push(at)
     }
   }
 
-  longer
-}
-
-// Of the routes to one place, a later one matters only if it has more companions than all before
-// it. The second is kept anyway, to show that the first has a rival.
-fn contenders(routes: [Route]) -> List<Route> {
-  claim every route in result { routes.has(route) }
-
-  var kept = List<Route>(), most = 0
-  for route in routes.sorted_by(each => each.last().arrived) {
-    if kept.size < 2 or route.companions > most { kept.push(route) }
-    most = max(most, route.companions)
-  }
-
-  kept
+  by_place
 }

@@ -136,3 +136,8 @@ def carrier(tiers, scanned):
 for tiers, scanned in [([1], 0.4), ([2], 0), ([20], 0.3), ([50, 1], 0.1)]:
     title = f"1,000 depots under {tiers} hubs, with {scanned:.0%} of the scans on the way"
     check(title, carrier(tiers, scanned))
+
+# A parcel that left the hub on a truck that nothing revealed fits a round trip to any other depot.
+revealed = [scans[at : at + 2] for scans in through_hub for at in (0, 2) if rng.random() < 0.9]
+via_hub = [[*ends, (rng.randrange(3) * DAY + 14 * HOUR, "Hub", "departed")] for ends in ends_only]
+check("trucks that nothing revealed", 2 * revealed + via_hub[:50_000] + ends_only[50_000:])
