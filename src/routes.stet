@@ -57,6 +57,11 @@ pub fn between(
   (ids, has_rivals) = likeliest_chain(network, stages, company)
   var legs: List<Leg> = [starting_at(network, ids[0], start) else panic("the first stage fits")]
   for id in ids[1..] {
+    invariant is_chain(legs) and legs[0].follows(start)
+    invariant every leg in legs {
+      network.runs(leg, [start]) and leg.arrived == network.loads[leg.load].arrived()
+    }
+
     leg = network.leg(id)
     if not legs[legs.size - 1].connects_to(leg) { panic("each stage connects to the last") }
     legs.push(leg)
@@ -108,6 +113,7 @@ fn labeled(legs: [Leg], has_rivals: Bool) -> List<Leg> {
 // A ride in a load, fitted to the scan before it.
 fn starting_at(network: Network, id: Int, start: Scan) -> Leg? {
   claim if result is some(leg) { leg.follows(start) and network.runs(leg, [start]) }
+  claim if result is some(leg) { leg.arrived == network.loads[leg.load].arrived() }
 
   if not network.can_follow(id, start) { return none }
   leg = network.leg(id)

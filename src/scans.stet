@@ -12,6 +12,7 @@ pub type Event =
 // A gate scan was recorded as `seen`, just after a departure or just before an arrival. Its `event`
 // is the one that it counts as, so only the order of scans and the printing need to tell it apart.
 pub data Scan { time: Moment, place: Text, event: Event, is_gate: Bool = false }
+  where not @is_gate or @event is :departed | :arrived
 
 pub fn Scan.recorded_event(self) -> Event {
   if @is_gate { :seen } else { @event }
@@ -33,8 +34,40 @@ spec fn is_in_order(earlier: Scan, later: Scan) -> Bool {
     or (earlier.time == later.time and Int(earlier.recorded_event()) <= Int(later.recorded_event()))
 }
 
-// Puts the scans in order, drops exact repeats, and gives each gate scan the event that it counts
-// as.
+// The scan at `at` is `seen`, at the place of the scan at `door` and within the window
+// of it. So is each scan between them.
+spec fn is_beside(scans: [Scan], at: Int, door: Int, window: Duration) -> Bool {
+  0 <= at < scans.size
+    and 0 <= door < scans.size
+    and -window <= scans[at].time - scans[door].time <= window
+    and every i in min(at, door + 1)..max(at + 1, door) {
+      scans[i].event is :seen and scans[i].place == scans[door].place
+    }
+}
+
+spec fn follows(event: Event, scans: [Scan], at: Int, window: Duration) -> Bool {
+  any door in 0..min(at, scans.size) {
+    scans[door].event == event and is_beside(scans, at, door, window)
+  }
+}
+
+spec fn precedes(event: Event, scans: [Scan], at: Int, window: Duration) -> Bool {
+  any door in max(at + 1, 0)..scans.size {
+    scans[door].event == event and is_beside(scans, at, door, window)
+  }
+}
+
+spec fn counts_as(scans: [Scan], at: Int, window: Duration) -> Event? {
+  if follows(:departed, scans, at, window) {
+    :departed
+  } else if precedes(:arrived, scans, at, window) {
+    :arrived
+  } else {
+    scans.get(at)?.event
+  }
+}
+
+// Puts the scans in order, drops exact repeats, and marks the gate scans.
 pub fn Parcel.new(id: Str, take scans: List<Scan>, window: Duration) -> Parcel {
   require scans.size > 0, not scans.any(scan => scan.is_gate)
   claim every scan in old scans {
@@ -42,27 +75,58 @@ pub fn Parcel.new(id: Str, take scans: List<Scan>, window: Duration) -> Parcel {
   }
 
   claim every kept in result.scans { (old scans).has(kept.as_recorded()) }
+  claim every at, kept in result.scans {
+    kept.event == counts_as(result.scans.map(scan => scan.as_recorded()), at, window)
+  }
 
   scans.sort_by(scan => (scan.time, Int(scan.event), scan.place[..]))
   scans.dedup()
+  marked = with_gates_marked(scans, window)
+  prove marked.map(scan => scan.as_recorded()) == scans
+  Parcel { id, scans: marked }
+}
+
+fn with_gates_marked(scans: [Scan], window: Duration) -> List<Scan> {
+  proved require every scan in scans { not scan.is_gate }
+  claim result.size == scans.size
+  claim every at, scan in result { scan.as_recorded() == scans[at] }
+  claim every at, scan in result { scan.event == counts_as(scans, at, window) }
+
   departures = gate_scans(scans, :departed, window)
   arrivals = gate_scans(scans.reversed(), :arrived, window).reversed()
-  for at, edit scan in scans {
+  List.filled_by(scans.size, at => {
     // One that's both is between two scans at its own place, so it's at the end of no leg.
-    scan.is_gate = departures[at] or arrivals[at]
-    if scan.is_gate {
-      scan.event = if departures[at] { :departed } else { :arrived }
+    event: Event = if departures[at] {
+      :departed
+    } else if arrivals[at] {
+      :arrived
+    } else {
+      scans[at].event
     }
-  }
 
-  Parcel { id, scans }
+    Scan { ..scans[at], event, is_gate: departures[at] or arrivals[at] }
+  })
 }
 
 // Whether each scan is in a run of `seen` scans that follows one of this event, at the same place,
 // and is within the window of that one.
 fn gate_scans(scans: [Scan], event: Event, window: Duration) -> List<Bool> {
+  proved require event is not :seen
+  claim result.size == scans.size
+  claim every at, is_gate in result { is_gate == follows(event, scans, at, window) }
+
   var are_gates = List<Bool>(), start = 0
   for at, scan in scans {
+    invariant are_gates.size == at and 0 <= start and start <= max(at - 1, 0)
+    invariant every i, is_gate in are_gates { is_gate == follows(event, scans, i, window) }
+    invariant every i in start + 1..at {
+      scans[i].event is :seen and scans[i].place == scans[start].place
+    }
+
+    invariant start == 0
+      or scans[start].event is not :seen
+      or scans[start].place != scans[start - 1].place
+
     if scan.event is not :seen or scan.place != scans[start].place { start = at }
     door = scans[start]
     are_gates.push(start < at and door.event == event and (scan.time - door.time).abs() <= window)

@@ -212,6 +212,8 @@ pub fn search_list(journeys: [Journey], network: Network, watch: Watch) -> List<
         == if i < position and each.parcel.is_quiet(watch) { 1 } else { 0 }
     }
 
+    invariant are_right(headways, journeys)
+
     if journey.parcel.is_quiet(watch) {
       leads.push(lead_for(position, journeys, riders, edit headways, network, watch))
     }
@@ -261,7 +263,8 @@ fn lead_for(
   network: Network,
   watch: Watch,
 ) -> Lead {
-  proved require lists_riders(riders, journeys)
+  proved require lists_riders(riders, journeys), are_right(headways, journeys)
+  claim are_right(headways, journeys)
   claim result.journey == parcel
   claim if result.status is :left_behind { was_passed(parcel, journeys, deadline: none) }
 
@@ -288,22 +291,39 @@ fn lead_for(
   load = network.loads[leg.load]
   aboard = riders.get(leg.load) else panic("a load's witnesses rode in it")
   ride = ride_of(leg)
-  headway = headways.get_or_insert_by(ride, () => headway_of(aboard.keys(), journeys, ride))
+  headway = headways.get_or_insert_by(ride, () => headway_of(aboard, journeys, ride))
 
-  // The headway is that of the whole load, and a parcel isn't its own companion.
-  companions = aboard.size - Int(aboard.has(parcel))
-  own = next_appearance(journey, ride)
-  farther = headway.times.size - Int(own is not none)
+  companions = headway.without(parcel, journeys, ride)
   position = position_after(leg, journey.timeline)
-  status = status_of(leg, position, farther, companions)
+  status = status_of(leg, position, companions.passed_at is not none)
   due = match (status, position) {
     (:quiet, _) => quiet_since
     (_, :aboard) => load.arrived()
-    _ => nth_without(headway.times, companions / 2, own?.time)  // the scan that made a majority
+    _ => companions.passed_at else panic("it's left behind")
   }
 
-  last_load = LastLoad { leg, position, companions, sightings: headway.tally_without(parcel, own) }
+  last_load = LastLoad {
+    leg,
+    position,
+    companions: companions.count,
+    sightings: take companions.sightings,
+  }
+
   Lead { journey: parcel, status, due, last_load, rivals }
+}
+
+proof fn one_rider_less(parcel: Int, ride: Ride, journeys: [Journey], end: Int, deadline: Moment?) {
+  require 0 <= parcel < journeys.size, end >= 0
+
+  spec riders = riders_of(ride.load, journeys, end)
+  spec others = riders.filter(rider => rider != parcel)
+  claim riders.has(parcel) == (parcel < end and rode_in(journeys[parcel], ride.load))
+  claim others.size == riders.size - Int(riders.has(parcel))
+  claim count_beyond(others, journeys, ride, deadline)
+    == count_beyond(riders, journeys, ride, deadline)
+      - Int(riders.has(parcel) and got_beyond(journeys[parcel], ride, deadline))
+
+  if end > 0 { one_rider_less(parcel, ride, journeys, end - 1, deadline) }
 }
 
 // The loads that left with the parcel's last scan, apart from one that its journey ends on.
@@ -318,17 +338,31 @@ fn rivals_of(journey: Journey, network: Network) -> List<Int> {
   }
 }
 
+spec fn is_sorted(times: [Moment]) -> Bool {
+  every j in 0..times.size {
+    every i in 0..j { times[i] <= times[j] }
+  }
+}
+
 // The time at this rank, counting from 0, once a parcel's own time is taken out of a sorted list.
 fn nth_without(times: [Moment], rank: Size, own: Moment?) -> Moment {
+  claim times.has(result)
+  claim every time: Moment {
+    if is_sorted(times) and (if own is some(at) { times.has(at) }) {
+      (times.count(each => each <= time) - Int(own is some(at) and at <= time) > rank)
+        == (result <= time)
+    }
+  } by {
+    if is_sorted(times) and rank < times.size { rank_in_sorted(times, rank, time) }
+    if is_sorted(times) and rank + 1 < times.size { rank_in_sorted(times, rank + 1, time) }
+  }
+
   if own is some(time) and time <= times[rank] { times[rank + 1] } else { times[rank] }
 }
 
 proof fn rank_in_sorted(times: [Moment], rank: Int, time: Moment) {
   require 0 <= rank < times.size
-  require every j in 0..times.size {
-    every i in 0..j { times[i] <= times[j] }
-  }
-
+  require is_sorted(times)
   claim (times.count(each => each <= time) > rank) == (times[rank] <= time)
 
   // Either all the times up to that rank are counted, or none from it on is.
@@ -338,10 +372,10 @@ proof fn rank_in_sorted(times: [Moment], rank: Int, time: Moment) {
 // A load splits up at a hub, so a few companions that got away early don't show that this parcel
 // missed its own truck. Once it has moved on, that load says nothing about where it is. Nor does a
 // load that it may never have been in.
-fn status_of(last_leg: Leg, position: Position, farther_along: Int, companions: Int) -> Status {
+fn status_of(last_leg: Leg, position: Position, is_passed: Bool) -> Status {
   match position {
     :moved_on => :quiet
-    _ if farther_along > companions / 2 and not last_leg.has_rivals() => :left_behind
+    _ if is_passed and not last_leg.has_rivals() => :left_behind
     :aboard => :not_scanned_off
     :unloaded => :quiet
   }
@@ -366,6 +400,7 @@ fn position_after(last_leg: Leg, timeline: Timeline) -> Position {
 
 // When and where the parcels in one load were first scanned farther along.
 data Headway {
+  riders: Set<Int>,
   times: List<Moment>,  // in order
   groups: Map<Stop, Group>,
 }
@@ -382,9 +417,42 @@ data Group { riders: List<Int> = [], times: List<Moment> = [] }
 // Each is worked out only once, since all of a big load's parcels can go quiet together.
 type Headways = Map<Ride, Headway>
 
-fn headway_of(riders: [Int], journeys: [Journey], ride: Ride) -> Headway {
+spec fn are_right(headways: Headways, journeys: [Journey]) -> Bool {
+  every ride, headway in headways { headway.is_right(journeys, ride) }
+}
+
+spec fn Headway.is_right(self, journeys: [Journey], ride: Ride) -> Bool {
+  @riders.keys() == riders_of(ride.load, journeys, journeys.size)
+    and is_sorted(@times)
+    and @counts(@riders.keys(), journeys, ride)
+}
+
+// It has one time for each of these riders that's farther along, and that's in one group too.
+spec fn Headway.counts(self, riders: [Int], journeys: [Journey], ride: Ride) -> Bool {
+  @times.size == count_beyond(riders, journeys, ride, deadline: none)
+    and @groups.values().sum(group => group.times.size) == @times.size
+    and (every time: Moment {
+      @times.count(each => each <= time) == count_beyond(riders, journeys, ride, time)
+    })
+    and (every time in @times {
+      any journey in journeys { journey.parcel.scans.any(scan => scan.time == time) }
+    })
+    and every rider in riders {
+      if journeys.get(rider) is some(journey) and next_appearance(journey, ride) is some(scan) {
+        @times.has(scan.time) and @groups.has(stop_of(scan))
+      }
+    }
+}
+
+fn headway_of(aboard: Set<Int>, journeys: [Journey], ride: Ride) -> Headway {
+  proved require aboard.keys() == riders_of(ride.load, journeys, journeys.size)
+  claim result.is_right(journeys, ride)
+
+  riders = aboard.keys()
   var times = List<Moment>(), groups = Map<Stop, Group>()
-  for rider in riders {
+  for at, rider in riders {
+    invariant Headway { riders: aboard, times, groups }.counts(riders[..at], journeys, ride)
+
     scan = next_appearance(journeys[rider], ride) else continue
     edit group = groups.get_or_insert(stop_of(scan), Group {})
     group.riders.push(rider)
@@ -394,11 +462,59 @@ fn headway_of(riders: [Int], journeys: [Journey], ride: Ride) -> Headway {
 
   times.sort()
   for _, edit group in groups { group.times.sort() }
-  Headway { times, groups }
+  Headway { riders: aboard, times, groups }
+}
+
+data Companions {
+  count: Int,
+  passed_at: Moment?,  // when more than half of them were farther along, if they are
+  sightings: List<Sighting>,
+}
+
+// The headway is that of the whole load, and a parcel isn't its own companion.
+fn Headway.without(self, parcel: Int, journeys: [Journey], ride: Ride) -> Companions {
+  proved require @is_right(journeys, ride), 0 <= parcel < journeys.size
+  spec others = companions_of(parcel, ride.load, journeys)
+  spec farther = count_beyond(others, journeys, ride, deadline: none)
+  claim result.count == others.size
+  claim result.sightings.sum(sighting => sighting.count) == farther
+  claim (result.passed_at is not none) == (2 * farther > others.size)
+  claim if result.passed_at is some(passed_at) {
+    @times.has(passed_at) and every time: Moment {
+      (2 * count_beyond(others, journeys, ride, time) > others.size) == (passed_at <= time)
+    }
+  }
+
+  count = @riders.size - Int(@riders.has(parcel))
+  own = next_appearance(journeys[parcel], ride)
+  proof one_rider_less(parcel, ride, journeys, journeys.size, none)
+  prove if own is not none { @riders.keys().has(parcel) }
+  prove every time: Moment {
+    count_beyond(others, journeys, ride, time)
+      == @times.count(each => each <= time) - Int(own is some(scan) and scan.time <= time)
+  } by {
+    one_rider_less(parcel, ride, journeys, journeys.size, time)
+  }
+
+  is_passed = @times.size - Int(own is not none) > count / 2
+  Companions {
+    count,
+    passed_at: if is_passed { nth_without(@times, count / 2, own?.time) } else { none },
+    sightings: @tally_without(parcel, own),
+  }
 }
 
 // A parcel's first scan that's farther along, if it rode in the load and has one.
 fn next_appearance(journey: Journey, ride: Ride) -> read Scan? {
+  claim if result is some(scan) {
+    journey.parcel.scans.has(scan) and rode_in(journey, ride.load)
+  }
+
+  claim every deadline: Moment? {
+    got_beyond(journey, ride, deadline)
+      == (result is some(scan) and scan.time <= (deadline else scan.time))
+  }
+
   off = try time_off(journey, ride.load)
   journey.parcel.scans.first_where(scan => scan.time >= off and is_farther_along(scan, ride))
 }
@@ -423,9 +539,18 @@ fn is_farther_along(scan: Scan, ride: Ride) -> Bool {
 
 // Where the others were next scanned, given this parcel's own first scan that's farther along.
 fn Headway.tally_without(self, parcel: Int, own: read Scan?) -> List<Sighting> {
+  claim result.sum(sighting => sighting.count)
+    == @groups.values().sum(group => group.times.size)
+      - Int(own is some(scan) and @groups.has(stop_of(scan)))
+
   own_stop = own.map(scan => stop_of(scan))
   var found = List<(Sighting, Int)>()
   for stop, group in @groups {
+    invariant found.sum(((seen, _)) => seen.count)
+        + _rest.entry_list().sum(each => each.value.times.size)
+      == @groups.values().sum(each => each.times.size)
+        - Int(own_stop is some(at) and @groups.has(at) and not _rest.has(at))
+
     count = group.times.size - Int(own_stop == stop)
     if count == 0 { continue }
     first = nth_without(group.times, 0, if own_stop == stop { own?.time } else { none })
