@@ -117,8 +117,6 @@ fn gate_scans(scans: [Scan], event: Event, window: Duration) -> List<Bool> {
 
   var are_gates = List<Bool>(), start = 0
   for at, scan in scans {
-    invariant are_gates.size == at and 0 <= start and start <= max(at - 1, 0)
-    invariant every i, is_gate in are_gates { is_gate == follows(event, scans, i, window) }
     invariant every i in start + 1..at {
       scans[i].event is :seen and scans[i].place == scans[start].place
     }

@@ -352,21 +352,9 @@ fn nth_without(times: [Moment], rank: Size, own: Moment?) -> Moment {
       (times.count(each => each <= time) - Int(own is some(at) and at <= time) > rank)
         == (result <= time)
     }
-  } by {
-    if is_sorted(times) and rank < times.size { rank_in_sorted(times, rank, time) }
-    if is_sorted(times) and rank + 1 < times.size { rank_in_sorted(times, rank + 1, time) }
   }
 
   if own is some(time) and time <= times[rank] { times[rank + 1] } else { times[rank] }
-}
-
-proof fn rank_in_sorted(times: [Moment], rank: Int, time: Moment) {
-  require 0 <= rank < times.size
-  require is_sorted(times)
-  claim (times.count(each => each <= time) > rank) == (times[rank] <= time)
-
-  // Either all the times up to that rank are counted, or none from it on is.
-  count_join(times[..rank + 1], times[rank + 1..], each => each <= time)
 }
 
 // A load splits up at a hub, so a few companions that got away early don't show that this parcel
