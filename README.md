@@ -195,6 +195,11 @@ These are proved for any scans that have been read, in any run that prints a rep
 the loads and legs that were found fit the scans. They don't say that any are found, or that an
 inferred leg is the truck that the parcel was really on.
 
+**Gate scans**
+- A scan counts as a departure or an arrival just when it was recorded as one, or the rule above
+  makes it one. One that fits both halves of the rule counts as a departure. Each keeps its time,
+  its place and its recorded event.
+
 **Loads**
 - A load has two or more different parcels that were scanned out of one place and next into the
   other. Their scans are within `--window` at each end, and all left before any arrived.
@@ -247,12 +252,14 @@ ones is only tested.
 **Only tested**
 - Reading the scans, the log and the options, matching places in any case, taking the present from
   `--now` or the latest scan, and which parts and parcels `--only` and `--parcel` choose.
+- That ignored columns make no difference, whatever they hold, and that a second log is refused.
+- That gate scans are judged by the `--window` that was given, and are printed as `seen`.
 - That of two parcels that left and arrived together, at least one is in a load. The other may be
   left out, if it doesn't fit the rest of that load.
 - How a lane is split into loads, and which loads are dropped as missed scans at a hub. Each parcel
   that revealed a load is shown as riding it, or has inferred legs if it was dropped.
-- That a chain of loads is found whenever one fits, that it's the likeliest, and when other loads
-  fit too. These are held against a model that tries every chain.
+- That a chain of loads is found whenever one fits, that it's the likeliest, how ties fall, and when
+  other loads fit too. These are held against a model that tries every chain.
 - That a quiet parcel's last departure is put on a load that fits it whenever no van left with it.
 - Where to look, the places where companions next appeared, and the other loads that a parcel may
   have left on.
@@ -262,8 +269,10 @@ ones is only tested.
   the words for the statuses, `(other loads fit too)`, and that lines and entries come out in the
   order that was proved.
 
-That each load and leg arrives after it leaves is also checked at run time. It isn't proved that the
-program never panics. Tests give it damaged files, extreme times and very large inputs.
+That each load and leg arrives after it leaves is also checked at run time. The search for a chain
+of loads isn't proved. What's said above of its legs holds because each chain that it finds is
+checked, on every call. It isn't proved that the program never panics. Tests give it damaged files,
+extreme times and very large inputs.
 
 One test simulates a carrier with 20,000 parcels, hides 15% of the scans, and holds the printed
 report against the real manifests. There, over 99.9% of the inferred legs with no rival are the real
@@ -274,6 +283,10 @@ its depot if its van delivered any other parcel. That run takes under a second. 
 the sheets and logs its searches until no sheet is left, and finds over 95% of the lost parcels that
 are listed. Another test checks that a log of 100,000 rows, or of 10,000 sweeps, adds little time
 for 200,000 parcels.
+
+A report on 200,000 parcels takes one to three seconds, even if they're all on one load or among
+1,000 depots, and test/speed.py times such reports. It can take about ten if tens of thousands of
+them each fit a thousand chains, as when they left a hub on trucks that nothing revealed.
 
 Real scans may be messier, and thinner traffic does worse. With 3,000 parcels on the same trucks,
 99% of the legs with no rival are right, and about two thirds of those with rivals. Set `--window` to

@@ -171,6 +171,7 @@ fn extend(network: Network, routes: [Route], stage: [Link], company: Company) ->
 fn contenders(routes: [Route]) -> Map<Int, List<Int>> {
   var by_place = Map<Int, List<Int>>()
   for at in List.filled_by(routes.size, at => at).sorted_by(at => routes[at].last.arrived) {
+    // The most companions so far are those of one of the last two that were kept.
     edit kept = by_place.get_or_insert(routes[at].last.to, [])
     if kept.size < 2
         or kept.last_items(2).all(other => routes[other].companions < routes[at].companions) {

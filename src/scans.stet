@@ -34,8 +34,8 @@ spec fn is_in_order(earlier: Scan, later: Scan) -> Bool {
     or (earlier.time == later.time and Int(earlier.recorded_event()) <= Int(later.recorded_event()))
 }
 
-// The scan at `at` is `seen`, at the place of the scan at `door` and within the window
-// of it. So is each scan between them.
+// The scan at `at` is `seen`, within the window of the one at `door`, and at its place. Any scan
+// between them is `seen` there too.
 spec fn is_beside(scans: [Scan], at: Int, door: Int, window: Duration) -> Bool {
   0 <= at < scans.size
     and 0 <= door < scans.size
