@@ -53,6 +53,9 @@ None.
   legs wins, then the one with the most parcels from this parcel's loads before and after, and then
   the earliest. "Other loads fit too" counts only chains that are as short, and is said of every leg
   of the chain. No round trip is inferred between two scans at one place.
+- "Earliest" is judged from the end: the last load that left first, and then the load before it that
+  arrived first, and so on. Of two that arrived at once, it's the one that a search outward from the
+  gap's start comes to first.
 - A first scan that's an arrival is put on a load that arrived with it. A last scan that's a
   departure is put on a load that left with it, but only once the parcel is quiet, and only if no
   van left with it. The search list names each load that it could have left on and wasn't put on, in

@@ -163,9 +163,7 @@ fn search_order(loads: [Load], start: Scan, end: Scan, ignored: Int) -> List<Int
   order
 }
 
-test "of chains that are equally likely, it's the one that a search of every load finds" (
-  seed: u32,
-) {
+fn expect_ties_as_modeled(seed: u32) {
   var rng = random.new(seed)
   loads = tangled_loads(edit rng)
   network = Network(loads, window)
@@ -188,7 +186,7 @@ test "of chains that are equally likely, it's the one that a search of every loa
     ignored = rng.below(2 * loads.size)
     legs = between(network, start, end, company, id => id == ignored)
     chains = shortest_chains(loads, start, end, ignored)
-    expect_likeliest(legs, chains, loads, company)
+    expect legs.all(leg => leg.basis == :inferred(has_rivals: chains.size > 1))
 
     order = search_order(loads, start, end, ignored)
     first = chains.min_by(chain => {
@@ -203,6 +201,16 @@ test "of chains that are equally likely, it's the one that a search of every loa
 
     expect legs.map(leg => leg.load) == (first else [])
   }
+}
+
+test "of chains that are equally likely, it's the one that a search of every load finds" (
+  seed: u32,
+) {
+  expect_ties_as_modeled(seed)
+}
+
+test "the legs before two loads that arrive at once don't settle their tie" {
+  expect_ties_as_modeled(212315057)
 }
 
 test "a first arrival or a last departure is put on the likeliest load that fits" (seed: u32) {
