@@ -1,14 +1,9 @@
 // These tests run the real main on a simulated machine.
 import random
 import server/scenarios { CommandResult, run_command, write_file }
-import ./samples { minute }
-import ./scans { Event }
+import ./end_to_end/helpers { example, example_report, one_scan }
 
-const one_scan = "parcel,time,place,event\na,2027-01-04T08:00:00Z,York,seen\n"
-const example: Str = embed "../examples/scans.csv"
-const example_report: Str = embed "../examples/report.txt"
-
-fn with_tool(scene: fn()) {
+pub fn with_tool(scene: fn()) {
   scenarios.run(
     main,
     autostart: false,
@@ -1101,333 +1096,5 @@ test "a file's name isn't taken for a second --searches" with scenarios {
     write_file("--searches", one_scan)
     expect run_command("--searches - -- --searches", input: log_of([]))
       == run_command("one.csv --searches -", input: log_of([]))
-  })
-}
-
-fn run_on(options: Str, rows: Str) -> CommandResult {
-  run_command("- {options}", input: "parcel,time,place,event\n{rows}")
-}
-
-test "parcels that are seen at the gate just before they arrive rode together" with scenarios {
-  rows =
-    alike("P1 P2 P3", ["04T08:00 Leeds departed", "04T10:29 Derby seen", "04T10:30 Derby arrived"])
-  printed = """
-    3 parcels, 9 scans, 1 shared load. Times are in UTC.
-
-    LOADS
-    Load  From   Left              To     Arrived           Scanned
-    L1    Leeds  2027-01-04 08:00  Derby  2027-01-04 10:29        3
-
-    JOURNEYS
-    P1
-      2027-01-04 08:00  departed   Leeds
-                        rode       L1 Leeds -> Derby
-      2027-01-04 10:29  seen       Derby
-      2027-01-04 10:30  arrived    Derby
-
-    P2
-      2027-01-04 08:00  departed   Leeds
-                        rode       L1 Leeds -> Derby
-      2027-01-04 10:29  seen       Derby
-      2027-01-04 10:30  arrived    Derby
-
-    P3
-      2027-01-04 08:00  departed   Leeds
-                        rode       L1 Leeds -> Derby
-      2027-01-04 10:29  seen       Derby
-      2027-01-04 10:30  arrived    Derby
-
-    SEARCH LIST as of 2027-01-04 10:30, most overdue first
-    None. A parcel is listed after 1d 0h with no scan.
-    """
-  with_tool(() => {
-    expect run_on("", rows) == CommandResult { stdout: "{printed}\n" }
-  })
-}
-
-// P1 and P2 ride from Leeds to Derby and on to Bristol, as in the example.
-fn two_to_bristol() -> Text {
-  alike("P1", [
-    "04T08:00 Leeds departed",
-    "04T10:30 Derby arrived",
-    "04T14:00 Derby departed",
-    "04T17:15 Bristol arrived",
-    "05T11:00 Bristol delivered",
-  ])
-    + alike("P2", [
-      "04T08:04 Leeds departed",
-      "04T10:32 Derby arrived",
-      "04T14:05 Derby departed",
-      "04T17:18 Bristol arrived",
-      "05T13:40 Bristol delivered",
-    ])
-}
-
-test "a parcel that's seen just after departing is looked for where its truck went" with scenarios {
-  rows = two_to_bristol()
-    + alike("P4", ["04T08:07 Leeds departed", "04T10:29 Derby seen", "04T10:36 Derby arrived"])
-    + alike("P5", ["04T08:10 Leeds departed", "04T08:11 Leeds seen"])
-  printed = """
-    4 parcels, 15 scans, 2 shared loads. Times are in UTC.
-
-    LOADS
-    Load  From   Left              To     Arrived           Scanned
-    L1    Leeds  2027-01-04 08:07  Derby  2027-01-04 10:29        3
-
-    JOURNEYS
-    P4
-      2027-01-04 08:07  departed   Leeds
-                        rode       L1 Leeds -> Derby
-      2027-01-04 10:29  seen       Derby
-      2027-01-04 10:36  arrived    Derby
-
-    P5
-      2027-01-04 08:10  departed   Leeds
-      2027-01-04 08:11  seen       Leeds
-                        INFERRED   L1 Leeds -> Derby, 2027-01-04 08:11 to 10:29, but never scanned off
-
-    SEARCH LIST as of 2027-01-05 13:40, most overdue first
-    P5: 1d 3h overdue, left behind
-      Look        at Derby, on the vehicle, or on the dock at Leeds
-      Last scan   seen Leeds, 2027-01-04 08:11
-      Last load   INFERRED L1 Leeds -> Derby, which arrived 2027-01-04 10:29
-      Companions  2 of 3 scanned farther along
-                  2 next appeared at Bristol, from 2027-01-04 17:15
-
-    P4: 20h 22m overdue, left behind
-      Look        at Derby
-      Last scan   arrived Derby, 2027-01-04 10:36
-      Last load   L1 Leeds -> Derby, which arrived 2027-01-04 10:29
-      Companions  2 of 3 scanned farther along
-                  2 next appeared at Bristol, from 2027-01-04 17:15
-
-    SEARCH SHEETS as of 2027-01-05 13:40
-    Look at Derby: 2 parcels
-      P5: 1d 3h overdue, left behind; seen Leeds, 2027-01-04 08:11; not at Leeds
-      P4: 20h 22m overdue, left behind; arrived Derby, 2027-01-04 10:36
-    """
-  with_tool(() => {
-    write_file("log.csv", log_of(["P5 05T12:40 Leeds missing"]))
-    expect run_on("--parcel P4 --parcel P5 --searches log.csv", rows)
-      == CommandResult { stdout: "{printed}\n" }
-  })
-}
-
-test "a gate scan is within --window of the real scan, and at the same place" with scenarios {
-  rows = alike("A", [
-    "04T08:00 Leeds departed",
-    "04T08:10 Leeds seen",
-    "04T10:20 Derby seen",
-    "04T10:30 Derby arrived",
-  ])
-    + alike("B", [
-      "04T08:01 Leeds departed",
-      "04T08:05 Leeds seen",
-      "04T08:11 Leeds seen",
-      "04T10:21 Derby arrived",
-    ])
-    + alike("C", [
-      "04T08:01 Leeds departed",
-      "04T08:07 Leeds seen",
-      "04T08:12 Leeds seen",
-      "04T10:22 Derby arrived",
-    ])
-    + alike("D", [
-      "04T08:08 Leeds departed",
-      "04T10:19 Derby seen",
-      "04T10:25 Derby seen",
-      "04T10:30 Derby arrived",
-    ])
-    + alike("E", ["04T08:08 Leeds departed", "04T10:18 Belper seen", "04T10:23 Derby arrived"])
-  printed = """
-    5 parcels, 19 scans, 1 shared load. Times are in UTC.
-
-    LOADS
-    Load  From   Left              To     Arrived           Scanned
-    L1    Leeds  2027-01-04 08:11  Derby  2027-01-04 10:20        2
-
-    JOURNEYS
-    A
-      2027-01-04 08:00  departed   Leeds
-      2027-01-04 08:10  seen       Leeds
-                        rode       L1 Leeds -> Derby
-      2027-01-04 10:20  seen       Derby
-      2027-01-04 10:30  arrived    Derby
-
-    B
-      2027-01-04 08:01  departed   Leeds
-      2027-01-04 08:05  seen       Leeds
-      2027-01-04 08:11  seen       Leeds
-                        rode       L1 Leeds -> Derby
-      2027-01-04 10:21  arrived    Derby
-
-    C
-      2027-01-04 08:01  departed   Leeds
-      2027-01-04 08:07  seen       Leeds
-      2027-01-04 08:12  seen       Leeds
-                        gap        Leeds -> Derby, which no load explains
-      2027-01-04 10:22  arrived    Derby
-
-    D
-      2027-01-04 08:08  departed   Leeds
-                        gap        Leeds -> Derby, which no load explains
-      2027-01-04 10:19  seen       Derby
-      2027-01-04 10:25  seen       Derby
-      2027-01-04 10:30  arrived    Derby
-
-    E
-      2027-01-04 08:08  departed   Leeds
-                        gap        Leeds -> Belper, which no load explains
-      2027-01-04 10:18  seen       Belper
-                        gap        Belper -> Derby, which no load explains
-      2027-01-04 10:23  arrived    Derby
-
-    SEARCH LIST as of 2027-01-04 10:30, most overdue first
-    None. A parcel is listed after 1d 0h with no scan.
-    """
-  with_tool(() => {
-    expect run_on("--window 10m", rows) == CommandResult { stdout: "{printed}\n" }
-  })
-}
-
-test "a gate scan shows a van, and can leave with one" with scenarios {
-  rows = two_to_bristol()
-    + alike("V", ["04T08:06 Leeds departed", "04T08:08 Leeds seen", "04T09:20 Otley delivered"])
-    + alike("X", ["04T08:07 Leeds departed", "04T08:09 Leeds seen"])
-  printed = """
-    4 parcels, 15 scans, 2 shared loads. Times are in UTC.
-
-    LOADS
-    None.
-
-    JOURNEYS
-    V
-      2027-01-04 08:06  departed   Leeds
-      2027-01-04 08:08  seen       Leeds
-                        moved      Leeds -> Otley, in no shared load
-      2027-01-04 09:20  delivered  Otley
-
-    X
-      2027-01-04 08:07  departed   Leeds
-      2027-01-04 08:09  seen       Leeds
-
-    SEARCH LIST as of 2027-01-05 13:40, most overdue first
-    X: 5h 31m overdue, quiet
-      Look        on the way out of Leeds
-      Last scan   seen Leeds, 2027-01-04 08:09
-      Last load   none found
-      Or          it left on L1 to Derby
-    """
-  with_tool(() => {
-    expect run_on("--parcel V --parcel X", rows) == CommandResult { stdout: "{printed}\n" }
-  })
-}
-
-test "a parcel that's seen more than a window after departing is still there" with scenarios {
-  rows = two_to_bristol()
-    + alike("P5", ["04T07:50 Leeds departed", "04T08:20 Leeds seen"])
-    + alike("P6", ["04T07:50 Leeds departed", "04T08:21 Leeds seen"])
-  printed = """
-    4 parcels, 14 scans, 2 shared loads. Times are in UTC.
-
-    SEARCH LIST as of 2027-01-05 13:40, most overdue first
-    P5: 1d 3h overdue, left behind
-      Look        at Derby, on the vehicle, or on the dock at Leeds
-      Last scan   seen Leeds, 2027-01-04 08:20
-      Last load   INFERRED L1 Leeds -> Derby, which arrived 2027-01-04 10:30
-      Companions  2 of 2 scanned farther along
-                  2 next appeared at Bristol, from 2027-01-04 17:15
-
-    P6: 5h 19m overdue, quiet
-      Look        at Leeds
-      Last scan   seen Leeds, 2027-01-04 08:21
-      Last load   none found
-    """
-  with_tool(() => {
-    expect run_on("--only search", rows) == CommandResult { stdout: "{printed}\n" }
-  })
-}
-
-data Logged { at: Int, place: Text, event: Event }
-
-// A parcel goes some way along X, Y, Z and W, and is often seen near a dock's door. It has no two
-// scans in one minute, so its scans keep their order whatever their events are.
-fn draw_scans(edit rng: random.Rng) -> List<Logged> {
-  places = ["X", "Y", "Z", "W"]
-  var drawn = List<Logged>()
-  for stop in rng.below(2)..2 + rng.below(3) {
-    for (event, start) in [(Event.arrived, 400 * stop), (Event.departed, 400 * stop + 200)] {
-      at = start + rng.below(10)
-      if rng.below(6) > 0 { drawn.push(Logged { at, place: places[stop], event }) }
-      for _ in 0..rng.below(3) {
-        drawn.push(Logged {
-          at: at + 5 * (rng.below(15) - 7),
-          place: places[if rng.below(8) == 0 { rng.below(4) } else { stop }],
-          event: if rng.below(8) == 0 { Event.all[rng.below(4)] } else { :seen },
-        })
-      }
-    }
-  }
-
-  drawn.sort_by(scan => scan.at)
-  drawn.dedup_by(scan => scan.at)
-  drawn.truncate(drawn.size - rng.below(1 + drawn.size / 2))
-  drawn
-}
-
-// The scans with each gate scan given its event, by the ticket's words and a window of 30 minutes.
-fn as_if(logged: [Logged]) -> List<Logged> {
-  var changed = copy logged
-  for last in 0..logged.size {
-    for first in 0..last {
-      run = logged[first..last + 1]
-      is_near = run.all(scan => scan.place == run[0].place and scan.at - run[0].at <= 30)
-      if not is_near or run.count(scan => scan.event != :seen) != 1 { continue }
-      if logged[first].event == :departed { changed[last].event = :departed }
-      if logged[last].event == :arrived { changed[first].event = :arrived }
-    }
-  }
-
-  changed
-}
-
-fn rows_from(parcels: [List<Logged>]) -> Text {
-  var text = ""
-  for id, logged in parcels {
-    for scan in logged {
-      text += "p{id},{minute(scan.at)},{scan.place},{scan.event.name}\n"
-    }
-  }
-
-  text
-}
-
-fn without_events(printed: Str) -> List<List<Text>> {
-  printed.lines()
-    .map(line => line.words().filter(word => Event.from_name(word) is none).map(word => Text(word)))
-}
-
-test "the report is as if each gate scan had its event, but shows it as seen" (seed: u32)
-    with scenarios {
-  var rng = random.new(seed)
-
-  // A gate scan that's rewritten in the file would be real, and could make a gate scan of another.
-  parcels = List
-    .filled_by(10, _ => draw_scans(edit rng))
-    .filter(logged => as_if(as_if(logged)) == as_if(logged))
-  options = "--searches log.csv --now {minute(4000)}"
-  with_tool(() => {
-    write_file("log.csv", "{log_of([])},{minute(rng.below(1600))},Y,swept\n")
-    printed = run_on(options, rows_from(parcels)).stdout
-    rewritten = run_on(options, rows_from(parcels.map(logged => as_if(logged)))).stdout
-    expect without_events(printed) == without_events(rewritten)
-
-    // A parcel's last scan is shown again on the search list and on its sheet.
-    shown = parcels.join([])
-      + parcels
-        .filter_map(logged => logged.last())
-        .filter(last => last.event != :delivered)
-        .flat_map(last => List.filled(2, last))
-    expect printed.count(" seen ") == shown.count(scan => scan.event == :seen)
   })
 }
