@@ -119,13 +119,6 @@ test "a leg that runs overnight shows both days, and a trip alone is a move" wit
   })
 }
 
-test "a parcel that left in no known load is looked for on the way out" with scenarios {
-  with_tool(() => {
-    expect search_beside_a_and_b(rows_of("P", ["2027-01-05T08:00:00Z,York,departed"])).stdout
-      .contains("P: 3d 4h overdue, quiet\n  Look        on the way out of York\n")
-  })
-}
-
 test "--now may be the time of the latest scan" with scenarios {
   with_tool(() => {
     expect run_command("one.csv --now 2027-01-04T08:00:00Z") == run_command("one.csv")
@@ -150,33 +143,6 @@ test "--now and --quiet-after say when a parcel is quiet" with scenarios {
       exit_code: 2,
       stderr: "parcels: --now is before the latest scan, at 2027-01-04T08:00:00.000Z\n",
     }
-  })
-}
-
-test "the search list names the other loads that a parcel may have left on" with scenarios {
-  input = """
-    parcel,time,place,event
-    a,2027-01-04T08:00:00Z,Leeds,departed
-    a,2027-01-04T10:00:00Z,York,arrived
-    b,2027-01-04T08:00:00Z,Leeds,departed
-    b,2027-01-04T10:00:00Z,York,arrived
-    c,2027-01-04T08:10:00Z,Leeds,departed
-    c,2027-01-04T11:00:00Z,Hull,arrived
-    d,2027-01-04T08:10:00Z,Leeds,departed
-    d,2027-01-04T11:00:00Z,Hull,arrived
-    e,2027-01-04T08:05:00Z,Leeds,departed
-    """
-  lead = """
-    e: 1h 0m overdue, not scanned off its load
-      Look        at York, on the vehicle, or on the dock at Leeds
-      Last scan   departed Leeds, 2027-01-04 08:05
-      Last load   INFERRED L1 Leeds -> York, which arrived 2027-01-04 10:00 (other loads fit too)
-      Companions  0 of 2 scanned farther along
-      Or          it left on L2 to Hull
-    """
-  with_tool(() => {
-    output = run_command("- --quiet-after 2h", input: input).stdout
-    expect output.contains(lead) and output.contains("never scanned off (other loads fit too)")
   })
 }
 
@@ -242,133 +208,7 @@ test "the calendar's two ends and the widest options don't overflow" with scenar
   })
 }
 
-// The rows of a parcel that rides from Leeds to Derby, and then has these scans.
-fn via_derby(id: Str, later: [Str]) -> Text {
-  ride = ["2027-01-04T08:00:00Z,Leeds,departed", "2027-01-04T10:30:00Z,Derby,arrived"]
-  rows_of(id, ride) + rows_of(id, later)
-}
-
 fn rows_of(id: Str, scans: [Str]) -> Text { scans.map(scan => "{id},{scan}\n").join("") }
-
-// The search list for these rows, along with A and B, which are delivered the day after that ride.
-fn search_beside_a_and_b(rows: Str) -> CommandResult {
-  van = ["2027-01-05T08:00:00Z,Derby,departed", "2027-01-05T11:00:00Z,Derby,delivered"]
-  input = "parcel,time,place,event\n{via_derby("A", van)}{via_derby("B", van)}{rows}"
-  run_command("- --only search --now 2027-01-09T12:00:00Z", input: input)
-}
-
-fn search_report(counts: Str, leads: Str, now: Str = "2027-01-09 12:00") -> CommandResult {
-  heading = "SEARCH LIST as of {now}, most overdue first"
-  CommandResult { stdout: "{counts}. Times are in UTC.\n\n{heading}\n{leads}\n" }
-}
-
-fn p_back_at_derby(last_event: Str, last_load: Str = "L1") -> Text {
-  """
-    P: 19h 0m overdue, quiet
-      Look        at Derby
-      Last scan   {last_event} Derby, 2027-01-07 17:00
-      Last load   {last_load} Leeds -> Derby, which arrived 2027-01-04 10:30
-      Companions  2 of 2 scanned farther along
-                  2 delivered at Derby, from 2027-01-05 11:00
-    """
-}
-
-test "a parcel that came back from failed deliveries is quiet" with scenarios {
-  rows = via_derby("P", [
-    "2027-01-05T08:00:00Z,Derby,departed",
-    "2027-01-05T17:00:00Z,Derby,seen",
-    "2027-01-07T08:00:00Z,Derby,departed",
-    "2027-01-07T17:00:00Z,Derby,seen",
-  ])
-  with_tool(() => {
-    expect search_beside_a_and_b(rows)
-      == search_report("3 parcels, 14 scans, 1 shared load", p_back_at_derby("seen"))
-  })
-}
-
-test "a parcel that came back from another depot is quiet" with scenarios {
-  rows = via_derby("P", [
-    "2027-01-05T09:20:00Z,Derby,departed",
-    "2027-01-05T11:00:00Z,Stoke,arrived",
-    "2027-01-07T14:40:00Z,Stoke,departed",
-    "2027-01-07T17:00:00Z,Derby,arrived",
-  ])
-  with_tool(() => {
-    expect search_beside_a_and_b(rows)
-      == search_report("3 parcels, 14 scans, 1 shared load", p_back_at_derby("arrived"))
-  })
-}
-
-test "a parcel that came back after being seen elsewhere, or delivered, is quiet" with scenarios {
-  away = each("2027-01-05T11:00:00Z,Stoke,seen", "2027-01-05T09:20:00Z,Derby,delivered")
-  rows = via_derby("P", [away, "2027-01-07T17:00:00Z,Derby,seen"])
-  with_tool(() => {
-    expect search_beside_a_and_b(rows)
-      == search_report("3 parcels, 12 scans, 1 shared load", p_back_at_derby("seen"))
-  })
-}
-
-test "a parcel that went out and came back after an inferred leg is quiet" with scenarios {
-  rows = rows_of("P", [
-    "2027-01-04T07:55:00Z,Leeds,departed",
-    "2027-01-05T08:00:00Z,Derby,departed",
-    "2027-01-07T17:00:00Z,Derby,seen",
-  ])
-  with_tool(() => {
-    expect search_beside_a_and_b(rows)
-      == search_report("3 parcels, 11 scans, 1 shared load", p_back_at_derby("seen", "INFERRED L1"))
-  })
-}
-
-test "a parcel that never went out is left behind, and listed above one that came back"
-    with scenarios {
-  rows = via_derby("P", ["2027-01-05T08:00:00Z,Derby,departed", "2027-01-07T17:00:00Z,Derby,seen"])
-    + via_derby("Q", ["2027-01-07T17:00:00Z,Derby,seen"])
-    + rows_of("R", ["2027-01-06T12:00:00Z,Derby,seen"])
-  leads = """
-    Q: 4d 1h overdue, left behind
-      Look        at Derby
-      Last scan   seen Derby, 2027-01-07 17:00
-      Last load   L1 Leeds -> Derby, which arrived 2027-01-04 10:30
-      Companions  2 of 3 scanned farther along
-                  2 delivered at Derby, from 2027-01-05 11:00
-
-    R: 2d 0h overdue, quiet
-      Look        at Derby
-      Last scan   seen Derby, 2027-01-06 12:00
-      Last load   none found
-
-    P: 19h 0m overdue, quiet
-      Look        at Derby
-      Last scan   seen Derby, 2027-01-07 17:00
-      Last load   L1 Leeds -> Derby, which arrived 2027-01-04 10:30
-      Companions  2 of 3 scanned farther along
-                  2 delivered at Derby, from 2027-01-05 11:00
-    """
-  with_tool(() => {
-    expect search_beside_a_and_b(rows) == search_report("5 parcels, 16 scans, 1 shared load", leads)
-  })
-}
-
-test "a parcel that came back in a shared load is judged by that load" with scenarios {
-  out = ["2027-01-05T09:20:00Z,Derby,departed", "2027-01-05T11:00:00Z,Stoke,arrived"]
-  back = ["2027-01-06T12:00:00Z,Stoke,departed", "2027-01-06T14:00:00Z,Derby,arrived"]
-  rows = via_derby("P", out)
-    + rows_of("P", back)
-    + rows_of("C", back)
-    + rows_of("C", ["2027-01-07T11:00:00Z,Derby,delivered"])
-  lead = """
-    P: 2d 1h overdue, left behind
-      Look        at Derby
-      Last scan   arrived Derby, 2027-01-06 14:00
-      Last load   L2 Stoke -> Derby, which arrived 2027-01-06 14:00
-      Companions  1 of 1 scanned farther along
-                  1 delivered at Derby, from 2027-01-07 11:00
-    """
-  with_tool(() => {
-    expect search_beside_a_and_b(rows) == search_report("4 parcels, 17 scans, 2 shared loads", lead)
-  })
-}
 
 // Each of these parcels has the same scans, such as "04T08:00 Derby departed" in January 2027.
 fn alike(ids: Str, scans: [Str]) -> Text {
@@ -380,188 +220,8 @@ fn alike(ids: Str, scans: [Str]) -> Text {
   ids.words().map(id => rows_of(id, cells.map(each => each[..]))).join("")
 }
 
-fn run_on_the_6th(options: Str, rows: Str) -> CommandResult {
-  run_command("- {options} --now 2027-01-06T12:00:00Z", input: "parcel,time,place,event\n{rows}")
-}
-
-fn search_on_the_6th(counts: Str, leads: Str) -> CommandResult {
-  search_report(counts, leads, now: "2027-01-06 12:00")
-}
-
-fn truck_to_stoke(day: Str, left: Str) -> Text {
-  alike("A B", [
-    "{day}T{left} Derby departed",
-    "{day}T10:00 Stoke arrived",
-    "{day}T15:00 Stoke delivered",
-  ])
-}
-
-test "a parcel that may have left on a van is quiet, and its journey ends there" with scenarios {
-  rows = truck_to_stoke("05", "08:05")
-    + via_derby("P", ["2027-01-05T08:00:00Z,Derby,departed"])
-    + via_derby("V", [
-      "2027-01-05T08:02:00Z,Derby,departed", "2027-01-05T11:00:00Z,Derby,delivered",
-    ])
-  lead = """
-    P: 4h 0m overdue, quiet
-      Look        on the way out of Derby
-      Last scan   departed Derby, 2027-01-05 08:00
-      Last load   L1 Leeds -> Derby, which arrived 2027-01-04 10:30
-      Companions  1 of 1 scanned farther along
-                  1 delivered at Derby, from 2027-01-05 11:00
-      Or          it left on L2 to Stoke
-    """
-  journey = """
-    4 parcels, 13 scans, 2 shared loads. Times are in UTC.
-
-    JOURNEYS
-    P
-      2027-01-04 08:00  departed   Leeds
-                        rode       L1 Leeds -> Derby
-      2027-01-04 10:30  arrived    Derby
-      2027-01-05 08:00  departed   Derby
-    """
-  with_tool(() => {
-    expect run_on_the_6th("--only search", rows)
-      == search_on_the_6th("4 parcels, 13 scans, 2 shared loads", lead)
-    expect run_on_the_6th("--only journeys --parcel P", rows)
-      == CommandResult { stdout: "{journey}\n" }
-  })
-}
-
-test "a van counts up to a whole window away, wherever it delivers" with scenarios {
-  rows = truck_to_stoke("04", "08:35")
-    + alike("P", ["04T08:30 Derby departed"])
-    + alike("Q", ["04T08:31 Derby departed"])
-    + alike("V", ["04T08:00 Derby departed", "04T11:00 Belper delivered"])
-  leads = """
-    Q: 2d 2h overdue, left behind
-      Look        at Stoke, on the vehicle, or on the dock at Derby
-      Last scan   departed Derby, 2027-01-04 08:31
-      Last load   INFERRED L1 Derby -> Stoke, which arrived 2027-01-04 10:00
-      Companions  2 of 2 scanned farther along
-                  2 delivered at Stoke, from 2027-01-04 15:00
-
-    P: 1d 3h overdue, quiet
-      Look        on the way out of Derby
-      Last scan   departed Derby, 2027-01-04 08:30
-      Last load   none found
-      Or          it left on L1 to Stoke
-    """
-  with_tool(() => {
-    expect run_on_the_6th("--only search", rows)
-      == search_on_the_6th("5 parcels, 10 scans, 1 shared load", leads)
-  })
-}
-
-test "a delivery that a load explains doesn't show a van" with scenarios {
-  rows = truck_to_stoke("04", "08:05")
-    + alike("P", ["04T08:00 Derby departed"])
-    + alike("V", ["04T08:02 Derby departed", "04T16:00 Stoke delivered"])
-  lead = """
-    P: 2d 2h overdue, left behind
-      Look        at Stoke, on the vehicle, or on the dock at Derby
-      Last scan   departed Derby, 2027-01-04 08:00
-      Last load   INFERRED L1 Derby -> Stoke, which arrived 2027-01-04 10:00
-      Companions  3 of 3 scanned farther along
-                  3 delivered at Stoke, from 2027-01-04 15:00
-    """
-  with_tool(() => {
-    expect run_on_the_6th("--only search", rows)
-      == search_on_the_6th("4 parcels, 9 scans, 1 shared load", lead)
-  })
-}
-
-// These parcels ride from Leeds to Derby on this day, and are delivered there.
-fn delivered_via_derby(ids: Str, day: Str) -> Text {
-  truck_to_derby(ids, day) + alike(ids, ["{day}T15:00 Derby delivered"])
-}
-
 fn truck_to_derby(ids: Str, day: Str) -> Text {
   alike(ids, ["{day}T08:00 Leeds departed", "{day}T10:30 Derby arrived"])
-}
-
-test "a parcel that came off one of several loads is quiet" with scenarios {
-  rows = delivered_via_derby("A B", "04")
-    + delivered_via_derby("C D", "05")
-    + alike("P", ["04T07:00 Leeds seen", "05T11:00 Derby seen"])
-  lead = """
-    P: 1h 0m overdue, quiet
-      Look        at Derby
-      Last scan   seen Derby, 2027-01-05 11:00
-      Last load   INFERRED L1 Leeds -> Derby, which arrived 2027-01-04 10:30 (other loads fit too)
-      Companions  2 of 2 scanned farther along
-                  2 delivered at Derby, from 2027-01-04 15:00
-    """
-  with_tool(() => {
-    expect run_on_the_6th("--only search", rows)
-      == search_on_the_6th("5 parcels, 14 scans, 2 shared loads", lead)
-  })
-}
-
-test "a parcel that left on one of several loads is not scanned off its load" with scenarios {
-  rows = truck_to_stoke("04", "08:05")
-    + alike("C D", ["04T08:10 Derby departed", "04T11:00 York arrived", "04T16:00 York delivered"])
-    + alike("P", ["04T08:00 Derby departed"])
-  lead = """
-    P: 2d 2h overdue, not scanned off its load
-      Look        at Stoke, on the vehicle, or on the dock at Derby
-      Last scan   departed Derby, 2027-01-04 08:00
-      Last load   INFERRED L1 Derby -> Stoke, which arrived 2027-01-04 10:00 (other loads fit too)
-      Companions  2 of 2 scanned farther along
-                  2 delivered at Stoke, from 2027-01-04 15:00
-      Or          it left on L2 to York
-    """
-  with_tool(() => {
-    expect run_on_the_6th("--only search", rows)
-      == search_on_the_6th("5 parcels, 13 scans, 2 shared loads", lead)
-  })
-}
-
-test "a last load with rivals says so even after the parcel has moved on" with scenarios {
-  rows = delivered_via_derby("A B", "04")
-    + delivered_via_derby("C D", "05")
-    + alike("P", ["04T07:00 Leeds seen", "05T11:00 Derby departed"])
-  with_tool(() => {
-    expect run_on_the_6th("--only search", rows).stdout
-      .contains("which arrived 2027-01-04 10:30 (other loads fit too)\n")
-  })
-}
-
-test "guessed companions don't make a parcel left behind" with scenarios {
-  rows = truck_to_derby("A B P", "04")
-    + delivered_via_derby("C D", "05")
-    + alike("X Y Z", ["04T07:00 Leeds seen", "05T15:00 Derby delivered"])
-  lead = """
-    P: 1d 1h overdue, quiet
-      Look        at Derby
-      Last scan   arrived Derby, 2027-01-04 10:30
-      Last load   L1 Leeds -> Derby, which arrived 2027-01-04 10:30
-      Companions  0 of 2 scanned farther along
-    """
-  with_tool(() => {
-    expect run_on_the_6th("--only search --parcel P", rows)
-      == search_on_the_6th("8 parcels, 18 scans, 2 shared loads", lead)
-  })
-}
-
-test "guessed companions don't hide a parcel that's left behind" with scenarios {
-  rows = delivered_via_derby("A B", "04")
-    + truck_to_derby("C D", "06")
-    + truck_to_derby("P", "04")
-    + alike("X Y Z", ["04T07:00 Leeds seen", "06T11:00 Derby seen"])
-  lead = """
-    P: 1d 21h overdue, left behind
-      Look        at Derby
-      Last scan   arrived Derby, 2027-01-04 10:30
-      Last load   L1 Leeds -> Derby, which arrived 2027-01-04 10:30
-      Companions  2 of 2 scanned farther along
-                  2 delivered at Derby, from 2027-01-04 15:00
-    """
-  with_tool(() => {
-    expect run_on_the_6th("--only search", rows)
-      == search_on_the_6th("8 parcels, 18 scans, 2 shared loads", lead)
-  })
 }
 
 // A and B go on from Derby to Bristol, and C to Stoke. P, Q and R are quiet.

@@ -37,3 +37,11 @@ pub fn run_on(scans: Str, options: Str = "", log: Str? = none) -> CommandResult 
 
 // A run that prints these lines, and nothing else.
 pub fn printed(lines: Str) -> CommandResult { CommandResult { stdout: "{lines}\n" } }
+
+// A run with --only, which prints the line of counts and one part of the report.
+pub fn printed_part(counts: Str, heading: Str, part: Str) -> CommandResult {
+  printed("{counts}. Times are in UTC.\n\n{heading}\n{part}")
+}
+
+// The ride from Leeds to Derby on this day, which many of the tests' parcels start with.
+pub fn to_derby(day: Str) -> Text { "{day}T08:00 Leeds departed, {day}T10:30 Derby arrived" }
