@@ -4,6 +4,8 @@ import server/scenarios { CommandResult, run_command, write_file }
 pub const one_scan = "parcel,time,place,event\na,2027-01-04T08:00:00Z,York,seen\n"
 pub const example: Str = embed "../../examples/scans.csv"
 pub const example_report: Str = embed "../../examples/report.txt"
+pub const example_counts = "6 parcels, 17 scans, 2 shared loads"
+pub const example_heading = "SEARCH SHEETS as of 2027-01-06 09:15"
 
 // Turns a line such as "A B: 04T08:00 Leeds departed, 04T10:30 Derby arrived" into CSV, with those
 // two rows for each of the parcels A and B. The times are in January 2027. A line that names no
