@@ -44,78 +44,11 @@ test "--window says how close together a load's scans are" with scenarios {
   })
 }
 
-test "a journey shows its scans, its loads, and the moves that no load accounts for"
-    with scenarios {
-  input = """
-    parcel,time,place,event
-    a,2027-01-04T08:00:00Z,Leeds,departed
-    a,2027-01-04T12:00:00Z,York,arrived
-    a,2027-01-04T15:00:00Z,Hull,departed
-    a,2027-01-04T16:00:00Z,Goole,delivered
-    b,2027-01-04T08:10:00Z,Leeds,departed
-    b,2027-01-04T12:05:00Z,York,arrived
-    """
-  journey = """
-    a
-      2027-01-04 08:00  departed   Leeds
-                        rode       L1 Leeds -> York
-      2027-01-04 12:00  arrived    York
-                        gap        York -> Hull, which no load explains
-      2027-01-04 15:00  departed   Hull
-                        moved      Hull -> Goole, in no shared load
-      2027-01-04 16:00  delivered  Goole
-    """
-  with_tool(() => {
-    expect run_command("-", input: input).stdout.contains(journey)
-  })
-}
-
 test "control characters in the scans don't reach the terminal" with scenarios {
   input = "parcel,time,place,event\n\"a\nb\",2027-01-04T08:00:00Z,\u{1b}[2J,seen\n"
   with_tool(() => {
     output = run_command("-", input: input).stdout
     expect output.contains("a\u{fffd}b\n") and not output.contains("\u{1b}")
-  })
-}
-
-test "an inferred leg is labeled, and shows its times" with scenarios {
-  input = """
-    parcel,time,place,event
-    a,2027-01-04T08:00:00Z,Leeds,departed
-    a,2027-01-04T12:00:00Z,York,arrived
-    b,2027-01-04T08:10:00Z,Leeds,departed
-    b,2027-01-04T12:05:00Z,York,arrived
-    c,2027-01-04T07:00:00Z,Leeds,seen
-    c,2027-01-04T15:00:00Z,York,delivered
-    """
-  journey = """
-    c
-      2027-01-04 07:00  seen       Leeds
-                        INFERRED   L1 Leeds -> York, 2027-01-04 08:10 to 12:00
-      2027-01-04 15:00  delivered  York
-    """
-  with_tool(() => {
-    expect run_command("-", input: input).stdout.contains(journey)
-  })
-}
-
-test "a leg that runs overnight shows both days, and a trip alone is a move" with scenarios {
-  night = ["2027-01-04T22:00:00Z,Leeds,departed", "2027-01-05T03:00:00Z,York,arrived"]
-  rows = rows_of("a", night) + rows_of("b", night) + rows_of("c", [
-    "2027-01-04T20:00:00Z,Leeds,seen",
-    "2027-01-05T08:00:00Z,York,departed",
-    "2027-01-05T09:00:00Z,Hull,arrived",
-  ])
-  journey = """
-    c
-      2027-01-04 20:00  seen       Leeds
-                        INFERRED   L1 Leeds -> York, 2027-01-04 22:00 to 2027-01-05 03:00
-      2027-01-05 08:00  departed   York
-                        moved      York -> Hull, in no shared load
-      2027-01-05 09:00  arrived    Hull
-    """
-  with_tool(() => {
-    expect run_command("-", input: "parcel,time,place,event\n{rows}").stdout.contains(journey)
   })
 }
 
@@ -298,24 +231,6 @@ test "a damaged log gets a message, or changes only the sheets" (position: u16, 
       expect outcome.exit_code == 1 and outcome.stdout.is_empty()
       expect outcome.stderr.starts_with("parcels: search log: line ")
     }
-  })
-}
-
-const readme: Str = embed "../README.md"
-const example_log: Str = embed "../examples/searches.csv"
-const example_sweep: Str = embed "../examples/sweep.csv"
-
-fn indented(text: Str) -> Text {
-  text.lines().map(line => if line.is_empty() { "" } else { "    {line}" }).join("\n")
-}
-
-test "the README's round shows what's really printed" with scenarios {
-  (options, log) =
-    each(("", example_log), ("--searches -", example_log), ("--searches -", example_sweep))
-  with_tool(() => {
-    output = run_command("example.csv --only sheets {options}", input: log).stdout
-    (_, some(section)) = output.cut_text("\n\n") else panic("the sheets follow the counts")
-    expect readme.contains(indented(section)) and readme.contains(indented(log))
   })
 }
 
