@@ -3,8 +3,8 @@
 import random
 import server/scenarios { CommandResult, run_command, write_file }
 import ./end_to_end/helpers {
-  example, example_counts, example_heading, example_report, log_of, one_scan, printed_part, run_on,
-  scans_of,
+  example, example_counts, example_heading, example_report, log_of, one_scan, printed, printed_part,
+  run_on, scans_of,
 }
 
 pub fn with_tool(scene: fn()) {
@@ -26,6 +26,28 @@ test "--window says how close together a load's scans are" with scenarios {
     expect run_on(scans, "--window 1h").stdout
       .contains("L1    Leeds  2027-01-04 08:40  York  2027-01-04 12:00        2\n")
     expect run_on(scans, "--window=-1h").exit_code == 2
+  })
+}
+
+test "the last --window is used, and lanes that don't fit in it are split" with scenarios {
+  scans = scans_of("""
+    A: 04T08:00 Leeds departed, 04T11:20 Derby arrived
+    B C: 04T08:25 Leeds departed, 04T11:45 Derby arrived
+    D E: 04T08:35 Leeds departed, 04T11:55 Derby arrived
+    F: 04T09:00 York departed, 04T12:40 Hull arrived
+    G: 04T09:25 York departed, 04T12:20 Hull arrived
+    H: 04T09:26 York departed, 04T13:00 Hull arrived
+    """)
+  report = """
+    8 parcels, 16 scans, 2 shared loads. Times are in UTC.
+
+    LOADS
+    Load  From   Left              To     Arrived           Scanned
+    L1    Leeds  2027-01-04 08:35  Derby  2027-01-04 11:45        4
+    L2    York   2027-01-04 09:25  Hull   2027-01-04 12:20        2
+    """
+  with_tool(() => {
+    expect run_on(scans, "--only loads --window 5m --window 30m") == printed(report)
   })
 }
 

@@ -38,6 +38,43 @@ test "scans with semicolons are read, though an address has more commas" with sc
   with_tool(() => { expect run_on(input) == run_command("one.csv") })
 }
 
+test "a repeated scan counts once, and a place has the spelling that's last in byte order"
+    with scenarios {
+  scans = """
+    parcel,time,place,event
+    P,2027-01-04T10:00:00Z,DERBY,departed
+    P,2027-01-04T11:00:00+01:00,Derby,seen
+    P,2027-01-04T10:00:00Z,Derby,seen
+    P,2027-01-04T05:00:00-05:00,DERBY,arrived
+    """
+  log = log_of("P: 06T10:00 Derby found, 06T10:00 aNNEX found, 06T10:00 Annex found")
+  report = """
+    1 parcel, 3 scans, 0 shared loads. Times are in UTC.
+
+    LOADS
+    None.
+
+    JOURNEYS
+    P
+      2027-01-04 10:00  arrived    Derby
+      2027-01-04 10:00  seen       Derby
+      2027-01-04 10:00  departed   Derby
+
+    SEARCH LIST as of 2027-01-06 12:00, most overdue first
+    P: 1d 2h overdue, quiet
+      Look        on the way out of Derby
+      Last scan   departed Derby, 2027-01-04 10:00
+      Last load   none found
+
+    SEARCH SHEETS as of 2027-01-06 12:00
+    Found: 1 parcel
+      P: at aNNEX, 2027-01-06 10:00
+    """
+  with_tool(() => {
+    expect run_on(scans, "--now 2027-01-06T12:00:00Z", log) == printed(report)
+  })
+}
+
 test "control characters in the scans don't reach the terminal" with scenarios {
   input = "parcel,time,place,event\n\"a\nb\",2027-01-04T08:00:00Z,\u{1b}[2J,seen\n"
   with_tool(() => {
@@ -52,6 +89,20 @@ test "bad scans exit with 1, and a missing file with 2" with scenarios {
       == CommandResult { exit_code: 1, stderr: "parcels: line 3: the place is blank\n" }
     expect run_command("x")
       == CommandResult { exit_code: 2, stderr: "parcels: \"x\": no such file or folder\n" }
+  })
+}
+
+test "a header with bars is refused for its missing column, though it has commas too"
+    with scenarios {
+  input = """
+    parcel|time|place|to (name, street, town, postcode)
+    P|2027-01-04T08:00:00Z|Leeds|J Smith, 1 High St, York, YO1 1AA
+    """
+  with_tool(() => {
+    expect run_on(input) == CommandResult {
+      exit_code: 1,
+      stderr: "parcels: line 1: the header has no column called event\n",
+    }
   })
 }
 

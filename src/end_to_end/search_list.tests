@@ -334,3 +334,39 @@ test "guessed companions don't hide a parcel that's left behind" with scenarios 
       == printed_part("8 parcels, 18 scans, 2 shared loads", list_of_the_6th, lead)
   })
 }
+
+// The lines on companions
+
+test "two lines that tie are in order of their first companions' ids" with scenarios {
+  scans = scans_of("""
+    A B C D P: {to_derby("04")}
+    A: 04T17:00 Stoke delivered
+    B C: 04T15:00 Stoke seen, 05T12:00 Stoke delivered
+    D: 04T15:00 Stoke delivered
+    E F G H Q: 04T09:00 York departed, 04T11:00 Hull arrived
+    E: 04T18:00 Goole seen, 05T12:00 Goole delivered
+    F G: 04T16:00 Goole delivered
+    H: 04T16:00 Goole seen, 05T12:00 Goole delivered
+    """)
+  report = """
+    10 parcels, 32 scans, 2 shared loads. Times are in UTC.
+
+    SEARCH LIST as of 2027-01-05 12:00, most overdue first
+    P: 21h 0m overdue, left behind
+      Look        at Derby
+      Last scan   arrived Derby, 2027-01-04 10:30
+      Last load   L1 Leeds -> Derby, which arrived 2027-01-04 10:30
+      Companions  4 of 4 scanned farther along
+                  2 delivered at Stoke, from 2027-01-04 15:00
+                  2 next appeared at Stoke, from 2027-01-04 15:00
+
+    Q: 20h 0m overdue, left behind
+      Look        at Hull
+      Last scan   arrived Hull, 2027-01-04 11:00
+      Last load   L2 York -> Hull, which arrived 2027-01-04 11:00
+      Companions  4 of 4 scanned farther along
+                  2 next appeared at Goole, from 2027-01-04 16:00
+                  2 delivered at Goole, from 2027-01-04 16:00
+    """
+  with_tool(() => { expect run_on(scans, "--only search") == printed(report) })
+}
