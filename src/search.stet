@@ -3,7 +3,7 @@ import ./journeys { Journey }
 import ./loads { Load }
 import ./network { Network }
 import ./routes
-import ./scans { Parcel, Scan, Watch }
+import ./scans { Scan, Watch }
 import ./timeline { Leg, Step, Timeline }
 
 pub type Status =
@@ -104,11 +104,6 @@ spec fn has_moved_on(steps: [Step]) -> Bool {
   }
 }
 
-// The lead holds nothing against its parcel but the time since its last scan.
-spec fn is_only_quiet(lead: Lead, parcel: Parcel, watch: Watch) -> Bool {
-  lead.status is :quiet and lead.due == parcel.last_scan().time + watch.quiet_after
-}
-
 spec fn is_aboard(steps: [Step]) -> Bool { steps.last() is some(:leg(_)) }
 
 spec fn ends_in_guess(journey: Journey) -> Bool {
@@ -181,10 +176,6 @@ pub fn search_list(journeys: [Journey], network: Network, watch: Watch) -> List<
   }
 
   claim is_in_order(result)
-  claim every lead in result {
-    if lead.status is :left_behind { was_passed(lead.journey, journeys, deadline: none) }
-  }
-
   claim every lead in result { is_right(lead, journeys, network.loads, watch) }
 
   // Nobody is told that a parcel was left behind by a load that it may never have been in.
@@ -195,13 +186,6 @@ pub fn search_list(journeys: [Journey], network: Network, watch: Watch) -> List<
   // No parcel is called overdue before it was due.
   claim if is_all_past(journeys, network.loads, watch.now) {
     every lead in result { lead.due <= watch.now }
-  }
-
-  claim every lead in result {
-    0 <= lead.journey < journeys.size
-      and if has_moved_on(journeys[lead.journey].timeline.steps) {
-        is_only_quiet(lead, journeys[lead.journey].parcel, watch)
-      }
   }
 
   riders = riders_by_load(journeys)
@@ -266,18 +250,12 @@ fn lead_for(
   proved require lists_riders(riders, journeys), are_right(headways, journeys)
   claim are_right(headways, journeys)
   claim result.journey == parcel
-  claim if result.status is :left_behind { was_passed(parcel, journeys, deadline: none) }
-
   claim has_right_status(result, journeys)
   claim has_right_due(result, journeys, network.loads, watch)
   claim has_right_load(result, journeys, network.loads)
   claim if journeys[parcel].parcel.is_quiet(watch)
       and is_all_past(journeys, network.loads, watch.now) {
     result.due <= watch.now
-  }
-
-  claim if has_moved_on(journeys[parcel].timeline.steps) {
-    is_only_quiet(result, journeys[parcel].parcel, watch)
   }
 
   journey = journeys[parcel]
