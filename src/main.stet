@@ -9,6 +9,7 @@ import ./rows { BadInput }
 import ./scans { Parcel, Watch }
 import ./search
 import ./search_log { SearchLog }
+import ./search_rules
 import ./sheets
 
 // Rebuilds parcel journeys from patchy scans, and lists where to look for the quiet ones.
@@ -93,9 +94,9 @@ fn findings(parcels: [Parcel], log: SearchLog, options: Options) -> Text {
         leads.count(lead => lead.journey == i)
           == if parcel.is_quiet(watch) and options.concerns(parcel) { 1 } else { 0 }
       })
-      and search.is_in_order(leads)
+      and search_rules.is_in_order(leads)
       and every lead in leads {
-        lead.due <= watch.now and search.is_right(lead, rebuilt, all_loads, watch)
+        lead.due <= watch.now and search_rules.is_right(lead, rebuilt, all_loads, watch)
       }
   }
 
@@ -116,7 +117,7 @@ fn findings(parcels: [Parcel], log: SearchLog, options: Options) -> Text {
           leads.count(lead => lead.journey == i)
             == if parcel.is_quiet(watch) and options.concerns(parcel) { 1 } else { 0 }
         })
-        and (every lead in leads { search.is_right(lead, rebuilt, network.loads, watch) })
+        and (every lead in leads { search_rules.is_right(lead, rebuilt, network.loads, watch) })
         and sheets.list_each_once(sorted, leads)
         and sheets.are_right(sorted, leads, rebuilt, network.loads, log)
     }
