@@ -1,7 +1,7 @@
 import random
 import ./journeys
 import ./samples { Sketch, Trip, minute, parcels_from, parcels_of }
-import ./scans { Event, Parcel }
+import ./scans { Event, Parcel, Scan }
 
 // The search list at minute 2000, when a parcel that was last scanned before 1000 is quiet.
 fn leads_in(text: Str) -> List<(Text, Lead)> {
