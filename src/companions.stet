@@ -1,14 +1,93 @@
-// Tallies where the parcels in a load went next, and so what became of each one's companions.
+// Says what became of a parcel's companions. All of a big load's parcels can go quiet together, so
+// each load is tallied once, and a parcel then takes itself out of its load's tally.
 import ./journeys { Journey }
 import ./scans { Scan }
 import ./search_rules {
-  Ride, companions_of, count_beyond, got_beyond, is_guess, riders_of, rode_in, was_off,
+  companions_of, count_beyond, got_beyond, is_guess, leg_in, riders_of, rode_in,
+}
+import ./timeline { Leg }
+
+// The other parcels in one parcel's load.
+pub data Companions {
+  count: Int,
+  passed_at: Moment?,         // when more than half of them were farther along, if they are
+  sightings: List<Sighting>,  // the commonest first
 }
 
-// How many companions next appeared at one place, and when the first did.
+// How many companions next appeared at one place, or were delivered there, and when the first was.
 pub data Sighting { place: Text, is_delivery: Bool, count: Int, first: Moment }
 
-pub spec fn lists_riders(riders: Map<Int, Set<Int>>, journeys: [Journey]) -> Bool {
+// Both maps are by load.
+pub type Tallies {
+  riders: Map<Int, Set<Int>>,  // positions in the list of journeys
+  made: Map<Int, LoadTally>,   // just those that have been asked for
+}
+
+pub spec fn Tallies.are_right(self, journeys: [Journey]) -> Bool {
+  lists_riders(@riders, journeys) and every load, tally in @made { tally.is_right(load, journeys) }
+}
+
+pub fn Tallies.new(journeys: [Journey]) -> Tallies {
+  claim result.are_right(journeys)
+
+  Tallies { riders: riders_by_load(journeys), made: Map() }
+}
+
+// A parcel isn't its own companion, so it's taken out of each figure.
+pub fn Tallies.companions(edit self, parcel: Int, load: Int, journeys: [Journey]) -> Companions {
+  proved require @are_right(journeys), 0 <= parcel < journeys.size
+  spec others = companions_of(parcel, load, journeys)
+  spec farther = count_beyond(others, journeys, load, deadline: none)
+  claim @are_right(journeys)
+  claim result.count == others.size
+  claim result.sightings.sum(sighting => sighting.count) == farther
+  claim (result.passed_at is not none) == (2 * farther > others.size)
+  claim if result.passed_at is some(passed_at) {
+    is_a_scan_time(passed_at, journeys) and every time: Moment {
+      (2 * count_beyond(others, journeys, load, time) > others.size) == (passed_at <= time)
+    }
+  }
+
+  riders = @riders.get(load) else panic("a load's witnesses rode in it")
+  tally = @made.get_or_insert_by(load, () => LoadTally(load, riders.keys(), journeys))
+  count = riders.size - Int(riders.has(parcel))
+  own = next_appearance(journeys[parcel], load)
+  proof one_rider_less(parcel, load, journeys, journeys.size, none)
+  prove if own is not none { riders.keys().has(parcel) }
+  prove every time: Moment {
+    count_beyond(others, journeys, load, time)
+      == tally.times.count(each => each <= time) - Int(own is some(scan) and scan.time <= time)
+  } by {
+    one_rider_less(parcel, load, journeys, journeys.size, time)
+  }
+
+  is_passed = tally.times.size - Int(own is not none) > count / 2
+  Companions {
+    count,
+    passed_at: if is_passed { nth_without(tally.times, count / 2, own?.time) } else { none },
+    sightings: tally.sightings_without(parcel, own),
+  }
+}
+
+spec fn is_a_scan_time(time: Moment, journeys: [Journey]) -> Bool {
+  any journey in journeys { journey.parcel.scans.any(scan => scan.time == time) }
+}
+
+proof fn one_rider_less(parcel: Int, load: Int, journeys: [Journey], end: Int, deadline: Moment?) {
+  require 0 <= parcel < journeys.size, end >= 0
+
+  spec riders = riders_of(load, journeys, end)
+  spec others = riders.filter(rider => rider != parcel)
+  claim riders.has(parcel) == (parcel < end and rode_in(journeys[parcel], load))
+  claim others.size == riders.size - Int(riders.has(parcel))
+  claim count_beyond(others, journeys, load, deadline)
+    == count_beyond(riders, journeys, load, deadline)
+      - Int(riders.has(parcel) and got_beyond(journeys[parcel], load, deadline))
+
+  if end > 0 { one_rider_less(parcel, load, journeys, end - 1, deadline) }
+}
+
+spec fn lists_riders(riders: Map<Int, Set<Int>>, journeys: [Journey]) -> Bool {
   every load, aboard in riders { aboard.keys() == riders_of(load, journeys, journeys.size) }
 }
 
@@ -17,7 +96,7 @@ spec fn listed(riders: Map<Int, Set<Int>>, load: Int) -> [Int] {
 }
 
 // A parcel that fits other loads too may not have been aboard, so it tells nothing about this one.
-pub fn riders_by_load(journeys: [Journey]) -> Map<Int, Set<Int>> {
+fn riders_by_load(journeys: [Journey]) -> Map<Int, Set<Int>> {
   claim lists_riders(result, journeys)
 
   var riders = Map<Int, Set<Int>>()
@@ -45,165 +124,83 @@ pub fn riders_by_load(journeys: [Journey]) -> Map<Int, Set<Int>> {
 }
 
 // When and where the parcels in one load were first scanned farther along.
-pub data Headway {
-  riders: Set<Int>,
+data LoadTally {
   times: List<Moment>,  // in order
-  groups: Map<Stop, Group>,
+  by_sighting: Map<(Text, Bool), SightingTally>,
 }
 
-pub data Stop { place: Text, is_delivery: Bool }
-
-fn stop_of(scan: Scan) -> Stop {
-  Stop { place: scan.place, is_delivery: scan.event is :delivered }
+// Those of a load's parcels that make one `Sighting`.
+data SightingTally {
+  times: List<Moment> = [],  // in order
+  // The first two by id, which only break a tie. The second stands in when the first is the parcel
+  // that's being judged.
+  first_riders: List<Int> = [],
 }
 
-// Some of a load's parcels, and the times of their scans. Each list is in its own order.
-pub data Group { riders: List<Int> = [], times: List<Moment> = [] }
+// Scans are in one sighting if they're at one place, and all or none of them are deliveries.
+fn sighting_key(scan: Scan) -> (Text, Bool) { (scan.place, scan.event is :delivered) }
 
-// Each is worked out only once, since all of a big load's parcels can go quiet together.
-pub type Headways = Map<Ride, Headway>
-
-pub spec fn are_right(headways: Headways, journeys: [Journey]) -> Bool {
-  every ride, headway in headways { headway.is_right(journeys, ride) }
+spec fn LoadTally.is_right(self, load: Int, journeys: [Journey]) -> Bool {
+  is_sorted(@times) and @counts(riders_of(load, journeys, journeys.size), load, journeys)
 }
 
-spec fn Headway.is_right(self, journeys: [Journey], ride: Ride) -> Bool {
-  @riders.keys() == riders_of(ride.load, journeys, journeys.size)
-    and is_sorted(@times)
-    and @counts(@riders.keys(), journeys, ride)
-}
-
-// It has one time for each of these riders that's farther along, and that's in one group too.
-spec fn Headway.counts(self, riders: [Int], journeys: [Journey], ride: Ride) -> Bool {
-  @times.size == count_beyond(riders, journeys, ride, deadline: none)
-    and @groups.values().sum(group => group.times.size) == @times.size
+// It has one time for each of these riders that's farther along, and that's in one sighting too.
+spec fn LoadTally.counts(self, riders: [Int], load: Int, journeys: [Journey]) -> Bool {
+  @times.size == count_beyond(riders, journeys, load, deadline: none)
+    and @by_sighting.values().sum(part => part.times.size) == @times.size
     and (every time: Moment {
-      @times.count(each => each <= time) == count_beyond(riders, journeys, ride, time)
+      @times.count(each => each <= time) == count_beyond(riders, journeys, load, time)
     })
-    and (every time in @times {
-      any journey in journeys { journey.parcel.scans.any(scan => scan.time == time) }
-    })
+    and (every time in @times { is_a_scan_time(time, journeys) })
     and every rider in riders {
-      if journeys.get(rider) is some(journey) and next_appearance(journey, ride) is some(scan) {
-        @times.has(scan.time) and @groups.has(stop_of(scan))
+      if journeys.get(rider) is some(journey) and next_appearance(journey, load) is some(scan) {
+        @times.has(scan.time) and @by_sighting.has(sighting_key(scan))
       }
     }
 }
 
-pub fn headway_of(aboard: Set<Int>, journeys: [Journey], ride: Ride) -> Headway {
-  proved require aboard.keys() == riders_of(ride.load, journeys, journeys.size)
-  claim result.is_right(journeys, ride)
+fn LoadTally.new(load: Int, riders: [Int], journeys: [Journey]) -> LoadTally {
+  proved require riders == riders_of(load, journeys, journeys.size)
+  claim result.is_right(load, journeys)
 
-  riders = aboard.keys()
-  var times = List<Moment>(), groups = Map<Stop, Group>()
+  var times = List<Moment>(), by_sighting = Map<(Text, Bool), SightingTally>()
   for at, rider in riders {
-    invariant Headway { riders: aboard, times, groups }.counts(riders[..at], journeys, ride)
+    invariant LoadTally { times, by_sighting }.counts(riders[..at], load, journeys)
 
-    scan = next_appearance(journeys[rider], ride) else continue
-    edit group = groups.get_or_insert(stop_of(scan), Group {})
-    group.riders.push(rider)
-    group.times.push(scan.time)
+    scan = next_appearance(journeys[rider], load) else continue
+    edit part = by_sighting.get_or_insert(sighting_key(scan), SightingTally {})
+    if part.first_riders.size < 2 { part.first_riders.push(rider) }
+    part.times.push(scan.time)
     times.push(scan.time)
   }
 
   times.sort()
-  for _, edit group in groups { group.times.sort() }
-  Headway { riders: aboard, times, groups }
+  for _, edit part in by_sighting { part.times.sort() }
+  LoadTally { times, by_sighting }
 }
 
-pub data Companions {
-  count: Int,
-  passed_at: Moment?,  // when more than half of them were farther along, if they are
-  sightings: List<Sighting>,
-}
-
-// The headway is that of the whole load, and a parcel isn't its own companion.
-pub fn Headway.without(self, parcel: Int, journeys: [Journey], ride: Ride) -> Companions {
-  proved require @is_right(journeys, ride), 0 <= parcel < journeys.size
-  spec others = companions_of(parcel, ride.load, journeys)
-  spec farther = count_beyond(others, journeys, ride, deadline: none)
-  claim result.count == others.size
-  claim result.sightings.sum(sighting => sighting.count) == farther
-  claim (result.passed_at is not none) == (2 * farther > others.size)
-  claim if result.passed_at is some(passed_at) {
-    @times.has(passed_at) and every time: Moment {
-      (2 * count_beyond(others, journeys, ride, time) > others.size) == (passed_at <= time)
-    }
-  }
-
-  count = @riders.size - Int(@riders.has(parcel))
-  own = next_appearance(journeys[parcel], ride)
-  proof one_rider_less(parcel, ride, journeys, journeys.size, none)
-  prove if own is not none { @riders.keys().has(parcel) }
-  prove every time: Moment {
-    count_beyond(others, journeys, ride, time)
-      == @times.count(each => each <= time) - Int(own is some(scan) and scan.time <= time)
-  } by {
-    one_rider_less(parcel, ride, journeys, journeys.size, time)
-  }
-
-  is_passed = @times.size - Int(own is not none) > count / 2
-  Companions {
-    count,
-    passed_at: if is_passed { nth_without(@times, count / 2, own?.time) } else { none },
-    sightings: @tally_without(parcel, own),
-  }
-}
-
-// A parcel's first scan that's farther along, if it rode in the load and has one.
-fn next_appearance(journey: Journey, ride: Ride) -> read Scan? {
-  claim if result is some(scan) {
-    journey.parcel.scans.has(scan) and rode_in(journey, ride.load)
-  }
-
-  claim every deadline: Moment? {
-    got_beyond(journey, ride, deadline)
-      == (result is some(scan) and scan.time <= (deadline else scan.time))
-  }
-
-  off = try time_off(journey, ride.load)
-  journey.parcel.scans.first_where(scan => scan.time >= off and is_farther_along(scan, ride))
-}
-
-// When a parcel came off a load, if it rode in it. That may be before any of its witnesses did.
-fn time_off(journey: Journey, load: Int) -> Moment? {
-  claim every time: Moment {
-    was_off(journey, load, time) == (result is some(off) and off <= time)
-  }
-
-  for step in journey.timeline.steps {
-    if step is :leg(leg) and leg.load == load and not leg.has_rivals() { return leg.arrived }
-  }
-
-  none
-}
-
-// Being scanned out of the load's destination isn't farther along yet, and nor is being sent back.
-fn is_farther_along(scan: Scan, ride: Ride) -> Bool {
-  scan.event is :delivered or (scan.place != ride.to and scan.place != ride.from)
-}
-
-// Where the others were next scanned, given this parcel's own first scan that's farther along.
-fn Headway.tally_without(self, parcel: Int, own: read Scan?) -> List<Sighting> {
+// Where the others were next scanned, given this parcel's own first scan that's farther along. A
+// delivery and another scan can tie in count, time and place, and then the first rider decides.
+fn LoadTally.sightings_without(self, parcel: Int, own: read Scan?) -> List<Sighting> {
   claim result.sum(sighting => sighting.count)
-    == @groups.values().sum(group => group.times.size)
-      - Int(own is some(scan) and @groups.has(stop_of(scan)))
+    == @by_sighting.values().sum(part => part.times.size)
+      - Int(own is some(scan) and @by_sighting.has(sighting_key(scan)))
 
-  own_stop = own.map(scan => stop_of(scan))
+  own_key = own.map(scan => sighting_key(scan))
   var found = List<(Sighting, Int)>()
-  for stop, group in @groups {
+  for key, part in @by_sighting {
     invariant found.sum(((seen, _)) => seen.count)
         + _rest.entry_list().sum(each => each.value.times.size)
-      == @groups.values().sum(each => each.times.size)
-        - Int(own_stop is some(at) and @groups.has(at) and not _rest.has(at))
+      == @by_sighting.values().sum(each => each.times.size)
+        - Int(own_key is some(at) and @by_sighting.has(at) and not _rest.has(at))
 
-    count = group.times.size - Int(own_stop == stop)
+    count = part.times.size - Int(own_key == key)
     if count == 0 { continue }
-    first = nth_without(group.times, 0, if own_stop == stop { own?.time } else { none })
-    first_rider = group.riders.first_where(rider => rider != parcel) else panic("one was counted")
-    found.push(
-      (Sighting { place: stop.place, is_delivery: stop.is_delivery, count, first }, first_rider)
-    )
+    first = nth_without(part.times, 0, if own_key == key { own?.time } else { none })
+    first_rider =
+      part.first_riders.first_where(rider => rider != parcel) else panic("one was counted")
+    (place, is_delivery) = key
+    found.push((Sighting { place, is_delivery, count, first }, first_rider))
   }
 
   found.sort_by(((seen, first_rider)) => (-seen.count, seen.first, seen.place[..], first_rider))
@@ -229,16 +226,30 @@ fn nth_without(times: [Moment], rank: Size, own: Moment?) -> Moment {
   if own is some(time) and time <= times[rank] { times[rank + 1] } else { times[rank] }
 }
 
-proof fn one_rider_less(parcel: Int, ride: Ride, journeys: [Journey], end: Int, deadline: Moment?) {
-  require 0 <= parcel < journeys.size, end >= 0
+// A parcel's first scan that's farther along, if it rode in the load and has one. It goes by the
+// parcel's own leg, since it may have come off before any of the load's witnesses did.
+fn next_appearance(journey: Journey, load: Int) -> read Scan? {
+  claim if result is some(scan) { journey.parcel.scans.has(scan) and rode_in(journey, load) }
+  claim every deadline: Moment? {
+    got_beyond(journey, load, deadline)
+      == (result is some(scan) and scan.time <= (deadline else scan.time))
+  }
 
-  spec riders = riders_of(ride.load, journeys, end)
-  spec others = riders.filter(rider => rider != parcel)
-  claim riders.has(parcel) == (parcel < end and rode_in(journeys[parcel], ride.load))
-  claim others.size == riders.size - Int(riders.has(parcel))
-  claim count_beyond(others, journeys, ride, deadline)
-    == count_beyond(riders, journeys, ride, deadline)
-      - Int(riders.has(parcel) and got_beyond(journeys[parcel], ride, deadline))
+  leg = try own_leg(journey, load)
+  journey.parcel.scans.first_where(scan => scan.time >= leg.arrived and is_farther_along(scan, leg))
+}
 
-  if end > 0 { one_rider_less(parcel, ride, journeys, end - 1, deadline) }
+fn own_leg(journey: Journey, load: Int) -> read Leg? {
+  claim result == leg_in(journey, load)
+
+  for step in journey.timeline.steps {
+    if step is :leg(leg) and leg.load == load and not leg.has_rivals() { return leg }
+  }
+
+  none
+}
+
+// Being scanned out of the load's destination isn't farther along yet, and nor is being sent back.
+fn is_farther_along(scan: Scan, leg: Leg) -> Bool {
+  scan.event is :delivered or (scan.place != leg.to and scan.place != leg.from)
 }

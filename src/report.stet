@@ -2,6 +2,7 @@
 import printf
 import time
 import unicode
+import ./companions { Companions }
 import ./journeys { Journey }
 import ./loads { Load, is_hop }
 import ./scans { Parcel, Scan, Watch }
@@ -160,7 +161,7 @@ fn lead_text(lead: Lead, parcel: Parcel, loads: [Load], now: Moment) -> Text {
   text += fact_line("Last scan", scan_name(scan))
   if lead.last_load is some(last_load) {
     text += last_load_line(last_load.leg, loads)
-    text += companion_lines(last_load)
+    text += companion_lines(last_load.companions)
   } else {
     text += fact_line("Last load", "none found")
   }
@@ -180,10 +181,10 @@ fn scan_name(scan: Scan) -> Text {
   "{scan.recorded_event().name} {scan.place}, {clock(scan.time)}"
 }
 
-fn companion_lines(last_load: LastLoad) -> Text {
-  farther = last_load.sightings.sum(sighting => sighting.count)
-  var text = fact_line("Companions", "{farther} of {last_load.companions} scanned farther along")
-  for sighting in last_load.sightings {
+fn companion_lines(companions: Companions) -> Text {
+  farther = companions.sightings.sum(sighting => sighting.count)
+  var text = fact_line("Companions", "{farther} of {companions.count} scanned farther along")
+  for sighting in companions.sightings {
     verb = if sighting.is_delivery { "delivered" } else { "next appeared" }
     text += fact_line(
       "",

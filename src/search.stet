@@ -1,12 +1,12 @@
 // Works out where to look for each parcel that has gone quiet, and how overdue it is.
-import ./companions { Headways, Sighting, are_right, headway_of, lists_riders, riders_by_load }
+import ./companions { Companions, Tallies }
 import ./journeys { Journey }
 import ./network { Network }
 import ./routes
 import ./scans { Watch }
 import ./search_rules {
   ends_in_guess, has_moved_on, has_right_due, has_right_load, has_right_status, is_aboard,
-  is_all_past, is_in_order, is_right, ride_of,
+  is_all_past, is_in_order, is_right,
 }
 import ./timeline { Leg, Timeline }
 
@@ -21,12 +21,7 @@ pub type Position =
   | unloaded  // it has only arrived or been seen at that load's destination
   | moved_on  // it has departed, been delivered or been elsewhere, even if it came back
 
-pub data LastLoad {
-  leg: Leg,
-  position: Position,
-  companions: Int,
-  sightings: List<Sighting>,  // the commonest place first
-}
+pub data LastLoad { leg: Leg, position: Position, companions: Companions }
 
 pub data Lead {
   journey: Int,  // a position in the list of journeys
@@ -55,18 +50,17 @@ pub fn search_list(journeys: [Journey], network: Network, watch: Watch) -> List<
     every lead in result { lead.due <= watch.now }
   }
 
-  riders = riders_by_load(journeys)
-  var leads = List<Lead>(), headways: Headways = Map()
+  var leads = List<Lead>(), tallies = Tallies(journeys)
   for position, journey in journeys {
     invariant every i, each in journeys {
       leads.count(lead => lead.journey == i)
         == if i < position and each.parcel.is_quiet(watch) { 1 } else { 0 }
     }
 
-    invariant are_right(headways, journeys)
+    invariant tallies.are_right(journeys)
 
     if journey.parcel.is_quiet(watch) {
-      leads.push(lead_for(position, journeys, riders, edit headways, network, watch))
+      leads.push(lead_for(position, journeys, edit tallies, network, watch))
     }
   }
 
@@ -77,13 +71,12 @@ pub fn search_list(journeys: [Journey], network: Network, watch: Watch) -> List<
 fn lead_for(
   parcel: Int,
   journeys: [Journey],
-  riders: Map<Int, Set<Int>>,
-  edit headways: Headways,
+  edit tallies: Tallies,
   network: Network,
   watch: Watch,
 ) -> Lead {
-  proved require lists_riders(riders, journeys), are_right(headways, journeys)
-  claim are_right(headways, journeys)
+  proved require tallies.are_right(journeys)
+  claim tallies.are_right(journeys)
   claim result.journey == parcel
   claim has_right_status(result, journeys)
   claim has_right_due(result, journeys, network.loads, watch)
@@ -102,11 +95,7 @@ fn lead_for(
     else return Lead { journey: parcel, status: :quiet, due: quiet_since, last_load: none, rivals }
 
   load = network.loads[leg.load]
-  aboard = riders.get(leg.load) else panic("a load's witnesses rode in it")
-  ride = ride_of(leg)
-  headway = headways.get_or_insert_by(ride, () => headway_of(aboard, journeys, ride))
-
-  companions = headway.without(parcel, journeys, ride)
+  companions = tallies.companions(parcel, leg.load, journeys)
   position = position_after(leg, journey.timeline)
   status = status_of(leg, position, companions.passed_at is not none)
   due = match (status, position) {
@@ -115,13 +104,7 @@ fn lead_for(
     _ => companions.passed_at else panic("it's left behind")
   }
 
-  last_load = LastLoad {
-    leg,
-    position,
-    companions: companions.count,
-    sightings: take companions.sightings,
-  }
-
+  last_load = LastLoad { leg, position, companions }
   Lead { journey: parcel, status, due, last_load, rivals }
 }
 

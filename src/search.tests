@@ -1,4 +1,5 @@
 import random
+import ./companions { Sighting }
 import ./journeys
 import ./samples { Sketch, Trip, minute, parcels_from, parcels_of }
 import ./scans { Event, Parcel, Scan }
@@ -23,6 +24,8 @@ fn lead_of_p(text: Str) -> Lead {
 
 fn last_load_of_p(text: Str) -> LastLoad { lead_of_p(text).last_load else panic("p has a load") }
 
+fn companions_of_p(text: Str) -> Companions { last_load_of_p(text).companions }
+
 const ride = "departed X 0, arrived Y 100"
 
 test "a parcel is left behind from when most of its companions were farther along" {
@@ -33,7 +36,7 @@ test "a parcel is left behind from when most of its companions were farther alon
     p: {ride}
     """
   expect outline(text) == ["p left_behind 300"]
-  expect last_load_of_p(text).sightings == [
+  expect companions_of_p(text).sightings == [
     Sighting { place: "Z", is_delivery: false, count: 2, first: minute(300) },
     Sighting { place: "W", is_delivery: false, count: 1, first: minute(200) },
   ]
@@ -63,7 +66,7 @@ test "half of its companions aren't enough" {
 test "delivery from the same depot is farther along" {
   text = "a: {ride}, delivered Y 500\np: {ride}"
   expect outline(text) == ["p left_behind 500"]
-  expect last_load_of_p(text).sightings
+  expect companions_of_p(text).sightings
     == [Sighting { place: "Y", is_delivery: true, count: 1, first: minute(500) }]
 }
 
@@ -78,13 +81,13 @@ test "a companion that was scanned off early is farther along from then on" {
     p: {ride}
     """
   expect outline(text) == ["p left_behind 90"]
-  expect last_load_of_p(text).sightings
+  expect companions_of_p(text).sightings
     == [Sighting { place: "Y", is_delivery: true, count: 3, first: minute(90) }]
 }
 
 test "where a companion was before it was loaded late doesn't count" {
   text = "a: {ride}, seen Y 1500\nb c: seen W 10, departed X 20, seen Y 1500\np: {ride}"
-  expect outline(text) == ["p quiet 1100"] and last_load_of_p(text).companions == 3
+  expect outline(text) == ["p quiet 1100"] and companions_of_p(text).count == 3
 }
 
 test "a parcel that left with a load was due when the load arrived" {
@@ -121,7 +124,7 @@ test "a parcel that was last seen in a building has no other load that it may ha
 
 test "places where as many companions appeared are in order of time" {
   text = "a: {ride}, seen W 1600\nb: {ride}, seen Z 1500\np: {ride}"
-  expect last_load_of_p(text).sightings.map(sighting => sighting.place) == ["Z", "W"]
+  expect companions_of_p(text).sightings.map(sighting => sighting.place) == ["Z", "W"]
 }
 
 test "a delivery and another scan that tie at one place are in order of their first companions" {
@@ -131,7 +134,7 @@ test "a delivery and another scan that tie at one place are in order of their fi
     b c: {ride}, seen Z 300
     d: {ride}, delivered Z 300
     """
-  expect last_load_of_p(text).sightings.map(sighting => sighting.is_delivery) == [true, false]
+  expect companions_of_p(text).sightings.map(sighting => sighting.is_delivery) == [true, false]
 }
 
 test "a parcel that has moved on by itself isn't left behind" {
@@ -179,7 +182,7 @@ test "guessed companions change neither the due time nor the sightings" {
     x y: seen X -10, delivered Y 400
     """
   expect outline(text) == ["p left_behind 700"]
-  expect last_load_of_p(text).sightings
+  expect companions_of_p(text).sightings
     == [Sighting { place: "Z", is_delivery: true, count: 1, first: minute(700) }]
 }
 
@@ -266,8 +269,9 @@ fn expect_as_modeled(parcels: [Parcel]) {
         Sighting { place: key.0, is_delivery: key.1, count: scans.size, first }
       })
 
-    expect known.companions == next.size
-    expect known.sightings == sightings.sorted_by(each => (-each.count, each.first, each.place[..]))
+    expect known.companions.count == next.size
+    expect known.companions.sightings
+      == sightings.sorted_by(each => (-each.count, each.first, each.place[..]))
     if lead.status == :left_behind and known.position == :unloaded {
       expect lead.due == farther.map(scan => scan.time).sorted()[next.size / 2]
     }

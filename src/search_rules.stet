@@ -5,36 +5,30 @@ import ./scans { Scan, Watch }
 import ./search { Lead }
 import ./timeline { Leg, Step }
 
-// What the legs of all the parcels in one load have in common.
-pub data Ride { load: Int, from: Text, to: Text }
-
-pub fn ride_of(leg: Leg) -> Ride { Ride { load: leg.load, from: leg.from, to: leg.to } }
-
 pub spec fn is_guess(leg: Leg) -> Bool { leg.basis == :inferred(has_rivals: true) }
 
 pub spec fn rode_in(journey: Journey, load: Int) -> Bool {
   journey.timeline.legs().any(leg => leg.load == load and not is_guess(leg))
 }
 
+// A companion that's shown in a load twice counts by its first leg there that isn't a guess.
+pub spec fn leg_in(journey: Journey, load: Int) -> Leg? {
+  step = journey.timeline.steps.first_where(
+    each => each is :leg(leg) and leg.load == load and not is_guess(leg)
+  )
+  if step is some(:leg(leg)) { leg } else { none }
+}
+
 // This is worded apart from `is_farther_along`, so that a slip there can't change the rule too.
-spec fn is_beyond(scan: Scan, ride: Ride) -> Bool {
-  not (scan.event is not :delivered and (scan.place == ride.from or scan.place == ride.to))
+spec fn is_beyond(scan: Scan, leg: Leg) -> Bool {
+  not (scan.event is not :delivered and (scan.place == leg.from or scan.place == leg.to))
 }
 
-// The journey's own leg in this load had ended by then.
-pub spec fn was_off(journey: Journey, load: Int, time: Moment) -> Bool {
-  any step in journey.timeline.steps {
-    step is :leg(own) and own.load == load and not is_guess(own) and own.arrived <= time
-  }
-}
-
-// Whether a companion on this ride has a scan from farther along. With no deadline, a scan at any
-// later time counts.
-pub spec fn got_beyond(journey: Journey, ride: Ride, deadline: Moment?) -> Bool {
-  any scan in journey.parcel.scans {
-    was_off(journey, ride.load, scan.time)
-      and is_beyond(scan, ride)
-      and scan.time <= (deadline else scan.time)
+// Whether a companion has come off this load, and has a scan from farther along. With no deadline,
+// a scan at any later time counts.
+pub spec fn got_beyond(journey: Journey, load: Int, deadline: Moment?) -> Bool {
+  leg_in(journey, load) is some(leg) and any scan in journey.parcel.scans {
+    leg.arrived <= scan.time and is_beyond(scan, leg) and scan.time <= (deadline else scan.time)
   }
 }
 
@@ -51,11 +45,11 @@ pub spec fn companions_of(parcel: Int, load: Int, journeys: [Journey]) -> [Int] 
 pub spec fn count_beyond(
   companions: [Int],
   journeys: [Journey],
-  ride: Ride,
+  load: Int,
   deadline: Moment?,
 ) -> Int {
   companions.count(
-    other => journeys.get(other) is some(journey) and got_beyond(journey, ride, deadline)
+    other => journeys.get(other) is some(journey) and got_beyond(journey, load, deadline)
   )
 }
 
@@ -64,7 +58,7 @@ spec fn was_passed(parcel: Int, journeys: [Journey], deadline: Moment?) -> Bool 
   journey = journeys.get(parcel) else return false
   leg = journey.timeline.legs().last() else return false
   companions = companions_of(parcel, leg.load, journeys)
-  2 * count_beyond(companions, journeys, ride_of(leg), deadline) > companions.size
+  2 * count_beyond(companions, journeys, leg.load, deadline) > companions.size
 }
 
 // The journey shows a departure, a delivery or another place, at any point after its last leg.
@@ -116,9 +110,9 @@ pub spec fn has_right_load(lead: Lead, journeys: [Journey], loads: [Load]) -> Bo
   last_leg == known.leg
     and 0 <= known.leg.load < loads.size
     and (known.position is :aboard) == is_aboard(journey.timeline.steps)
-    and known.companions == companions.size
-    and known.sightings.sum(sighting => sighting.count)
-      == count_beyond(companions, journeys, ride_of(known.leg), deadline: none)
+    and known.companions.count == companions.size
+    and known.companions.sightings.sum(sighting => sighting.count)
+      == count_beyond(companions, journeys, known.leg.load, deadline: none)
 }
 
 pub spec fn is_right(lead: Lead, journeys: [Journey], loads: [Load], watch: Watch) -> Bool {

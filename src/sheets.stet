@@ -26,7 +26,7 @@ spec fn is_place_of(place: Text, lead: Lead, last_scan: Scan, loads: [Load]) -> 
     or (lead.last_load is some(known) and known.position is :aboard and known.leg.to == place)
     or (lead.last_load is some(known)
       and known.position is not :moved_on
-      and any seen in known.sightings { not seen.is_delivery and seen.place == place })
+      and any seen in known.companions.sightings { not seen.is_delivery and seen.place == place })
 }
 
 // A load that may have brought the parcel here hadn't arrived, or its companions hadn't appeared.
@@ -41,7 +41,7 @@ spec fn is_too_early(time: Moment, place: Text, lead: Lead, loads: [Load]) -> Bo
       and time < load.arrival.first)
     or (lead.last_load is some(known)
       and known.position is not :moved_on
-      and any seen in known.sightings {
+      and any seen in known.companions.sightings {
         not seen.is_delivery and seen.place == place and time < seen.first
       })
 }
@@ -324,7 +324,7 @@ fn places_to_look(lead: Lead, last_scan: Scan, loads: [Load]) -> Places {
   mentions.push(Mention { place: last_scan.place, from: last_scan.time })
   mentions += lead.rivals.map(id => Mention { place: loads[id].to, from: loads[id].arrived() })
   if lead.last_load is some(known) and known.position is not :moved_on {
-    mentions += known.sightings
+    mentions += known.companions.sightings
       .filter(seen => not seen.is_delivery)
       .map(seen => Mention { place: seen.place, from: seen.first })
   }

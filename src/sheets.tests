@@ -104,7 +104,7 @@ fn model_entry(
   mentions.push((last.place, none))
   for id in lead.rivals { mentions.push((loads[id].to, loads[id].arrival.first)) }
   if lead.last_load is some(known) and known.position != :moved_on {
-    for seen in known.sightings.filter(each => not each.is_delivery) {
+    for seen in known.companions.sightings.filter(each => not each.is_delivery) {
       mentions.push((seen.place, seen.first))
     }
   }
