@@ -30,8 +30,10 @@ pub fn stages_between(
   from_start = side_at(network, start, end, :onward) else return []
   var onward = copy from_start
   var backward = side_at(network, end, start, :backward) else return []
-  while backward.deadline() is some(latest) and onward.deadline() is some(earliest) {
-    middle = bridges(onward, backward, latest).filter(link => not ignored(link.load))
+  while onward.earliest() is some(onward_start) and backward.earliest() is some(backward_start) {
+    // A link that leaves after one side's deadline is too late to meet the other side.
+    (onward_deadline, backward_deadline) = (mirror(backward_start), mirror(onward_start))
+    middle = bridges(onward, backward, onward_deadline).filter(link => not ignored(link.load))
     if not middle.is_empty() {
       before = onward.stages_leading_to(middle)
       after = backward.stages_leading_to(middle.map(link => link.mirrored()))
@@ -41,10 +43,10 @@ pub fn stages_between(
       return stages
     }
 
-    if onward.choices(latest) <= backward.choices(earliest) {
-      onward.advance(latest, ignored)
+    if onward.choices(onward_deadline) <= backward.choices(backward_deadline) {
+      onward.advance(onward_deadline, ignored)
     } else {
-      backward.advance(earliest, ignored)
+      backward.advance(backward_deadline, ignored)
     }
   }
 
@@ -76,8 +78,9 @@ fn Side.timetable(self) -> read Timetable {
   if @direction is :onward { @network.onward } else { @network.backward }
 }
 
-// The latest that a link of the other side can leave and still meet this one, if it has any left.
-fn Side.deadline(self) -> Moment? { @frontier.map((_, period) => mirror(period.first)).max() }
+// The earliest that a link of the next stage can leave, or none if this side has nowhere to go on
+// from.
+fn Side.earliest(self) -> Moment? { @frontier.map((_, period) => period.first).min() }
 
 fn Side.leaving(self, place: Int, period: Span, deadline: Moment) -> [Link] {
   @timetable().leaving(place, Span { first: period.first, last: min(period.last, deadline) })
@@ -87,15 +90,21 @@ fn Side.choices(self, deadline: Moment) -> Int {
   @frontier.map((place, period) => @leaving(place, period, deadline).size).sum()
 }
 
-// Whether a link belongs in the next stage. Those that fit the scan itself are in the first alone.
+// Whether a link belongs in the next stage.
 fn Side.reaches(self, link: Link) -> Bool {
   period = @frontier.get(link.from) else return false
-  fits = match @direction {
-    :onward => @network.can_follow(link.load, @scan)
-    :backward => @network.can_precede(link.load, @scan)
-  }
+  if not period.has(link.left) { return false }
+  if @stages.is_empty() { return @fits_scan(link) }
 
-  period.has(link.left) and fits == @stages.is_empty()
+  // A chain can come back to the scan's place, but what fits the scan was in the first stage.
+  not @fits_scan(link)
+}
+
+fn Side.fits_scan(self, link: Link) -> Bool {
+  match @direction {
+    :onward => @network.fits_after(link.load, @scan)
+    :backward => @network.fits_before(link.load, @scan)
+  }
 }
 
 // Adds the next stage, leaving out any link that leaves after the deadline.

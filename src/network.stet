@@ -110,7 +110,7 @@ pub fn Network.arriving(self, place: Str, earliest: Moment, latest: Moment) -> L
 
 // Whether a load could be a parcel's next after this scan. One that was scanned onto a vehicle left
 // right then, and any other may have waited.
-pub fn Network.can_follow(self, id: Int, start: Scan) -> Bool {
+pub fn Network.fits_after(self, id: Int, start: Scan) -> Bool {
   load = @loads[id]
   load.from == start.place
     and if start.event is :departed {
@@ -121,7 +121,7 @@ pub fn Network.can_follow(self, id: Int, start: Scan) -> Bool {
 }
 
 // Whether a load could be a parcel's last before this scan, likewise.
-pub fn Network.can_precede(self, id: Int, end: Scan) -> Bool {
+pub fn Network.fits_before(self, id: Int, end: Scan) -> Bool {
   load = @loads[id]
   load.to == end.place
     and if end.event is :arrived {

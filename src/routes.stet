@@ -98,12 +98,12 @@ pub fn leading_from(network: Network, start: Scan, company: Company) -> Leg? {
 
 pub fn loads_leaving_with(network: Network, departure: Scan) -> List<Int> {
   network.leaving(departure.place, departure.time - network.window, departure.time + network.window)
-    .filter(id => network.can_follow(id, departure))
+    .filter(id => network.fits_after(id, departure))
 }
 
 fn loads_arriving_with(network: Network, arrival: Scan) -> List<Int> {
   network.arriving(arrival.place, arrival.time - network.window, arrival.time + network.window)
-    .filter(id => network.can_precede(id, arrival))
+    .filter(id => network.fits_before(id, arrival))
 }
 
 fn labeled(legs: [Leg], has_rivals: Bool) -> List<Leg> {
@@ -115,14 +115,14 @@ fn starting_at(network: Network, id: Int, start: Scan) -> Leg? {
   claim if result is some(leg) { leg.follows(start) and network.runs(leg, [start]) }
   claim if result is some(leg) { leg.arrived == network.loads[leg.load].arrived() }
 
-  if not network.can_follow(id, start) { return none }
+  if not network.fits_after(id, start) { return none }
   leg = network.leg(id)
   if start.event is :departed { Leg { ..leg, left: start.time } } else { leg }
 }
 
 // Fits a leg to the scan after it.
 fn ending_at(network: Network, leg: Leg, end: Scan) -> Leg? {
-  if not network.can_precede(leg.load, end) { return none }
+  if not network.fits_before(leg.load, end) { return none }
   if end.event is not :arrived { return leg }
   if leg.left < end.time { Leg { ..leg, arrived: end.time } } else { none }
 }
