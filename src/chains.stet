@@ -20,15 +20,14 @@ type Side {
 }
 
 // Returns the links that are first on some shortest chain, then those that are second, and so on.
-// It's empty if there's no chain of loads that aren't `ignored`.
+// It's empty if there's no chain of loads that aren't `ignored`. A stage is in no particular order.
 pub fn stages_between(
   network: Network,
   start: Scan,
   end: Scan,
   ignored: fn(Int) -> Bool,
 ) -> List<List<Link>> {
-  from_start = side_at(network, start, end, :onward) else return []
-  var onward = copy from_start
+  var onward = side_at(network, start, end, :onward) else return []
   var backward = side_at(network, end, start, :backward) else return []
   while onward.earliest() is some(onward_start) and backward.earliest() is some(backward_start) {
     // A link that leaves after one side's deadline is too late to meet the other side.
@@ -37,10 +36,7 @@ pub fn stages_between(
     if not middle.is_empty() {
       before = onward.stages_leading_to(middle)
       after = backward.stages_leading_to(middle.map(link => link.mirrored()))
-      var stages =
-        before.reversed() + [middle] + after.map(stage => stage.map(link => link.mirrored()))
-      settle_ties(edit stages, from_start, end.time, ignored)
-      return stages
+      return before.reversed() + [middle] + after.map(stage => stage.map(link => link.mirrored()))
     }
 
     if onward.choices(onward_deadline) <= backward.choices(backward_deadline) {
@@ -51,6 +47,19 @@ pub fn stages_between(
   }
 
   []
+}
+
+// The first stages of a search from the start alone, with the links that lead nowhere useful too.
+pub fn stages_from(
+  network: Network,
+  start: Scan,
+  end: Scan,
+  count: Int,
+  ignored: fn(Int) -> Bool,
+) -> List<List<Link>> {
+  var onward = side_at(network, start, end, :onward) else return []
+  for _ in 0..count { onward.advance(end.time, ignored) }
+  take onward.stages
 }
 
 // This is none if no load has been to the scan's place.
@@ -92,19 +101,18 @@ fn Side.choices(self, deadline: Moment) -> Int {
 
 // Whether a link belongs in the next stage.
 fn Side.reaches(self, link: Link) -> Bool {
-  period = @frontier.get(link.from) else return false
-  if not period.has(link.left) { return false }
-  if @stages.is_empty() { return @fits_scan(link) }
-
-  // A chain can come back to the scan's place, but what fits the scan was in the first stage.
-  not @fits_scan(link)
+  @frontier.get(link.from) is some(period) and period.has(link.left) and @can_take(link)
 }
 
-fn Side.fits_scan(self, link: Link) -> Bool {
-  match @direction {
+// The first stage takes only links that fit the scan. A later one that has come back to the scan's
+// place doesn't take those again.
+fn Side.can_take(self, link: Link) -> Bool {
+  fits_scan = match @direction {
     :onward => @network.fits_after(link.load, @scan)
     :backward => @network.fits_before(link.load, @scan)
   }
+
+  if @stages.is_empty() { fits_scan } else { not fits_scan }
 }
 
 // Adds the next stage, leaving out any link that leaves after the deadline.
@@ -112,7 +120,7 @@ fn Side.advance(edit self, deadline: Moment, ignored: fn(Int) -> Bool) {
   var stage = List<Link>(), frontier = Map<Int, Span>()
   for place, period in @frontier {
     for link in @leaving(place, period, deadline) {
-      if ignored(link.load) or not @reaches(link) { continue }
+      if ignored(link.load) or not @can_take(link) { continue }
       stage.push(link)
       edit next = frontier.get_or_insert(link.to, Span { first: link.arrived, last: deadline })
       next.first = min(next.first, link.arrived)
@@ -162,25 +170,4 @@ fn Side.stages_leading_to(self, goals: [Link]) -> List<List<Link>> {
   }
 
   kept
-}
-
-// Of two loads that reach a place at once, and are as likely, the one that's first in its stage is
-// taken. That mustn't depend on where the two sides met. So it's the order of a search from the
-// start alone, which is only run as far as there are such ties.
-fn settle_ties(
-  edit stages: List<List<Link>>,
-  take search: Side,
-  deadline: Moment,
-  ignored: fn(Int) -> Bool,
-) {
-  for edit stage in stages { stage.sort_by(link => link.load) }
-
-  for at in 1..stages.size - 1 {
-    edit stage = stages[at]
-    arrivals = stage.group_by(link => (link.to, link.arrived))
-    if arrivals.all((_, tied) => tied.all(link => link.from == tied[0].from)) { continue }
-    while search.stages.size < at { search.advance(deadline, ignored) }
-    by_place = stage.group_by(link => link.from)
-    stage = search.frontier.keys().flat_map(place => by_place.get(place) else [])
-  }
 }

@@ -1,7 +1,8 @@
 // Rebuilds each parcel's journey from its scans and the loads.
+import ./choice { Company }
 import ./loads { Load, Window }
 import ./network { Network }
-import ./routes { Company }
+import ./routes
 import ./scans { Parcel, Scan, Watch }
 import ./timeline { Leg, Step, Timeline }
 

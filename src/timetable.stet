@@ -4,6 +4,8 @@ import ./loads { Span }
 // A load's trip, which is small enough to copy by the thousand.
 pub data Link { load: Int, from: Int, to: Int, left: Moment, arrived: Moment }
 
+pub fn Link.connects_to(self, next: Link) -> Bool { @to == next.from and @arrived <= next.left }
+
 // A search back from the end of a gap is a search onward with time running the other way.
 pub fn mirror(time: Moment) -> Moment { Moment.epoch() - (time - Moment.epoch()) }
 
