@@ -131,8 +131,8 @@ pub fn Network.fits_before(self, id: Int, end: Scan) -> Bool {
     }
 }
 
-// A ride in a load, at the load's own times.
-pub fn Network.leg(self, id: Int) -> Leg {
+// An inferred ride in a load, at the load's own times.
+pub fn Network.inferred_leg(self, id: Int, has_rivals: Bool) -> Leg {
   load = @loads[id]
   Leg {
     load: id,
@@ -140,7 +140,7 @@ pub fn Network.leg(self, id: Int) -> Leg {
     to: load.to,
     left: load.left(),
     arrived: load.arrived(),
-    basis: :inferred(has_rivals: false),
+    basis: :inferred(has_rivals: has_rivals),
   }
 }
 

@@ -26,16 +26,16 @@ pub fn between(
 
   if start.place == end.place { return [] }
   chain = choice.likeliest_chain(network, start, end, company, ignored) else return []
-  var legs: List<Leg> = [
-    starting_at(network, chain.loads[0], start) else panic("the first stage fits"),
-  ]
+  first = starting_at(network, network.inferred_leg(chain.loads[0], chain.has_rivals), start)
+    else panic("the first stage fits")
+  var legs: List<Leg> = [first]
   for id in chain.loads[1..] {
     invariant is_chain(legs) and legs[0].follows(start)
     invariant every leg in legs {
       network.runs(leg, [start]) and leg.arrived == network.loads[leg.load].arrived()
     }
 
-    leg = network.leg(id)
+    leg = network.inferred_leg(id, chain.has_rivals)
     if not legs[legs.size - 1].connects_to(leg) { panic("each stage connects to the last") }
     legs.push(leg)
   }
@@ -43,7 +43,7 @@ pub fn between(
   // One load can fit each of two scans at the same instant, but it can't run between them.
   last = ending_at(network, legs[legs.size - 1], end) else return []
   legs[legs.size - 1] = last
-  labeled(legs, chain.has_rivals)
+  legs
 }
 
 // Returns the leg that brought a parcel to its first scan, if that's an arrival with some load.
@@ -53,8 +53,8 @@ pub fn leading_to(network: Network, end: Scan, company: Company) -> Leg? {
 
   if end.event is not :arrived { return none }
   ids = loads_arriving_with(network, end)
-  leg = try ending_at(network, network.leg(try choice.likeliest_load(network, ids, company)), end)
-  Leg { ..leg, basis: :inferred(has_rivals: ids.size > 1) }
+  id = try choice.likeliest_load(network, ids, company)
+  ending_at(network, network.inferred_leg(id, has_rivals: ids.size > 1), end)
 }
 
 // Returns the leg that a parcel set out on from its last scan, if that's a departure with some
@@ -65,8 +65,8 @@ pub fn leading_from(network: Network, start: Scan, company: Company) -> Leg? {
 
   if start.event is not :departed { return none }
   ids = loads_leaving_with(network, start)
-  leg = try starting_at(network, try choice.likeliest_load(network, ids, company), start)
-  Leg { ..leg, basis: :inferred(has_rivals: ids.size > 1) }
+  id = try choice.likeliest_load(network, ids, company)
+  starting_at(network, network.inferred_leg(id, has_rivals: ids.size > 1), start)
 }
 
 pub fn loads_leaving_with(network: Network, departure: Scan) -> List<Int> {
@@ -79,17 +79,13 @@ fn loads_arriving_with(network: Network, arrival: Scan) -> List<Int> {
     .filter(id => network.fits_before(id, arrival))
 }
 
-fn labeled(legs: [Leg], has_rivals: Bool) -> List<Leg> {
-  legs.map(leg => Leg { ..leg, basis: :inferred(has_rivals: has_rivals) })
-}
+// Fits a leg that has its load's own times to the scan before it.
+fn starting_at(network: Network, leg: Leg, start: Scan) -> Leg? {
+  proved require network.runs(leg, [])
+  claim if result is some(fitted) { fitted.follows(start) and network.runs(fitted, [start]) }
+  claim if result is some(fitted) { fitted.arrived == network.loads[fitted.load].arrived() }
 
-// A ride in a load, fitted to the scan before it.
-fn starting_at(network: Network, id: Int, start: Scan) -> Leg? {
-  claim if result is some(leg) { leg.follows(start) and network.runs(leg, [start]) }
-  claim if result is some(leg) { leg.arrived == network.loads[leg.load].arrived() }
-
-  if not network.fits_after(id, start) { return none }
-  leg = network.leg(id)
+  if not network.fits_after(leg.load, start) { return none }
   if start.event is :departed { Leg { ..leg, left: start.time } } else { leg }
 }
 
