@@ -213,22 +213,14 @@ fn judge(lead: Lead, parcel: Parcel, loads: [Load], log: SearchLog) -> (Heading,
   searches = searches_since_last_scan(parcel, log)
   if standing_find(searches) is some(find) { return (:found, :found_by(find)) }
   places = places_to_look(lead, parcel.last_scan(), loads)
-  missed = ruled_out_by(searches, places)
-  swept = swept_since(parcel.last_scan(), places, log)
-
-  // Each kind of row rules out just the places that its own rule says.
+  ruled_out = places_ruled_out(places, parcel.last_scan(), searches, log.sweeps)
   prove every place: Text {
-    missed.has(place) == (places.has(place) and was_missed(place, lead, parcel, loads, log))
+    ruled_out.has(place) == (places.has(place) and is_ruled_out(place, lead, parcel, loads, log))
   }
 
-  prove every place: Text {
-    swept.has(place) == (places.has(place) and was_swept(place, lead, parcel, loads, log))
-  }
-
-  ruled_out = missed.union(swept)
   next = places.keys().first_where(place => not ruled_out.has(place))
   heading: Heading = if next is some(place) { :look_at(place) } else { :nowhere_left }
-  (heading, :not_at(places.keys().filter(place => ruled_out.has(place))))
+  (heading, :not_at(ruled_out.keys()))
 }
 
 // Sweeps take no parcel out of Found, and put none in.
@@ -266,40 +258,57 @@ fn standing_find(searches: [Search]) -> Search? {
   tied.filter(find => unicode.name_key(find.place) == key).max_by(find => find.place[..])
 }
 
-fn ruled_out_by(searches: [Search], places: Places) -> Set<Text> {
+// The places that have been searched in vain, in their order. A sweep and a `missing` row count
+// alike: if they're after the parcel's last scan, and not before it could have been there.
+fn places_ruled_out(
+  places: Places,
+  last_scan: Scan,
+  searches: [Search],
+  sweeps: Map<Text, Moment>,
+) -> Set<Text> {
   claim every place: Text {
     result.has(place)
-      == (places.get(place) is some(earliest) and any search in searches {
-        search.outcome is :missing and search.place == place and earliest <= search.time
-      })
+      == (places.get(place) is some(earliest)
+        and ((sweeps.get(place) is some(time) and last_scan.time < time and earliest <= time)
+          or any search in searches {
+            search.outcome is :missing
+              and search.place == place
+              and last_scan.time < search.time
+              and earliest <= search.time
+          }))
   }
 
+  misses = latest_misses(searches)
   var ruled_out = Set<Text>()
-  for search in searches {
-    earliest = places.get(search.place) else continue
-    if search.outcome is :missing and search.time >= earliest { ruled_out.add(search.place) }
+  for place, earliest in places {
+    for searched in [sweeps.get(place), misses.get(place)] {
+      if searched is some(time) and time > last_scan.time and time >= earliest {
+        ruled_out.add(place)
+      }
+    }
   }
 
   ruled_out
 }
 
-// Like any search, a sweep tells nothing if it's before the parcel could have been there.
-fn swept_since(last_scan: Scan, places: Places, log: SearchLog) -> Set<Text> {
+// Like its latest sweep, a place's latest miss rules out all that its earlier ones do.
+fn latest_misses(searches: [Search]) -> Map<Text, Moment> {
   claim every place: Text {
-    result.has(place)
-      == (places.get(place) is some(earliest)
-        and log.sweeps.get(place) is some(time)
-        and last_scan.time < time
-        and earliest <= time)
+    every time: Moment {
+      (result.get(place) is some(latest) and time <= latest) == any search in searches {
+        search.outcome is :missing and search.place == place and time <= search.time
+      }
+    }
   }
 
-  var swept = Set<Text>()
-  for place, earliest in places {
-    time = log.sweeps.get(place) else continue
-    if time > last_scan.time and time >= earliest { swept.add(place) }
+  var misses = Map<Text, Moment>()
+  for search in searches {
+    if search.outcome is not :missing { continue }
+    edit latest = misses.get_or_insert(search.place, search.time)
+    latest = max(latest, search.time)
   }
 
-  swept
+  misses
 }
 
 // In the order to search them, each with the earliest time at which a search there tells anything.
