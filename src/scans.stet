@@ -180,7 +180,7 @@ fn read_scan(row: Row) -> Scan {
 }
 
 // "LEEDS" and "Leeds" are one place, or a parcel would seem to move from one to the other. Of a
-// place's spellings, this keeps the last in byte order, which has the most lower case.
+// place's spellings, this keeps the last in byte order, so "aNNEX" beats "Annex".
 fn unify_place_names(edit scans_by_id: Map<Text, List<Scan>>) {
   var spellings = Set<Text>()
   for _, scans in scans_by_id {

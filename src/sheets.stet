@@ -254,7 +254,7 @@ fn standing_find(searches: [Search]) -> Search? {
 
   if is_undone { return none }
 
-  // Of one place's spellings, this takes the one with the most lower case, as the scans do.
+  // Of one place's spellings, this takes the last in byte order, as the scans do.
   tied.filter(find => unicode.name_key(find.place) == key).max_by(find => find.place[..])
 }
 
