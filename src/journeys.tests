@@ -1,11 +1,13 @@
-import ./samples { Sketch, Trip, minute, parcels_from, parcels_of, slow_docks }
+import ./samples {
+  Rebuilt, Sketch, Trip, minute, parcels_from, parcels_of, rebuilt_from, slow_docks,
+}
 
-const watch = Watch { now: Moment.epoch() + 1000m, quiet_after: 800m }
+// A parcel that was last scanned before minute 200 is quiet.
+fn rebuilt(parcels: [Parcel]) -> Rebuilt { rebuilt_from(parcels, now: 1000, quiet_after: 800) }
 
 // The legs of the parcel called p, with their times in minutes.
 fn legs_of_p(text: Str) -> List<Text> {
-  parcels = parcels_from(text)
-  journeys = rebuild_all(parcels, build_network(parcels, 30m), watch)
+  journeys = rebuilt(parcels_from(text)).journeys
   journey = journeys.first_where(journey => journey.parcel.id == "p") else panic("there's a p")
   journey.timeline.legs().map(leg => {
     basis = match leg.basis {
@@ -219,9 +221,8 @@ test "each of a load's witnesses is shown as scanned on it" (
   trips: List<Trip>,
   sketches: List<Sketch>,
 ) {
-  parcels = parcels_of(trips, sketches)
-  network = build_network(parcels, 30m)
-  for position, journey in rebuild_all(parcels, network, watch) {
+  Rebuilt { network, journeys, .. } = rebuilt(parcels_of(trips, sketches))
+  for position, journey in journeys {
     legs = journey.timeline.legs()
     for id, load in network.loads {
       scanned = legs.count(leg => leg.load == id and leg.basis is :scanned)
@@ -232,7 +233,7 @@ test "each of a load's witnesses is shown as scanned on it" (
 
 test "a parcel that revealed a load has a leg, whichever loads are dropped" (seed: u32) {
   parcels = slow_docks(seed)
-  journeys = rebuild_all(parcels, build_network(parcels, 30m), watch)
+  journeys = rebuilt(parcels).journeys
   for load in loads.discover(parcels, 30m) {
     for witness in load.witnesses { expect not journeys[witness].timeline.legs().is_empty() }
   }
@@ -240,8 +241,8 @@ test "a parcel that revealed a load has a leg, whichever loads are dropped" (see
 
 test "no leg overlaps another or contradicts a scan" (trips: List<Trip>, sketches: List<Sketch>) {
   parcels = parcels_of(trips, sketches)
-  network = build_network(parcels, 30m)
-  for position, journey in rebuild_all(parcels, network, watch) {
+  Rebuilt { network, journeys, .. } = rebuilt(parcels)
+  for position, journey in journeys {
     legs = journey.timeline.legs()
     for i, leg in legs {
       load = network.loads[leg.load]

@@ -4,6 +4,7 @@ import io
 import time
 import ./journeys
 import ./loads
+import ./real_loads
 import ./report
 import ./rows { BadInput }
 import ./scans { Parcel, Watch }
@@ -144,7 +145,7 @@ fn findings(parcels: [Parcel], log: SearchLog, options: Options) -> Text {
   if parcels.is_empty() { return report.summary([], []) }
   now = present_time(parcels, options.now?.moment())
   watch = Watch { now, quiet_after: options.quiet_after }
-  network = journeys.build_network(parcels, options.window)
+  network = real_loads.build_network(parcels, options.window)
   rebuilt = journeys.rebuild_all(parcels, network, watch)
   chosen = rebuilt.filter(journey => options.concerns(journey.parcel))
 

@@ -1,6 +1,10 @@
-// Helpers for writing scans briefly in tests.
+// Helpers for writing scans briefly in tests, and for rebuilding journeys from them.
 import random
-import ./scans { Event, Parcel, Scan }
+import ./journeys { Journey }
+import ./network { Network }
+import ./real_loads
+import ./scans { Event, Parcel, Scan, Watch }
+import ./search { Lead }
 
 pub fn minute(n: Int) -> Moment { Moment.epoch() + 1m * n }
 
@@ -25,6 +29,17 @@ fn scan_from(text: Str) -> Scan {
     event: Event.from_name(event) else panic("an event is one of the four"),
   }
 }
+
+pub data Rebuilt { network: Network, journeys: List<Journey>, watch: Watch }
+
+// The times are in minutes, and the window is 30 of them.
+pub fn rebuilt_from(parcels: [Parcel], now: Int, quiet_after: Int) -> Rebuilt {
+  watch = Watch { now: minute(now), quiet_after: 1m * quiet_after }
+  network = real_loads.build_network(parcels, 30m)
+  Rebuilt { network, journeys: journeys.rebuild_all(parcels, network, watch), watch }
+}
+
+pub fn Rebuilt.leads(self) -> List<Lead> { search.search_list(@journeys, @network, @watch) }
 
 pub type Place = x | y | z | w
 pub type Tick = Int where 0 <= it <= 12

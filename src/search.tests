@@ -1,15 +1,13 @@
 import random
 import ./companions { Sighting }
-import ./journeys
-import ./samples { Sketch, Trip, minute, parcels_from, parcels_of }
+import ./samples { Sketch, Trip, minute, parcels_from, parcels_of, rebuilt_from }
 import ./scans { Event, Parcel, Scan }
 
 // The search list at minute 2000, when a parcel that was last scanned before 1000 is quiet.
 fn leads_in(text: Str) -> List<(Text, Lead)> {
   parcels = parcels_from(text)
-  watch = Watch { now: minute(2000), quiet_after: 1000m }
-  network = journeys.build_network(parcels, 30m)
-  search_list(journeys.rebuild_all(parcels, network, watch), network, watch)
+  rebuilt_from(parcels, now: 2000, quiet_after: 1000)
+    .leads()
     .map(lead => (copy parcels[lead.journey].id, copy lead))
 }
 
@@ -218,18 +216,16 @@ test "on any scans, a parcel that's left behind has a companion farther along" (
   sketches: List<Sketch>,
 ) {
   parcels = parcels_of(trips, sketches)
-  watch = Watch { now: minute(300), quiet_after: 100m }
-  network = journeys.build_network(parcels, 30m)
-  all = journeys.rebuild_all(parcels, network, watch)
-  for lead in search_list(all, network, watch) {
-    expect lead.due <= watch.now
+  rebuilt = rebuilt_from(parcels, now: 300, quiet_after: 100)
+  for lead in rebuilt.leads() {
+    expect lead.due <= minute(300)
     if lead.status is not :left_behind { continue }
-    leg = all[lead.journey].timeline.legs().last() else panic("it has a load")
-    expect all.any(other => {
+    leg = rebuilt.journeys[lead.journey].timeline.legs().last() else panic("it has a load")
+    expect rebuilt.journeys.any(other => {
       other.parcel.id != parcels[lead.journey].id
         and other.timeline.legs().any(ridden => ridden.load == leg.load)
         and other.parcel.scans.any(scan => {
-          scan.time > network.loads[leg.load].left()
+          scan.time > rebuilt.network.loads[leg.load].left()
             and (scan.event == :delivered or not [leg.from, leg.to].has(scan.place))
         })
     })
@@ -255,12 +251,10 @@ fn model_next_scans(parcel: Int, last: Leg, all: [Journey]) -> List<Scan?> {
 }
 
 fn expect_as_modeled(parcels: [Parcel]) {
-  watch = Watch { now: minute(400), quiet_after: 100m }
-  network = journeys.build_network(parcels, 30m)
-  all = journeys.rebuild_all(parcels, network, watch)
-  for lead in search_list(all, network, watch) {
+  rebuilt = rebuilt_from(parcels, now: 400, quiet_after: 100)
+  for lead in rebuilt.leads() {
     known = lead.last_load else continue
-    next = model_next_scans(lead.journey, known.leg, all)
+    next = model_next_scans(lead.journey, known.leg, rebuilt.journeys)
     farther = next.filter_map(scan => scan)
     sightings = farther
       .group_by(scan => (copy scan.place, scan.event == :delivered))

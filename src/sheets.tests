@@ -1,8 +1,5 @@
 import random
-import ./journeys
-import ./samples { Sketch, Trip, minute, parcels_from, parcels_of }
-import ./scans { Watch }
-import ./search
+import ./samples { Sketch, Trip, minute, parcels_from, parcels_of, rebuilt_from }
 import ./search_log { Outcome }
 
 const ride = "departed X 0, arrived Y 100"
@@ -10,11 +7,10 @@ const ride = "departed X 0, arrived Y 100"
 // Where to look for the parcel p at minute 2000, each place with its earliest minute.
 fn places_of_p(text: Str) -> List<Text> {
   parcels = parcels_from(text)
-  watch = Watch { now: minute(2000), quiet_after: 1000m }
-  network = journeys.build_network(parcels, 30m)
-  leads = search.search_list(journeys.rebuild_all(parcels, network, watch), network, watch)
+  rebuilt = rebuilt_from(parcels, now: 2000, quiet_after: 1000)
+  leads = rebuilt.leads()
   lead = leads.first_where(each => parcels[each.journey].id == "p") else panic("p is listed")
-  places_to_look(lead, parcels[lead.journey].last_scan(), network.loads)
+  places_to_look(lead, parcels[lead.journey].last_scan(), rebuilt.network.loads)
     .map((place, earliest) => "{place} {(earliest - minute(0)) / 1m}")
 }
 
@@ -74,7 +70,8 @@ test "only a miss at the place that's taken, then or later, undoes a find" {
 
 data Sweep { place: Text, time: Moment }
 
-// A slow model of the tickets. It says where one parcel goes, and what its line there says.
+// A slow model of README.md's rules for the sheets. It says where one parcel goes, and what its
+// line there says.
 fn model_entry(
   lead: Lead,
   journey: Journey,
@@ -173,16 +170,14 @@ fn expect_as_modeled(parcels: [Parcel], edit rng: random.Rng) {
     })
   }
 
-  watch = Watch { now: minute(400), quiet_after: 100m }
-  network = journeys.build_network(parcels, 30m)
-  all = journeys.rebuild_all(parcels, network, watch)
-  leads = search.search_list(all, network, watch)
+  rebuilt = rebuilt_from(parcels, now: 400, quiet_after: 100)
+  leads = rebuilt.leads()
   var sweeps = List<Sweep>()
   for _ in 0..6 {
-    sheets = sheets_for(leads, all, network.loads, log)
+    sheets = sheets_for(leads, rebuilt.journeys, rebuilt.network.loads, log)
     expect sheets.all(sheet => not sheet.entries.is_empty())
     expect sheets.flat_map(sheet => outline(sheet))
-      == model_sheets(leads, all, network.loads, log.searches, sweeps)
+      == model_sheets(leads, rebuilt.journeys, rebuilt.network.loads, log.searches, sweeps)
 
     sweep = Sweep { place: ["x", "y", "z", "w"][rng.below(4)], time: minute(20 * rng.below(15)) }
     log.add_sweep(sweep.place, sweep.time)
