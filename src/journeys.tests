@@ -1,3 +1,4 @@
+import ./loads
 import ./samples {
   Rebuilt, Sketch, Trip, minute, parcels_from, parcels_of, rebuilt_from, slow_docks,
 }

@@ -12,6 +12,7 @@ import ./search
 import ./search_log { SearchLog }
 import ./search_rules
 import ./sheets
+import ./vans
 
 // Rebuilds parcel journeys from patchy scans, and lists where to look for the quiet ones.
 data Options {
@@ -104,7 +105,7 @@ fn findings(parcels: [Parcel], log: SearchLog, options: Options) -> Text {
   // Nobody is sent to search a depot for a parcel that may be on a van.
   claim before report.search_section(leads, rebuilt, _, _) {
     every lead in leads {
-      if journeys.may_be_on_van(lead.journey, rebuilt, options.window) { lead.status is :quiet }
+      if vans.may_be_on_van(lead.journey, rebuilt, options.window) { lead.status is :quiet }
     }
   }
 
