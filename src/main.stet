@@ -2,16 +2,18 @@
 import cli
 import io
 import time
-import ./journeys
+import ./journeys { Journey }
 import ./loads
+import ./network { Network }
 import ./real_loads
 import ./report
 import ./rows { BadInput }
 import ./scans { Parcel, Watch }
-import ./search
+import ./search { Lead }
 import ./search_log { SearchLog }
 import ./search_rules
 import ./sheets
+import ./timeline { Step }
 import ./vans
 
 // Rebuilds parcel journeys from patchy scans, and lists where to look for the quiet ones.
@@ -61,97 +63,95 @@ fn present_time(parcels: [Parcel], given: Moment?) -> Moment {
   now
 }
 
-// --only and --parcel choose what's printed. Every parcel still counts as evidence.
-fn findings(parcels: [Parcel], log: SearchLog, options: Options) -> Text {
-  // What's proved of the journeys and the search list still holds of those that are printed.
-  claim before journeys.rebuild_all(_, network, _) {
-    network.window == options.window
-      and every load in network.loads { load.is_revealed_by(parcels, options.window) }
-  }
-
-  claim before report.journeys_section(shown) {
-    any journeys.rebuild_all(all_parcels, _, _) returned rebuilt {
-      all_parcels == parcels
-        and shown == rebuilt.filter(journey => options.concerns(journey.parcel))
+// What every part of the report is about. Every parcel counts as evidence, whichever are printed.
+type Evidence { parcels: [Parcel], network: Network, journeys: List<Journey>, watch: Watch }
+  claim @journeys.map(journey => journey.parcel) == @parcels
+  claim search_rules.is_all_past(@journeys, @network.loads, @watch.now)
+  claim every i, journey in @journeys {
+    if vans.may_be_on_van(i, @journeys, @network.window) {
+      journey.timeline.steps.last() == Step.scan(journey.parcel.last_scan())
     }
   }
 
-  // The parts of the report are about the same loads and journeys.
-  claim before report.loads_section(all_loads, _) {
-    any journeys.rebuild_all(_, network, _) returned _ { all_loads == network.loads }
+fn Evidence.new(parcels: [Parcel], now: Moment, options: Options) -> Evidence {
+  proved require every parcel in parcels {
+    every scan in parcel.scans { scan.time <= now }
   }
 
-  claim before report.search_section(_, searched, all_loads, watch) {
-    any journeys.rebuild_all(_, network, used) returned rebuilt {
-      searched == rebuilt and all_loads == network.loads and used == watch
-    }
+  claim result.parcels == parcels and result.watch.quiet_after == options.quiet_after
+  claim result.network.window == options.window
+  claim every load in result.network.loads { load.is_revealed_by(parcels, options.window) }
+
+  // So what's proved of rebuilt journeys holds of these.
+  claim any journeys.rebuild_all(given, network, watch) returned rebuilt {
+    given == parcels
+      and network == result.network
+      and watch == result.watch
+      and rebuilt == result.journeys
   }
 
-  claim journeys.rebuild_all.calls.size <= 1
-
-  claim before report.search_section(leads, rebuilt, all_loads, watch) {
-    watch.quiet_after == options.quiet_after
-      and rebuilt.map(journey => journey.parcel) == parcels
-      and (every i, parcel in parcels {
-        leads.count(lead => lead.journey == i)
-          == if parcel.is_quiet(watch) and options.concerns(parcel) { 1 } else { 0 }
-      })
-      and search_rules.is_in_order(leads)
-      and every lead in leads {
-        lead.due <= watch.now and search_rules.is_right(lead, rebuilt, all_loads, watch)
-      }
-  }
-
-  // Nobody is sent to search a depot for a parcel that may be on a van.
-  claim before report.search_section(leads, rebuilt, _, _) {
-    every lead in leads {
-      if vans.may_be_on_van(lead.journey, rebuilt, options.window) { lead.status is :quiet }
-    }
-  }
-
-  // The sheets have the search list's parcels, and are judged by the log that was given.
-  claim before report.sheets_section(sorted, leads, searched, _) {
-    any journeys.rebuild_all(_, network, watch) returned rebuilt {
-      searched == rebuilt
-        and rebuilt.map(journey => journey.parcel) == parcels
-        and watch.quiet_after == options.quiet_after
-        and (every i, parcel in parcels {
-          leads.count(lead => lead.journey == i)
-            == if parcel.is_quiet(watch) and options.concerns(parcel) { 1 } else { 0 }
-        })
-        and (every lead in leads { search_rules.is_right(lead, rebuilt, network.loads, watch) })
-        and sheets.list_each_once(sorted, leads)
-        and sheets.are_right(sorted, leads, rebuilt, network.loads, log)
-    }
-  }
-
-  claim if succeeds {
-    every report.journeys_section(_) returned section { result.contains(section) }
-  }
-
-  claim if succeeds {
-    every report.search_section(_, _, _, _) returned section {
-      if options.shows(:sheets) { result.contains(section) } else { result.ends_with(section) }
-    }
-  }
-
-  claim if succeeds {
-    every report.sheets_section(_, _, _, _) returned section { result.ends_with(section) }
-  }
-
-  for id in options.parcels {
-    if not parcels.any(parcel => parcel.id == id) { fail Mismatch.unknown_parcel(id) }
-  }
-
-  if parcels.is_empty() { return report.summary([], []) }
-  now = present_time(parcels, options.now?.moment())
   watch = Watch { now, quiet_after: options.quiet_after }
   network = real_loads.build_network(parcels, options.window)
   rebuilt = journeys.rebuild_all(parcels, network, watch)
-  chosen = rebuilt.filter(journey => options.concerns(journey.parcel))
+  Evidence { parcels, network, journeys: rebuilt, watch }
+}
 
-  var output = report.summary(parcels, network.loads)
-  if options.shows(:loads) { output += report.loads_section(network.loads, chosen) }
+// Each quiet parcel that --parcel keeps is listed once, in order, and is rightly judged.
+spec fn Evidence.has_search_list(self, leads: [Lead], options: Options) -> Bool {
+  (every i, parcel in @parcels {
+    leads.count(lead => lead.journey == i)
+      == if parcel.is_quiet(@watch) and options.concerns(parcel) { 1 } else { 0 }
+  })
+    and search_rules.is_in_order(leads)
+    and every lead in leads {
+      lead.due <= @watch.now and search_rules.is_right(lead, @journeys, @network.loads, @watch)
+    }
+}
+
+fn Evidence.search_list(self, options: Options) -> List<Lead> {
+  claim @has_search_list(result, options)
+
+  // Nobody is sent to search a depot for a parcel that may be on a van.
+  claim every lead in result {
+    if vans.may_be_on_van(lead.journey, @journeys, @network.window) { lead.status is :quiet }
+  }
+
+  var leads = search.search_list(@journeys, @network, @watch)
+  leads.retain(lead => options.concerns(@journeys[lead.journey].parcel))
+  leads
+}
+
+// --only and --parcel choose what's printed.
+fn Evidence.report(self, log: SearchLog, options: Options) -> Text {
+  claim before report.loads_section(all_loads, _) { all_loads == @network.loads }
+  claim before report.journeys_section(shown) {
+    shown == @journeys.filter(journey => options.concerns(journey.parcel))
+  }
+
+  claim before report.search_section(leads, searched, all_loads, watch) {
+    Evidence.search_list(self, options) returned leads
+      and searched == @journeys
+      and all_loads == @network.loads
+      and watch == @watch
+  }
+
+  claim before report.sheets_section(sorted, leads, searched, _) {
+    Evidence.search_list(self, options) returned leads
+      and searched == @journeys
+      and sheets.list_each_once(sorted, leads)
+      and sheets.are_right(sorted, leads, @journeys, @network.loads, log)
+  }
+
+  claim every report.journeys_section(_) returned section { result.contains(section) }
+  claim every report.search_section(_, _, _, _) returned section {
+    if options.shows(:sheets) { result.contains(section) } else { result.ends_with(section) }
+  }
+
+  claim every report.sheets_section(_, _, _, _) returned section { result.ends_with(section) }
+
+  chosen = @journeys.filter(journey => options.concerns(journey.parcel))
+  var output = report.summary(@parcels, @network.loads)
+  if options.shows(:loads) { output += report.loads_section(@network.loads, chosen) }
   if options.shows(:journeys) {
     section = report.journeys_section(chosen)
     spec start = output.size
@@ -160,21 +160,42 @@ fn findings(parcels: [Parcel], log: SearchLog, options: Options) -> Text {
   }
 
   if not options.shows(:search) and not options.shows(:sheets) { return output }
-  var leads = search.search_list(rebuilt, network, watch)
-  leads.retain(lead => options.concerns(rebuilt[lead.journey].parcel))
+  leads = @search_list(options)
   if options.shows(:search) {
-    section = report.search_section(leads, rebuilt, network.loads, watch)
+    section = report.search_section(leads, @journeys, @network.loads, @watch)
     spec start = output.size
     output += section
     prove appears_at(output, section, start)
   }
 
   if options.shows(:sheets) {
-    sorted = sheets.sheets_for(leads, rebuilt, network.loads, log)
-    output += report.sheets_section(sorted, leads, rebuilt, now)
+    sorted = sheets.sheets_for(leads, @journeys, @network.loads, log)
+    output += report.sheets_section(sorted, leads, @journeys, @watch.now)
   }
 
   output
+}
+
+fn findings(parcels: [Parcel], log: SearchLog, options: Options) -> Text {
+  // The report is on what was given, and is returned whole.
+  claim before Evidence.report(evidence, used_log, used_options) {
+    Evidence.new(parcels, _, options) returned evidence
+      and used_log == log
+      and used_options == options
+  }
+
+  claim journeys.rebuild_all.calls.size <= 1
+  claim if succeeds {
+    every Evidence.report(_, _, _) returned text { result == text }
+  }
+
+  for id in options.parcels {
+    if not parcels.any(parcel => parcel.id == id) { fail Mismatch.unknown_parcel(id) }
+  }
+
+  if parcels.is_empty() { return report.summary([], []) }
+  now = present_time(parcels, options.now?.moment())
+  Evidence(parcels, now, options).report(log, options)
 }
 
 // A log can only add to the end of the report, and adds nothing unless the sheets are printed.
