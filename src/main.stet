@@ -1,50 +1,13 @@
 // The command: reads the options, the scans and any search log, and prints the report.
 import cli
 import io
-import time
-import ./journeys { Journey }
-import ./loads
-import ./network { Network }
-import ./real_loads
+import ./evidence { Evidence }
+import ./journeys
+import ./options { Options }
 import ./report
 import ./rows { BadInput }
-import ./scans { Parcel, Watch }
-import ./search { Lead }
+import ./scans { Parcel }
 import ./search_log { SearchLog }
-import ./search_rules
-import ./sheets
-import ./timeline { Step }
-import ./vans
-
-// Rebuilds parcel journeys from patchy scans, and lists where to look for the quiet ones.
-data Options {
-  file: cli.FileOrDash,  // CSV with the columns parcel, time, place and event, or - for stdin
-  window: loads.Window = 30m,  // how far apart the scans at one end of a load may be
-  quiet_after: Patience = 24h,  // how long a parcel may go unscanned before it's searched for
-  now: time.Timestamp?,  // the present, such as 2027-01-06T09:00:00Z (the latest scan by default)
-  searches: cli.FileOrDash?,  // a search log: CSV with the columns parcel, time, place and result
-  only: Section?,  // print just this part
-  parcels: List<Text>,  // print just what concerns this parcel
-}
-
-Options is cli.Cli {
-  file as "SCANS",
-  now as "--now WHEN",
-  searches as "--searches FILE",
-  only as "--only",
-  parcels as "--parcel ID"
-}
-
-fn Options.shows(self, section: Section) -> Bool {
-  if @only is some(only) { return only == section }
-  section is not :sheets or @searches is not none
-}
-
-fn Options.concerns(self, parcel: Parcel) -> Bool { @parcels.is_empty() or @parcels.has(parcel.id) }
-
-type Patience = Duration where it >= 0s, "can't be negative"
-
-type Section = loads | journeys | search | sheets
 
 // An option that doesn't suit these scans.
 type Mismatch = scan_after_now(Moment) | unknown_parcel(Text)
@@ -61,119 +24,6 @@ fn present_time(parcels: [Parcel], given: Moment?) -> Moment {
   now = given else latest
   if now < latest { fail Mismatch.scan_after_now(latest) }
   now
-}
-
-// What every part of the report is about. Every parcel counts as evidence, whichever are printed.
-type Evidence { parcels: [Parcel], network: Network, journeys: List<Journey>, watch: Watch }
-  claim @journeys.map(journey => journey.parcel) == @parcels
-  claim search_rules.is_all_past(@journeys, @network.loads, @watch.now)
-  claim every i, journey in @journeys {
-    if vans.may_be_on_van(i, @journeys, @network.window) {
-      journey.timeline.steps.last() == Step.scan(journey.parcel.last_scan())
-    }
-  }
-
-fn Evidence.new(parcels: [Parcel], now: Moment, options: Options) -> Evidence {
-  proved require every parcel in parcels {
-    every scan in parcel.scans { scan.time <= now }
-  }
-
-  claim result.parcels == parcels and result.watch.quiet_after == options.quiet_after
-  claim result.network.window == options.window
-  claim every load in result.network.loads { load.is_revealed_by(parcels, options.window) }
-
-  // So what's proved of rebuilt journeys holds of these.
-  claim any journeys.rebuild_all(given, network, watch) returned rebuilt {
-    given == parcels
-      and network == result.network
-      and watch == result.watch
-      and rebuilt == result.journeys
-  }
-
-  watch = Watch { now, quiet_after: options.quiet_after }
-  network = real_loads.build_network(parcels, options.window)
-  rebuilt = journeys.rebuild_all(parcels, network, watch)
-  Evidence { parcels, network, journeys: rebuilt, watch }
-}
-
-// Each quiet parcel that --parcel keeps is listed once, in order, and is rightly judged.
-spec fn Evidence.has_search_list(self, leads: [Lead], options: Options) -> Bool {
-  (every i, parcel in @parcels {
-    leads.count(lead => lead.journey == i)
-      == if parcel.is_quiet(@watch) and options.concerns(parcel) { 1 } else { 0 }
-  })
-    and search_rules.is_in_order(leads)
-    and every lead in leads {
-      lead.due <= @watch.now and search_rules.is_right(lead, @journeys, @network.loads, @watch)
-    }
-}
-
-fn Evidence.search_list(self, options: Options) -> List<Lead> {
-  claim @has_search_list(result, options)
-
-  // Nobody is sent to search a depot for a parcel that may be on a van.
-  claim every lead in result {
-    if vans.may_be_on_van(lead.journey, @journeys, @network.window) { lead.status is :quiet }
-  }
-
-  var leads = search.search_list(@journeys, @network, @watch)
-  leads.retain(lead => options.concerns(@journeys[lead.journey].parcel))
-  leads
-}
-
-// --only and --parcel choose what's printed.
-fn Evidence.report(self, log: SearchLog, options: Options) -> Text {
-  claim before report.loads_section(all_loads, _) { all_loads == @network.loads }
-  claim before report.journeys_section(shown) {
-    shown == @journeys.filter(journey => options.concerns(journey.parcel))
-  }
-
-  claim before report.search_section(leads, searched, all_loads, watch) {
-    Evidence.search_list(self, options) returned leads
-      and searched == @journeys
-      and all_loads == @network.loads
-      and watch == @watch
-  }
-
-  claim before report.sheets_section(sorted, leads, searched, _) {
-    Evidence.search_list(self, options) returned leads
-      and searched == @journeys
-      and sheets.list_each_once(sorted, leads)
-      and sheets.are_right(sorted, leads, @journeys, @network.loads, log)
-  }
-
-  claim every report.journeys_section(_) returned section { result.contains(section) }
-  claim every report.search_section(_, _, _, _) returned section {
-    if options.shows(:sheets) { result.contains(section) } else { result.ends_with(section) }
-  }
-
-  claim every report.sheets_section(_, _, _, _) returned section { result.ends_with(section) }
-
-  chosen = @journeys.filter(journey => options.concerns(journey.parcel))
-  var output = report.summary(@parcels, @network.loads)
-  if options.shows(:loads) { output += report.loads_section(@network.loads, chosen) }
-  if options.shows(:journeys) {
-    section = report.journeys_section(chosen)
-    spec start = output.size
-    output += section
-    prove appears_at(output, section, start)
-  }
-
-  if not options.shows(:search) and not options.shows(:sheets) { return output }
-  leads = @search_list(options)
-  if options.shows(:search) {
-    section = report.search_section(leads, @journeys, @network.loads, @watch)
-    spec start = output.size
-    output += section
-    prove appears_at(output, section, start)
-  }
-
-  if options.shows(:sheets) {
-    sorted = sheets.sheets_for(leads, @journeys, @network.loads, log)
-    output += report.sheets_section(sorted, leads, @journeys, @watch.now)
-  }
-
-  output
 }
 
 fn findings(parcels: [Parcel], log: SearchLog, options: Options) -> Text {
