@@ -3,16 +3,15 @@
 program's printed report against what really happened. Pass a number for more parcels."""
 import collections
 import datetime
-import os
 import random
 import re
-import subprocess
 import sys
 
+from harness import START, log_csv, run, scans_csv, write
+
 PARCELS = int(sys.argv[1]) if len(sys.argv) > 1 else 20_000
-DAY = 24 * 60  # All times here are in minutes.
+DAY = 24 * 60  # All times here are in minutes, until they're written as rows.
 END = 14 * DAY
-START = datetime.datetime(2027, 1, 4)
 HUBS = [f"Hub{n}" for n in range(4)]
 HUB_OF = {f"Depot{n}": HUBS[n % 4] for n in range(24)}
 rng = random.Random(1)
@@ -83,16 +82,15 @@ def minutes(stamp):
     return int((datetime.datetime.fromisoformat(stamp) - START).total_seconds()) // 60
 
 
-def run(parcels):
+def report_on(parcels):
     rows = [
-        f"{name},{(START + datetime.timedelta(minutes=scan.time)).isoformat()}Z,{scan.place},{scan.event}"
+        (name, 60 * scan.time, scan.place, scan.event)
         for name, (scans, _, _) in parcels.items()
         for scan in scans
     ]
     rng.shuffle(rows)
-    with open("scans.csv", "w") as file:
-        file.write("\n".join(["parcel,time,place,event", *rows]))
-    report = subprocess.check_output([os.environ["PROGRAM"], "scans.csv"], text=True)
+    write("scans.csv", scans_csv(rows))
+    report, _ = run("scans.csv")
     journeys, leads = re.split(r"\nSEARCH LIST.*\n", report.split("\nJOURNEYS\n")[1])
     return [[block.splitlines() for block in part.split("\n\n")] for part in (journeys, leads)]
 
@@ -183,11 +181,9 @@ def search_in_rounds(leads, parcels):
     """A team follows the sheets and logs what it finds, until no sheet is left. Returns how many
     lost parcels it found."""
     listed = sorted(lines[0].split(":")[0] for lines in leads)
-    stamp = f"{(START + datetime.timedelta(minutes=END + DAY)).isoformat()}Z"
-    log, visited, found = ["parcel,time,place,result"], set(), set()
+    log, visited, found = [], set(), set()
     while True:
-        command = [os.environ["PROGRAM"], "scans.csv", "--only", "sheets", "--searches", "-"]
-        report = subprocess.check_output(command, input="\n".join(log), text=True)
+        report, _ = run("scans.csv", "--only", "sheets", "--searches", "-", input=log_csv(log))
         groups = {
             title.split(":")[0]: [line.split(":")[0].strip() for line in lines]
             for title, *lines in map(str.splitlines, re.split(r"SEARCH SHEETS.*\n", report)[1].split("\n\n"))
@@ -204,7 +200,7 @@ def search_in_rounds(leads, parcels):
                 visited.add((name, place))
                 if parcels[name][2] == place:
                     found.add(name)
-                log.append(f"{name},{stamp},{place},{'found' if name in found else 'missing'}")
+                log.append((name, 60 * (END + DAY), place, "found" if name in found else "missing"))
 
 
 trucks = timetable()
@@ -212,7 +208,7 @@ parcels = {f"P{n}": ship(trucks) for n in range(PARCELS)}
 parcels |= {f"Undelivered{n}": fail_to_deliver(trucks) for n in range(PARCELS // 100)}
 parcels |= {f"ByVan{n}": van_round(trucks, is_lost=False) for n in range(PARCELS // 20)}
 parcels |= {f"LostOnVan{n}": van_round(trucks, is_lost=True) for n in range(PARCELS // 200)}
-journeys, leads = run(parcels)
+journeys, leads = report_on(parcels)
 legs, found = check_journeys(journeys, parcels), check_search_list(leads, parcels)
 print(dict(legs), dict(found), sep="\n")
 assert check_van_losses(leads, parcels) > 0

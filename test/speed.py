@@ -2,47 +2,26 @@
 """Times whole reports for big loads and for many depots, against one for 200,000 parcels that have
 nothing to explain."""
 import bisect
-import datetime
 import functools
-import os
 import random
-import resource
-import subprocess
 
-HOUR = 3600  # All times here are in seconds.
-DAY = 24 * HOUR
-START = datetime.datetime(2027, 1, 4)
+from harness import DAY, HOUR, expect_counts, rows_of, run, scans_csv, stamp, trip, write
+
 rng = random.Random(1)
 
 
-@functools.cache
-def stamp(at):
-    return f"{(START + datetime.timedelta(seconds=at)).isoformat()}Z"
-
-
-def run(parcels, *options, timeout):
-    """Each parcel is a list of scans, and each scan is a time, a place and an event. Returns the
-    report, and the processor time, which other scripts don't affect."""
-    with open("scans.csv", "w") as file:
-        file.write("parcel,time,place,event\n")
-        for n, scans in enumerate(parcels):
-            file.writelines(f"P{n},{stamp(at)},{place},{event}\n" for at, place, event in scans)
-    before = sum(resource.getrusage(resource.RUSAGE_CHILDREN)[:2])
-    command = [os.environ["PROGRAM"], "scans.csv", *options]
-    report = subprocess.check_output(command, text=True, timeout=timeout)
-    return report, sum(resource.getrusage(resource.RUSAGE_CHILDREN)[:2]) - before
+def report_on(parcels, *options):
+    """Each parcel is a list of scans. Returns the report, and the time that it took."""
+    rows = (row for n, scans in enumerate(parcels) for row in rows_of(f"P{n}", scans))
+    write("scans.csv", scans_csv(rows))
+    return run("scans.csv", *options)
 
 
 def check(title, parcels, *expected, options=()):
-    report, took = run(parcels, *options, timeout=120)
+    report, took = report_on(parcels, *options)
     print(f"{title}: {took:.1f}s, against {plain:.1f}s", flush=True)
-    for text, count in expected:
-        assert report.count(text) == count, (title, text, report.count(text))
+    expect_counts(title, report, expected)
     assert took < 4 * plain + 1, title
-
-
-def trip(origin, left, destination, arrived):
-    return [(left, origin, "departed"), (arrived, destination, "arrived")]
 
 
 def patchy(scans, missed, spread):
@@ -53,7 +32,7 @@ def patchy(scans, missed, spread):
 
 ROAD = trip("Shenzhen", 2 * HOUR, "Hong Kong", 5 * HOUR)
 FLIGHT = trip("Hong Kong", 8 * HOUR, "Stansted", 20 * HOUR)
-_, plain = run([ROAD + FLIGHT] * 200_000, timeout=120)
+_, plain = report_on([ROAD + FLIGHT] * 200_000)
 
 check(
     "a big load that has gone quiet",
