@@ -25,9 +25,7 @@ None.
 
 ### Options and files
 - If an option other than `--searches` or `--parcel` is repeated, its last value is used.
-- A carrier's own codes have to be mapped to the four events first.
-- Columns are found by name in any case, and others are ignored. One bad row stops the run, and its
-  line is named. So does a header that has one of the four columns twice.
+- A header that has one of the four columns twice stops the run.
 - The separator is the first of comma, semicolon, tab and bar that gives the header each of its four
   columns once. If none does, the refusal is worded by the one that gives it the most.
 - Parcel ids are compared exactly, after trimming.
@@ -37,8 +35,6 @@ None.
   arrived, seen, departed, delivered. If they name different places, all are shown, and a leg agrees
   with the one beside it. So a `seen` scan at the very instant of a departure comes before it, and
   isn't its gate scan. Nor is one at the instant of an arrival.
-- A scan that's dated far ahead isn't refused, so it makes every other undelivered parcel quiet
-  until its row is mended. The search list's heading shows the time that was used.
 - A file with a header and no scans gets just the line of counts, whichever part is asked for.
 
 ### Loads

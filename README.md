@@ -1,19 +1,36 @@
 # Parcels That Traveled Together
 
-Rebuilds parcel journeys from patchy carrier scans, with no truck manifests. Parcels that left
-together and arrived together reveal a shared load. Those loads then explain other parcels' missed
-scans, and show where a parcel that has gone quiet dropped out.
+This command is for a shipping team that has a carrier's scans of its parcels, but no truck
+manifests. It rebuilds each parcel's journey, and says where to look for those that have gone quiet.
+
+Parcels that left together and arrived together reveal a shared load. Those loads then explain other
+parcels' missed scans, and show where a quiet parcel dropped out.
 
 ## Running it
+Build the command once, from this folder:
 
     stet release -o out/parcels
-    out/parcels examples/scans.csv
-    out/parcels examples/scans.csv --only search --now 2027-01-08T09:00:00Z
-    out/parcels examples/scans.csv --parcel P3
+
+Then give it a CSV file of scans. [examples/scans.csv](examples/scans.csv) starts like this:
+
+    parcel,time,place,event
+    P1,2027-01-04T08:00:00Z,Leeds,departed
+    P2,2027-01-04T08:04:00Z,Leeds,departed
+    P3,2027-01-04T07:10:00Z,Leeds,seen
 
 It prints the loads, each parcel's journey, and a search list with the most overdue parcel first.
-These are parts of the first report, which is in [examples/report.txt](examples/report.txt):
+This run asks about two of the six parcels. The whole report is in
+[examples/report.txt](examples/report.txt).
 
+    $ out/parcels examples/scans.csv --parcel P3 --parcel P4
+    6 parcels, 17 scans, 2 shared loads. Times are in UTC.
+
+    LOADS
+    Load  From   Left              To       Arrived           Scanned
+    L1    Leeds  2027-01-04 08:07  Derby    2027-01-04 10:30        3
+    L2    Derby  2027-01-04 14:05  Bristol  2027-01-04 17:15        2
+
+    JOURNEYS
     P3
       2027-01-04 07:10  seen       Leeds
                         INFERRED   L1 Leeds -> Derby, 2027-01-04 08:07 to 10:30
@@ -21,6 +38,12 @@ These are parts of the first report, which is in [examples/report.txt](examples/
       2027-01-04 17:21  arrived    Bristol
       2027-01-06 09:15  delivered  Bristol
 
+    P4
+      2027-01-04 08:07  departed   Leeds
+                        rode       L1 Leeds -> Derby
+      2027-01-04 10:36  arrived    Derby
+
+    SEARCH LIST as of 2027-01-06 09:15, most overdue first
     P4: 1d 15h overdue, left behind
       Look        at Derby
       Last scan   arrived Derby, 2027-01-04 10:36
@@ -28,6 +51,19 @@ These are parts of the first report, which is in [examples/report.txt](examples/
       Companions  3 of 4 scanned farther along
                   3 next appeared at Bristol, from 2027-01-04 17:15
 
+P3 missed three scans on its way to Bristol, and the two loads fill that gap. P4 came off its truck
+at Derby, and most of its companions went on without it, so Derby is the place to look.
+
+### The scans
+The file needs the columns `parcel`, `time`, `place` and `event`, and its rows may be in any order.
+Give `-` in place of its name to read standard input. Columns are found by name in any case, and
+others are ignored. One bad row stops the run, and its line is named.
+
+A time is in RFC 3339, with its zone. An event is `departed` (onto a vehicle), `arrived` (off one),
+`delivered`, or `seen` for any other scan, such as a drop-off or a sort. A carrier's own codes have
+to be mapped to those four first.
+
+### Options
 | Option | Default | Meaning |
 |-|-|-|
 | `--window TIME` | `30m` | How far apart the scans at one end of a load may be, and a gate scan from its departure or arrival |
@@ -37,96 +73,32 @@ These are parts of the first report, which is in [examples/report.txt](examples/
 | `--only PART` | | Print just `loads`, `journeys`, `search` or `sheets` |
 | `--parcel ID` | | Print just what concerns this parcel. It can be repeated |
 
-It exits with 1 for bad scans or a bad log, 2 for a bad option, a file that it can't read or `-` for
-both files, and 3 for lost output.
+Set `--window` to the time that a truck takes to load, or it will show as several loads that rival
+each other.
 
-## A day's round
-Print the sheets, which sort the search list by where to look:
-
-    out/parcels examples/scans.csv --only sheets
-
-    SEARCH SHEETS as of 2027-01-06 09:15
-    Look at Derby: 2 parcels
-      P5: 1d 22h overdue, left behind; departed Leeds, 2027-01-04 08:10
-      P4: 1d 15h overdue, left behind; arrived Derby, 2027-01-04 10:36
-
-    Look at Exeter: 1 parcel
-      P6: 3h 15m overdue, quiet; seen Exeter, 2027-01-05 06:00
-
-Log each search, as in [examples/searches.csv](examples/searches.csv):
-
-    parcel,time,place,result
-    P5,2027-01-06T10:00:00Z,Derby,missing
-    P4,2027-01-06T10:05:00Z,Derby,found
-    P6,2027-01-06T11:30:00Z,Exeter,missing
-
-Then print the sheets again. Keep adding to the same log from day to day.
-
-    out/parcels examples/scans.csv --only sheets --searches examples/searches.csv
-
-    SEARCH SHEETS as of 2027-01-06 09:15
-    Look at Leeds: 1 parcel
-      P5: 1d 22h overdue, left behind; departed Leeds, 2027-01-04 08:10; not at Derby
-
-    Nowhere left to look: 1 parcel
-      P6: 3h 15m overdue, quiet; seen Exeter, 2027-01-05 06:00; not at Exeter
-
-    Found: 1 parcel
-      P4: at Derby, 2027-01-06 10:05
-
-If a depot searches its whole building, log one `swept` row with no parcel, and a `found` row for
-whatever turned up, as in [examples/sweep.csv](examples/sweep.csv):
-
-    parcel,time,place,result
-    ,2027-01-06T14:00:00Z,Derby,swept
-    P4,2027-01-06T14:00:00Z,Derby,found
-
-The sweep also counts for parcels that join the search list later, if they were last scanned before
-it.
-
-    out/parcels examples/scans.csv --only sheets --searches examples/sweep.csv
-
-    SEARCH SHEETS as of 2027-01-06 09:15
-    Look at Leeds: 1 parcel
-      P5: 1d 22h overdue, left behind; departed Leeds, 2027-01-04 08:10; not at Derby
-
-    Look at Exeter: 1 parcel
-      P6: 3h 15m overdue, quiet; seen Exeter, 2027-01-05 06:00
-
-    Found: 1 parcel
-      P4: at Derby, 2027-01-06 14:00
-
-## The scans
-A CSV file, or `-` for standard input, with these columns and its rows in any order:
-
-    parcel,time,place,event
-    P1,2027-01-04T08:00:00Z,Leeds,departed
-
-A time is in RFC 3339, with its zone. An event is `departed` (onto a vehicle), `arrived` (off one),
-`delivered`, or `seen` for any other scan, such as a drop-off or a sort.
-
-### Gate scans
-A `seen` scan counts as a departure if it follows a `departed` scan at the same place by at most
-`--window`, inclusive. It counts as an arrival if it precedes an `arrived` scan at the same place by
-at most that. Only that parcel's `seen` scans at that place may lie between the two, and the time is
-measured from the real `departed` or `arrived` scan.
-
-Loads, legs, vans, the search list and the sheets are as if such a gate scan had that event, and
-"departure" and "arrival" include it in the rest of this page. So a leg runs from the last such
-departure to the first such arrival. A gate scan keeps its position in the journey, and is printed
-as `seen` everywhere.
-
-The scans can't always tell a gate from a parcel left on the dock. One that's scanned out, stays
-behind and is seen there within `--window` is taken to have left. If it goes quiet, it can be put on
-a truck, and looked for first where that truck went.
+The command exits with 1 for bad scans or a bad log. It exits with 2 for a bad option, a file that
+it can't read or `-` for both files, and with 3 if its output was lost.
 
 ## Reading the report
+
+### Loads
+A load takes two or more parcels that were scanned out of one place and next into another. Their
+scans are within `--window` at each end, and all left before any arrived. The load left with the
+last of them, and arrived with the first. The `Scanned` column counts those parcels.
+
+### Journeys
+A journey shows each of its parcel's scans, and how the parcel got from one place to the next. A
+ride in a load is called a leg.
+
 | Between two scans | Meaning |
 |-|-|
 | `rode` | It was scanned onto and off a shared load |
 | `INFERRED` | A shared load fits its scans. The line says so if other loads fit too |
 | `moved` | It was scanned out of one place and into another, in no shared load |
 | `gap` | It turned up somewhere else, and no chain of loads leads there |
+
+### The search list
+A parcel is listed when its last scan is older than `--quiet-after`, and isn't a delivery.
 
 | On the search list | Meaning | Overdue since |
 |-|-|-|
@@ -151,15 +123,82 @@ anywhere but the load's two ends. So one that's sent back and delivered where it
 A van left with a departure scan if some other parcel departed from that place within `--window` of
 it, before or after, inclusive, and that parcel's next scan is a delivery, anywhere, with no leg
 between the two. A last scan that a van left with is put on no load. The journey ends there, and the
-parcel is `quiet`, with its earlier last load, if any. Its entry ends with an `Or` line for each load
-that it could have left on.
+parcel is `quiet`, with its earlier last load, if any. Its entry ends with an `Or` line for each
+load that it could have left on.
 
-The scans can't always tell a van from a truck. A parcel that really left on a truck is only `quiet`
-if a van left beside it, so follow its `Or` lines too. And if no other parcel on a van was scanned
-out and then delivered, that van goes unseen. A parcel that's lost on it can still be put on a
-truck, and called `left behind`.
+### Gate scans
+A `seen` scan counts as a departure if it follows a `departed` scan at the same place by at most
+`--window`, inclusive. It counts as an arrival if it precedes an `arrived` scan at the same place by
+at most that. Only that parcel's `seen` scans at that place may lie between the two, and the time is
+measured from the real `departed` or `arrived` scan.
 
-## The sheets and the search log
+Loads, legs, vans, the search list and the sheets are as if such a gate scan had that event, and
+"departure" and "arrival" include it everywhere else on this page. So a leg runs from the last such
+departure to the first such arrival. A gate scan keeps its position in the journey, and is printed
+as `seen` everywhere.
+
+## Searching for the parcels
+
+### A day's round
+Print the sheets, which sort the search list by where to look:
+
+    $ out/parcels examples/scans.csv --only sheets
+    6 parcels, 17 scans, 2 shared loads. Times are in UTC.
+
+    SEARCH SHEETS as of 2027-01-06 09:15
+    Look at Derby: 2 parcels
+      P5: 1d 22h overdue, left behind; departed Leeds, 2027-01-04 08:10
+      P4: 1d 15h overdue, left behind; arrived Derby, 2027-01-04 10:36
+
+    Look at Exeter: 1 parcel
+      P6: 3h 15m overdue, quiet; seen Exeter, 2027-01-05 06:00
+
+Log each search, as in [examples/searches.csv](examples/searches.csv):
+
+    parcel,time,place,result
+    P5,2027-01-06T10:00:00Z,Derby,missing
+    P4,2027-01-06T10:05:00Z,Derby,found
+    P6,2027-01-06T11:30:00Z,Exeter,missing
+
+Then print the sheets again. Keep adding to the same log from day to day.
+
+    $ out/parcels examples/scans.csv --only sheets --searches examples/searches.csv
+    6 parcels, 17 scans, 2 shared loads. Times are in UTC.
+
+    SEARCH SHEETS as of 2027-01-06 09:15
+    Look at Leeds: 1 parcel
+      P5: 1d 22h overdue, left behind; departed Leeds, 2027-01-04 08:10; not at Derby
+
+    Nowhere left to look: 1 parcel
+      P6: 3h 15m overdue, quiet; seen Exeter, 2027-01-05 06:00; not at Exeter
+
+    Found: 1 parcel
+      P4: at Derby, 2027-01-06 10:05
+
+If a depot searches its whole building, log one `swept` row with no parcel, and a `found` row for
+whatever turned up, as in [examples/sweep.csv](examples/sweep.csv):
+
+    parcel,time,place,result
+    ,2027-01-06T14:00:00Z,Derby,swept
+    P4,2027-01-06T14:00:00Z,Derby,found
+
+The sweep also counts for parcels that join the search list later, if they were last scanned before
+it.
+
+    $ out/parcels examples/scans.csv --only sheets --searches examples/sweep.csv
+    6 parcels, 17 scans, 2 shared loads. Times are in UTC.
+
+    SEARCH SHEETS as of 2027-01-06 09:15
+    Look at Leeds: 1 parcel
+      P5: 1d 22h overdue, left behind; departed Leeds, 2027-01-04 08:10; not at Derby
+
+    Look at Exeter: 1 parcel
+      P6: 3h 15m overdue, quiet; seen Exeter, 2027-01-05 06:00
+
+    Found: 1 parcel
+      P4: at Derby, 2027-01-06 14:00
+
+### Which sheet a parcel is on
 Each parcel on the search list has these places, in this order:
 
 | Place | Earliest time |
@@ -174,6 +213,7 @@ A place that comes up twice keeps its first position and its latest time. A foun
 `Nowhere left to look`. Each group keeps the search list's order, and the places come in the order
 of their first parcels.
 
+### The search log
 The log is read like the scans, with the columns `parcel`, `time`, `place` and `result`. A result is
 `missing` (looked for there in vain), `found` or `swept` (all of the place was searched), in any
 case. A `swept` row's parcel has to be blank, and no other row's may be.
@@ -190,10 +230,37 @@ case. A `swept` row's parcel has to be blank, and no other row's may be.
 - Places match in any case. They're printed as the scans spell them, or as the row does if no scan
   names them.
 
-## What's proved, and what's only tested
-These are proved for any scans that have been read, in any run that prints a report. They say that
-the loads and legs that were found fit the scans. They don't say that any are found, or that an
-inferred leg is the truck that the parcel was really on.
+## Limits
+Some mistakes in the input pass with no warning.
+- A mistyped year is taken as it's written. With no `--now`, a scan that's dated far ahead becomes
+  the present, so it makes every other undelivered parcel quiet until its row is mended. The search
+  list's heading shows the time that was used. In the log, such a row can keep a lost parcel off its
+  sheet.
+- A mistyped id or place in the log is accepted, so the search that was meant isn't counted.
+- Two ditto marks (a lone `"`) in an ignored column can swallow a row, since CSV takes all that's
+  between them as quoted text.
+- Turkish capitals make two places of one, so `İZMİR` doesn't match `İzmir`.
+
+The scans don't show all that happened, so the report can be wrong in these ways.
+- A truck isn't known until it arrives. So a quiet parcel on a truck that's still on the road can be
+  put on another load. It then counts as a companion there, and can hide one that's left behind.
+- The scans can't always tell a van from a truck. A parcel that really left on a truck is only
+  `quiet` if a van left beside it, so follow its `Or` lines too. And if no other parcel on a van was
+  scanned out and then delivered, that van goes unseen. A parcel that's lost on it can still be put
+  on a truck, and called `left behind`.
+- The scans can't always tell a gate from a parcel left on the dock. One that's scanned out, stays
+  behind and is seen there within `--window` is taken to have left. If it goes quiet, it can be put
+  on a truck, and looked for first where that truck went.
+- A `next appeared` place can be ruled out from the time that the companions got there, even if the
+  parcel couldn't have got there by then.
+
+Customers' addresses as places flood the search list, since each address that a companion was
+delivered at gets a line of its own.
+
+## What's proved
+The compiler proves these for any scans that have been read, in any run that prints a report. They
+say that the loads and legs that were found fit the scans. They don't say that any are found, or
+that an inferred leg is the truck that the parcel was really on.
 
 **Gate scans**
 - A scan counts as a departure or an arrival just when it was recorded as one, or the rule above
@@ -215,6 +282,10 @@ inferred leg is the truck that the parcel was really on.
 - A leg is marked as inferred unless the parcel's own departure and arrival scans are its two ends,
   and the parcel is one of those that revealed its load.
 - A journey ends at its last scan if a van left with that scan.
+
+The search for a chain of loads isn't proved. What's said here of its legs holds because each chain
+that it finds is checked, on every call. That each load and leg arrives after it leaves is also
+checked at run time.
 
 **The search list**
 - A parcel is listed just when its last scan is older than `--quiet-after`, and isn't a delivery.
@@ -249,45 +320,66 @@ ones is only tested.
   labeled too. No name of a place can remove a label or break its line.
 - A parcel's line in the sheets has no line feed or other ASCII control character inside it.
 
-**Only tested**
-- Reading the scans, the log and the options, matching places in any case, taking the present from
-  `--now` or the latest scan, and which parts and parcels `--only` and `--parcel` choose.
-- That ignored columns make no difference, whatever they hold, and that a second log is refused.
-- That gate scans are judged by the `--window` that was given, and are printed as `seen`.
-- That of two parcels that left and arrived together, at least one is in a load. The other may be
-  left out, if it doesn't fit the rest of that load.
-- How a lane is split into loads, and which loads are dropped as missed scans at a hub. Each parcel
-  that revealed a load is shown as riding it, or has inferred legs if it was dropped.
-- That a chain of loads is found whenever one fits, that it's the likeliest, how ties fall, and when
-  other loads fit too. These are held against a model that tries every chain.
-- That a quiet parcel's last departure is put on a load that fits it whenever no van left with it.
-- Where to look, the places where companions next appeared, and the other loads that a parcel may
-  have left on.
-- That a parcel's sheet is the first of its places that's left, and the order of the sheets, of
-  their parcels and of the places that are ruled out. These are held against a slow model.
-- The rest of the printing: the table of loads, the scans' lines, the sheets, places, times, counts,
-  the words for the statuses, `(other loads fit too)`, and that lines and entries come out in the
-  order that was proved.
+## What's only tested
+- Reading the scans, the log and the options is only tested. So are matching places in any case,
+  taking the present from `--now` or the latest scan, and which parts and parcels `--only` and
+  `--parcel` choose.
+- Ignored columns make no difference, whatever they hold, and a second log is refused.
+- Gate scans are judged by the `--window` that was given, and are printed as `seen`.
+- Of two parcels that left and arrived together, at least one is in a load. The other may be left
+  out, if it doesn't fit the rest of that load.
+- Tests cover how a lane is split into loads, and which loads are dropped as missed scans at a hub.
+  Each parcel that revealed a load is shown as riding it, or has inferred legs if it was dropped.
+- A chain of loads is found whenever one fits, and it's the likeliest. That, how ties fall, and when
+  other loads fit too are held against a model that tries every chain.
+- A quiet parcel's last departure is put on a load that fits it whenever no van left with it.
+- Tests cover where to look, the places where companions next appeared, and the other loads that a
+  parcel may have left on.
+- A parcel's sheet is the first of its places that's left. That, and the order of the sheets, of
+  their parcels and of the places that are ruled out, are held against a slow model.
+- The rest of the printing is only tested. That includes the table of loads, the scans' lines, the
+  sheets, places, times, counts, the words for the statuses, `(other loads fit too)`, and that lines
+  and entries come out in the order that was proved.
+- It isn't proved that the program never panics. Tests give it damaged files, extreme times and very
+  large inputs.
 
-That each load and leg arrives after it leaves is also checked at run time. The search for a chain
-of loads isn't proved. What's said above of its legs holds because each chain that it finds is
-checked, on every call. It isn't proved that the program never panics. Tests give it damaged files,
-extreme times and very large inputs.
-
+## How well it does
 One test simulates a carrier with 20,000 parcels, hides 15% of the scans, and holds the printed
-report against the real manifests. There, over 99.9% of the inferred legs with no rival are the real
-truck, over 80% of those with rivals are, and the search list names the right place for over 95% of
-the lost parcels on it. Another 200 parcels there go out on the van three times and come back, and
-none is called left behind. A further 100 are lost on vans, and each is looked for on the way out of
-its depot if its van delivered any other parcel. That run takes under a second. A team then follows
-the sheets and logs its searches until no sheet is left, and finds over 95% of the lost parcels that
-are listed. Another test checks that a log of 100,000 rows, or of 10,000 sweeps, adds little time
-for 200,000 parcels.
-
-A report on 200,000 parcels takes one to three seconds, even if they're all on one load or among
-1,000 depots, and test/speed.py times such reports. It can take about ten if tens of thousands of
-them each fit a thousand chains, as when they left a hub on trucks that nothing revealed.
+report against the real manifests. That run takes under a second.
+- Over 99.9% of the inferred legs with no rival are the real truck, and over 80% of those with
+  rivals are.
+- The search list names the right place for over 95% of the lost parcels on it. A team that follows
+  the sheets, and logs its searches until no sheet is left, finds over 95% of them.
+- Another 200 parcels go out on the van three times and come back, and none is called left behind.
+- A further 100 are lost on vans. Each is looked for on the way out of its depot, if its van
+  delivered any other parcel.
 
 Real scans may be messier, and thinner traffic does worse. With 3,000 parcels on the same trucks,
-99% of the legs with no rival are right, and about two thirds of those with rivals. Set `--window` to
-the time that a truck takes to load, or it will show as several loads that rival each other.
+99% of the legs with no rival are right, and about two thirds of those with rivals.
+
+A report on 200,000 parcels takes one to three seconds, even if they're all on one load or among
+1,000 depots. It can take about ten if tens of thousands of them each fit a thousand chains, as when
+they left a hub on trucks that nothing revealed. A log of 100,000 rows, or of 10,000 sweeps, adds
+little to that.
+
+## Changing it
+[NOTES.md](NOTES.md) has the rules that must always hold, and the finer ones that this page leaves
+out. Check a change with `stet prove --thorough`, and then `stet test --thorough --scripts`.
+
+| In src/ | What it does |
+|-|-|
+| main, options | They read the command line and the files, and choose the exit code |
+| evidence | It runs the steps below in order, and puts the report together |
+| rows, scans, search_log | They read the CSV, and mark the gate scans |
+| loads, real_loads | They discover the loads, and drop the false ones |
+| network, timetable | They index the loads by place and time |
+| chains, choice, routes | They find the chains that fit a gap, choose one, and make its legs |
+| timeline, journeys, vans | They rebuild each parcel's journey |
+| search, companions | They judge each quiet parcel, and tally where its load's parcels went |
+| search_rules | It states the search list's rules for the proofs, apart from that code |
+| sheets | It sorts the search list by where to look |
+| report | It words each part of the report |
+
+A module's tests are beside it. Those in src/main.tests and src/end_to_end/ run the whole command on
+a simulated machine. The scripts in test/ run the built program: carrier.py simulates the carrier,
+and speed.py, extremes.py and large_log.py time large inputs.

@@ -1,6 +1,7 @@
 // The examples in README.md run as they're shown.
-import server/scenarios { run_command }
+import server/scenarios { run_command, write_file }
 import ../main { with_tool }
+import ./helpers { example }
 
 const readme: Str = embed "../../README.md"
 const example_log: Str = embed "../../examples/searches.csv"
@@ -10,12 +11,21 @@ fn indented(text: Str) -> Text {
   text.lines().map(line => if line.is_empty() { "" } else { "    {line}" }).join("\n")
 }
 
-test "the README's round shows what's really printed" with scenarios {
-  (options, log) =
-    each(("", example_log), ("--searches -", example_log), ("--searches -", example_sweep))
+test "the README's files are those in examples/" {
+  start = example.lines()[..4].join("\n")
+  expect readme.contains("\n\n{indented(each(start[..], example_log, example_sweep))}\n\n")
+}
+
+test "each of the README's runs shows what's really printed" with scenarios {
+  runs = readme.lines().filter_map(line => line.strip_prefix("    $ out/parcels "))
+  expect runs.size == 4
   with_tool(() => {
-    output = run_command("example.csv --only sheets {options}", input: log).stdout
-    (_, some(section)) = output.cut_text("\n\n") else panic("the sheets follow the counts")
-    expect readme.contains(indented(section)) and readme.contains(indented(log))
+    write_file("examples/scans.csv", example)
+    write_file("examples/searches.csv", example_log)
+    write_file("examples/sweep.csv", example_sweep)
+    for arguments in runs {
+      shown = "$ out/parcels {arguments}\n{run_command(arguments).stdout}"
+      expect readme.contains("\n\n{indented(shown)}\n\n")
+    }
   })
 }
