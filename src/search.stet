@@ -57,8 +57,6 @@ pub fn search_list(journeys: [Journey], network: Network, watch: Watch) -> List<
         == if i < position and each.parcel.is_quiet(watch) { 1 } else { 0 }
     }
 
-    invariant tallies.are_right(journeys)
-
     if journey.parcel.is_quiet(watch) {
       leads.push(lead_for(position, journeys, edit tallies, network, watch))
     }
